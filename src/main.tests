@@ -1,0 +1,76 @@
+// These tests run the real server on a simulated network, disk and clock. It starts on Monday
+// 2027-03-01, just after 09:00 UTC.
+import server/access_test { Customer }
+import server/request_search
+import server/scenarios { TestClient, anonymous, as_user, day, kill, start, wait }
+
+fn with_server(scenario: fn()) {
+  scenarios.run(main, settings: ["EDITOR_NAME=chief", "EDITOR_PASSWORD=chief password"], scenario)
+}
+
+fn sign_up(name: Str) -> TestClient {
+  as_user(name).with_login(anonymous().post("/join", "name={name}&password={name}+password", :form))
+}
+
+fn log_in(name: Str) -> TestClient {
+  as_user(name)
+    .with_login(anonymous().post("/login", "name={name}&password={name}+password", :form))
+}
+
+const titled = `{"title":"Crossword"}`
+
+test "an editor publishes a puzzle, which lasts while its date does anywhere" with scenarios {
+  with_server(() => {
+    editor = log_in("chief")
+    published = editor.put("/puzzles/2027-03-01", titled)
+    expect published.status() == 201
+    expect published.text_at("released_at") == "2027-02-28T10:00:00.000Z"
+    expect published.text_at("due_at") == "2027-03-02T12:00:00.000Z"
+
+    kill()
+    start([])
+    renamed = editor.put("/puzzles/2027-03-01", `{"title":"Mini"}`)
+    expect renamed.status() == 200 and renamed.text_at("title") == "Mini"
+  })
+}
+
+test "a puzzle needs an editor, a real date and a title" with scenarios {
+  with_server(() => {
+    editor = log_in("chief")
+    expect anonymous().put("/puzzles/2027-03-01", titled).status() == 401
+    expect sign_up("ann").put("/puzzles/2027-03-01", titled).status() == 403
+    expect editor.put("/puzzles/2027-03-01", `{"title":""}`).status() == 400
+    for date in ["2027-02-30", "0000-01-01", "9999-12-31"] {
+      expect editor.put("/puzzles/{date}", titled).status() == 404
+    }
+
+    for date in ["0001-01-01", "9998-12-31"] {
+      expect editor.put("/puzzles/{date}", titled).status() == 201
+    }
+  })
+}
+
+test "an old session needs the password to delete the account" with scenarios {
+  with_server(() => {
+    ann = sign_up("ann")
+    wait(day)
+    expect ann.delete("/me").status() == 403
+    expect ann.call("DELETE", "/me", `{"password":"ann password"}`).status() == 204
+  })
+}
+
+// The tests below find each route by themselves. If one can't make a request work, send it here.
+fn set_up_customer(name: Str) -> Customer {
+  (solver, editor) = (sign_up(name), log_in("chief"))
+  _ = editor.put("/puzzles/2027-03-01", titled)
+  Customer { people: [solver], staff: [editor], staff_only: ["PUT /puzzles/:date"] }
+}
+
+test "each route keeps solvers apart" with scenarios {
+  set_time_limit(5m)
+  access_test.run(with_server, set_up_customer)
+}
+
+test "no sequence of requests breaks a rule" (seed: request_search.Seed) with scenarios {
+  request_search.run(with_server, seed, set_up_customer)
+}

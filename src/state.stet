@@ -1,0 +1,28 @@
+// The stored data, and the rules that every change to it has to pass.
+import time
+import server/saved_state { Tx }
+import server/store
+import ./puzzle { Puzzle }
+
+pub const editor_role = 1
+
+pub type State { pub puzzles: store.Table<time.Date, Puzzle> = store.Table() }
+pub State is store.Tables
+
+pub const database = saved_state.Database<State>.new()
+
+// Deletes what a removed member has stored. The library calls it as that member.
+pub fn State.remove_member(edit self, edit _tx: Tx, _member_id: Str) {
+  State { puzzles: _ } = self  // A new table won't compile until it's listed here.
+}
+
+pub State is saved_state.Stored {
+  keeps_members = true
+
+  fn rules(before: State, after: State, edit tx: Tx) {
+    State { puzzles } = after  // A new table won't compile until it's listed here.
+
+    by_editor = puzzles.all_changes(before.puzzles, (_, _, _) => tx.role >= editor_role)
+    tx.guard_rule("only an editor changes a puzzle", by_editor)
+  }
+}

@@ -1,0 +1,23 @@
+// These tests break each rule in `State.rules` on purpose. The routes never do, so nothing else
+// would notice if a rule were weakened or removed.
+
+const monday = time.Date { year: 2027, month: 3, day: 1 }
+
+// Returns whether the rules let this member make this edit, when Monday has a puzzle.
+fn is_allowed(user_id: Str, role: Int, make_edit: fn(edit State)) -> Bool {
+  var before = State {}
+  before.puzzles.put(monday, Puzzle { title: "Crossword", published_at: Moment.epoch() })
+  var after = copy before, tx = saved_state.fake_tx(user_id, Moment.epoch(), role)
+  make_edit(edit after)
+  saved_state.run_rules(before, after, edit tx)
+  tx.broken_rule is none
+}
+
+fn rename(edit state: State) {
+  _ = state.puzzles.update(monday, entry => { entry.title = "Mini" })
+}
+
+test "only an editor changes a puzzle" {
+  expect is_allowed("ed", editor_role, state => rename(edit state))
+  expect not is_allowed("ann", 0, state => rename(edit state))
+}
