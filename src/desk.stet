@@ -1,14 +1,26 @@
 // The routes for the puzzle desk's calendar.
+import error
 import json { Json }
 import time
-import server/http { Request, Response, Staff }
+import server/http { MaybeStaff, Request, Response, Staff }
 import server/verbs { Verbs }
 import ./puzzle { Puzzle, PuzzleDate, Title }
 import ./state { database }
 
-pub fn add_routes(edit router: http.Router<Text>) { router.write("PUT /puzzles/:date", publish) }
+pub fn add_routes(edit router: http.Router<Text>) {
+  router.read("GET /puzzles", list)
+  router.write("PUT /puzzles/:date", publish)
+  router.write("POST /puzzles/:date/withdraw", withdraw)
+}
 
-data PuzzleView is Json { date: time.Date, title: Text, released_at: Moment, due_at: Moment }
+data PuzzleView is Json {
+  date: time.Date,
+  title: Text,
+  released_at: Moment,
+  due_at: Moment,
+  is_withdrawn: Bool,
+  can_break_streak: Bool,
+}
 
 fn view(date: time.Date, entry: Puzzle) -> PuzzleView {
   PuzzleView {
@@ -16,7 +28,25 @@ fn view(date: time.Date, entry: Puzzle) -> PuzzleView {
     title: entry.title,
     released_at: puzzle.release(date),
     due_at: puzzle.deadline(date),
+    is_withdrawn: entry.is_withdrawn,
+    can_break_streak: entry.can_break_streak(date),
   }
+}
+
+type PageSize = Int where 1 <= it <= 400
+pub data Wanted is http.Query { from: Text = "", limit: PageSize = 50 }
+
+data PuzzlePage { puzzles: List<PuzzleView>, next: Text? }
+PuzzlePage is Json { writes_null = true }
+
+// Newest first. Only editors see the puzzles that aren't released yet.
+fn list(caller: MaybeStaff<Text>, request: Request, wanted: Wanted) -> PuzzlePage {
+  (is_editor, latest) = (caller.staff is not none, puzzle.latest_released(Clock.now()))
+  database.read(request, state => {
+    rows = if is_editor { state.puzzles.all() } else { state.puzzles.all().through(latest) }
+    page = rows.reversed().page(wanted.from, wanted.limit, (date, entry) => view(date, entry))
+    PuzzlePage { puzzles: page.items, next: page.next }
+  })
 }
 
 data NewPuzzle is Json { title: Title }
@@ -32,5 +62,13 @@ fn publish(editor: Staff<Text>, request: Request, date: PuzzleDate, new: NewPuzz
 
     state.puzzles.put(date, entry)
     http.json_of(if existing is none { 201 } else { 200 }, view(date, entry))
+  })
+}
+
+fn withdraw(editor: Staff<Text>, request: Request, date: PuzzleDate) -> Response {
+  database.write(request, editor, (state, _) => {
+    entry = Puzzle { ..error.found(state.puzzles.get(date)), is_withdrawn: true }
+    state.puzzles.put(date, entry)
+    http.json_of(200, view(date, entry))
   })
 }

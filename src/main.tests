@@ -50,6 +50,44 @@ test "a puzzle needs an editor, a real date and a title" with scenarios {
   })
 }
 
+test "a withdrawal is for editors, and outlasts a new title" with scenarios {
+  with_server(() => {
+    editor = log_in("chief")
+    expect editor.post("/puzzles/2027-03-01/withdraw", "").status() == 404
+    expect editor.put("/puzzles/2027-03-01", titled).json_at("can_break_streak") == "true"
+    expect sign_up("ann").post("/puzzles/2027-03-01/withdraw", "").status() == 403
+    for _ in 0..2 {
+      expect editor.post("/puzzles/2027-03-01/withdraw", "").status() == 200
+    }
+
+    renamed = editor.put("/puzzles/2027-03-01", titled)
+    expect renamed.json_at("is_withdrawn") == "true"
+    expect renamed.json_at("can_break_streak") == "false"
+  })
+}
+
+test "solvers see a puzzle once it's released, and editors at once" with scenarios {
+  with_server(() => {
+    (editor, ann) = (log_in("chief"), sign_up("ann"))
+    for date in ["2027-02-28", "2027-03-01", "2027-03-02"] {
+      _ = editor.put("/puzzles/{date}", titled)
+    }
+
+    expect editor.get("/puzzles").int_at("puzzles.size") == 3
+
+    first = ann.get("/puzzles?limit=1")
+    expect first.text_at("puzzles.0.date") == "2027-03-01"
+    rest = ann.get("/puzzles?from={first.text_at("next")}")
+    expect rest.int_at("puzzles.size") == 1 and rest.json_at("next") == "null"
+    expect rest.json_at("puzzles.0.can_break_streak") == "false"  // It was published too late.
+
+    wait(59m)
+    expect ann.get("/puzzles").int_at("puzzles.size") == 2
+    wait(1m)
+    expect ann.get("/puzzles").int_at("puzzles.size") == 3
+  })
+}
+
 test "an old session needs the password to delete the account" with scenarios {
   with_server(() => {
     ann = sign_up("ann")
@@ -63,12 +101,16 @@ test "an old session needs the password to delete the account" with scenarios {
 fn set_up_customer(name: Str) -> Customer {
   (solver, editor) = (sign_up(name), log_in("chief"))
   _ = editor.put("/puzzles/2027-03-01", titled)
-  Customer { people: [solver], staff: [editor], staff_only: ["PUT /puzzles/:date"] }
+  Customer {
+    people: [solver],
+    staff: [editor],
+    staff_only: ["PUT /puzzles/:date", "POST /puzzles/:date/withdraw"],
+  }
 }
 
 test "each route keeps solvers apart" with scenarios {
   set_time_limit(5m)
-  access_test.run(with_server, set_up_customer)
+  access_test.run(with_server, set_up_customer, [:shared("GET /puzzles")])
 }
 
 test "no sequence of requests breaks a rule" (seed: request_search.Seed) with scenarios {

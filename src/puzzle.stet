@@ -5,10 +5,18 @@ import time
 pub type PuzzleDate = time.Date where 1 <= it.year <= 9998
 pub type Title = Text where 1 <= it.char_count() <= 200
 
-pub data Puzzle { title: Title, published_at: Moment }
+pub data Puzzle { title: Title, published_at: Moment, is_withdrawn: Bool = false }
 
 // When the date begins in the earliest time zone, UTC+14.
 pub fn release(date: time.Date) -> Moment { date.start_of_day() - 14h }
 
 // When the date has ended in the latest time zone, UTC-12. So no flight costs a solver a day.
 pub fn deadline(date: time.Date) -> Moment { date.start_of_day() + 36h }
+
+// The last date whose puzzle has been released by `now`.
+pub fn latest_released(now: Moment) -> time.Date { time.date(now + 14h) }
+
+// Nobody has to solve a puzzle that was withdrawn, or published only after its date ended in UTC.
+pub fn Puzzle.can_break_streak(self, date: time.Date) -> Bool {
+  not @is_withdrawn and @published_at < date.start_of_day() + 24h
+}

@@ -24,5 +24,15 @@ pub State is saved_state.Stored {
 
     by_editor = puzzles.all_changes(before.puzzles, (_, _, _) => tx.role >= editor_role)
     tx.guard_rule("only an editor changes a puzzle", by_editor)
+
+    // Undoing either of these would break the streaks of those who skipped the puzzle.
+    stays_excused = puzzles.all_changes(before.puzzles, (_, old_puzzle, new_puzzle) => {
+      earlier = old_puzzle else return true
+      later = new_puzzle else return false
+      later.published_at == earlier.published_at
+        and (later.is_withdrawn or not earlier.is_withdrawn)
+    })
+
+    tx.guard_rule("a puzzle's publication and withdrawal are final", stays_excused)
   }
 }

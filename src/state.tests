@@ -3,10 +3,15 @@
 
 const monday = time.Date { year: 2027, month: 3, day: 1 }
 
-// Returns whether the rules let this member make this edit, when Monday has a puzzle.
+// Returns whether the rules let this member make this edit, when Monday has a withdrawn puzzle.
 fn is_allowed(user_id: Str, role: Int, make_edit: fn(edit State)) -> Bool {
   var before = State {}
-  before.puzzles.put(monday, Puzzle { title: "Crossword", published_at: Moment.epoch() })
+  before.puzzles.put(monday, Puzzle {
+    title: "Crossword",
+    published_at: Moment.epoch(),
+    is_withdrawn: true,
+  })
+
   var after = copy before, tx = saved_state.fake_tx(user_id, Moment.epoch(), role)
   make_edit(edit after)
   saved_state.run_rules(before, after, edit tx)
@@ -20,4 +25,15 @@ fn rename(edit state: State) {
 test "only an editor changes a puzzle" {
   expect is_allowed("ed", editor_role, state => rename(edit state))
   expect not is_allowed("ann", 0, state => rename(edit state))
+}
+
+test "a puzzle's publication and withdrawal are final" {
+  expect not is_allowed("ed", editor_role, state => state.puzzles.remove(monday))
+  expect not is_allowed("ed", editor_role, state => {
+    _ = state.puzzles.update(monday, entry => { entry.is_withdrawn = false })
+  })
+
+  expect not is_allowed("ed", editor_role, state => {
+    _ = state.puzzles.update(monday, entry => { entry.published_at -= 1h })
+  })
 }
