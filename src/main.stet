@@ -6,14 +6,22 @@ import server/auth
 import server/config
 import server/http
 import server/members
+import server/private_rows
 import server/saved_state
+import server/saved_state_disk
+import ./access
 import ./accounts
 import ./desk
 import ./state { database, editor_role }
+import ./uploads
+
+// These are the only ways to look inside a stored play.
+claim never uses private_rows.read_as except [access.writer_for]
 
 fn add_routes(edit router: http.Router<Text>) {
   accounts.add_routes(edit router)
   desk.add_routes(edit router)
+  uploads.add_routes(edit router)
   router.health("/healthz", () => true)
 }
 
@@ -29,7 +37,7 @@ fn main() {
 
   // Check the settings first, since opening the data may upgrade it, and that can't be undone.
   http_config.validate(host)
-  with saved_state.Store = database.open() {
+  with saved_state.Store = saved_state_disk.open(database) {
     members.add_admin_from_env("EDITOR_NAME", "EDITOR_PASSWORD", database, editor_role)
     cores.each(config.core_count(port), _ => {
       http.serve(

@@ -1,8 +1,9 @@
 // These tests run the real server on a simulated network, disk and clock. It starts on Monday
 // 2027-03-01, just after 09:00 UTC.
+import json
 import server/access_test { Customer }
 import server/request_search
-import server/scenarios { TestClient, anonymous, as_user, day, kill, start, wait }
+import server/scenarios { Reply, TestClient, anonymous, as_user, day, kill, start, wait }
 
 fn with_server(scenario: fn()) {
   scenarios.run(main, settings: ["EDITOR_NAME=chief", "EDITOR_PASSWORD=chief password"], scenario)
@@ -18,6 +19,14 @@ fn log_in(name: Str) -> TestClient {
 }
 
 const titled = `{"title":"Crossword"}`
+
+fn event(puzzle: Str, kind: Str, at: Str, device: Str = "phone") -> Text {
+  json.object().put("puzzle", puzzle).put("device", device).put("kind", kind).put("at", at).finish()
+}
+
+fn upload(solver: TestClient, events: [Text]) -> Reply {
+  solver.post("/events", `{"events":[` + events.join(",") + "]}")
+}
 
 test "an editor publishes a puzzle, which lasts while its date does anywhere" with scenarios {
   with_server(() => {
@@ -88,6 +97,36 @@ test "solvers see a puzzle once it's released, and editors at once" with scenari
   })
 }
 
+test "an event for an unknown puzzle is refused, and the rest of its batch is kept" with scenarios {
+  with_server(() => {
+    (editor, ann) = (log_in("chief"), sign_up("ann"))
+    for date in ["2027-03-01", "2027-03-02"] { _ = editor.put("/puzzles/{date}", titled) }
+    events = ["2027-02-28", "2027-03-01", "2027-03-02"].map(
+      date => event(date, "finish", "2027-03-01T08:00:00Z")
+    )
+    receipt = upload(ann, events)
+    expect receipt.int_at("accepted") == 1
+    expect receipt.json_at("refused")
+      == `[{"index":0,"reason":"unknown_puzzle"},{"index":2,"reason":"unknown_puzzle"}]`
+
+    wait(1h)  // Tuesday's puzzle is released.
+    expect upload(ann, events).int_at("accepted") == 2
+  })
+}
+
+test "a malformed or oversized batch is refused whole" with scenarios {
+  with_server(() => {
+    ann = sign_up("ann")
+    good = event("2027-03-01", "open", "2027-03-01T08:00:00Z")
+    expect upload(ann, [good.replace("open", "peek")]).status() == 400
+    expect upload(ann, [good.replace("08:00:00Z", "8am")]).status() == 400
+    expect upload(ann, [good.replace("phone", "")]).status() == 400
+    expect upload(ann, List.filled(501, good)).status() == 400
+    expect upload(ann, List.filled(500, good)).status() == 200
+    expect upload(anonymous(), [good]).status() == 401
+  })
+}
+
 test "an old session needs the password to delete the account" with scenarios {
   with_server(() => {
     ann = sign_up("ann")
@@ -99,12 +138,14 @@ test "an old session needs the password to delete the account" with scenarios {
 
 // The tests below find each route by themselves. If one can't make a request work, send it here.
 fn set_up_customer(name: Str) -> Customer {
-  (solver, editor) = (sign_up(name), log_in("chief"))
+  (solver, spare, editor) = (sign_up(name), log_in(name), log_in("chief"))
   _ = editor.put("/puzzles/2027-03-01", titled)
+  _ = upload(solver, [event("2027-03-01", "finish", "2027-03-01T08:00:00Z", device: name)])
   Customer {
     people: [solver],
     staff: [editor],
     staff_only: ["PUT /puzzles/:date", "POST /puzzles/:date/withdraw"],
+    leavers: [(spare, spare.new_request("POST", "/logout", ""))],
   }
 }
 

@@ -1,26 +1,39 @@
 // The stored data, and the rules that every change to it has to pass.
 import time
+import server/private_rows { Private }
 import server/saved_state { Tx }
 import server/store
+import ./play { Play }
 import ./puzzle { Puzzle }
 
 pub const editor_role = 1
 
-pub type State { pub puzzles: store.Table<time.Date, Puzzle> = store.Table() }
+// The solver, the weekday and the date, so that the plays behind a usual time are next to each
+// other.
+pub type PlayKey = (Text, Int, time.Date)
+
+pub fn play_key(solver: Str, date: time.Date) -> PlayKey { (solver, date.weekday(), date) }
+
+pub type State {
+  pub puzzles: store.Table<time.Date, Puzzle> = store.Table(),
+  pub plays: store.Table<PlayKey, Private<Play>, store.OnDisk> = store.Table(),
+}
+
 pub State is store.Tables
 
 pub const database = saved_state.Database<State>.new()
 
 // Deletes what a removed member has stored. The library calls it as that member.
-pub fn State.remove_member(edit self, edit _tx: Tx, _member_id: Str) {
-  State { puzzles: _ } = self  // A new table won't compile until it's listed here.
+pub fn State.remove_member(edit self, edit tx: Tx, _member_id: Str) {
+  State { puzzles: _, plays: _ } = self  // A new table won't compile until it's listed here.
+  _ = @plays.remove_range(:under(tx.user_id))
 }
 
 pub State is saved_state.Stored {
   keeps_members = true
 
   fn rules(before: State, after: State, edit tx: Tx) {
-    State { puzzles } = after  // A new table won't compile until it's listed here.
+    State { puzzles, plays } = after  // A new table won't compile until it's listed here.
 
     by_editor = puzzles.all_changes(before.puzzles, (_, _, _) => tx.role >= editor_role)
     tx.guard_rule("only an editor changes a puzzle", by_editor)
@@ -34,5 +47,11 @@ pub State is saved_state.Stored {
     })
 
     tx.guard_rule("a puzzle's publication and withdrawal are final", stays_excused)
+
+    only_own_plays = plays.all_changes(before.plays, ((solver, _, _), _, new_play) => {
+      solver == tx.user_id and (new_play is none or new_play?.owner == solver)
+    })
+
+    tx.guard_rule("a solver changes only their own plays", only_own_plays)
   }
 }

@@ -37,3 +37,20 @@ test "a puzzle's publication and withdrawal are final" {
     _ = state.puzzles.update(monday, entry => { entry.published_at -= 1h })
   })
 }
+
+fn add_play(edit state: State, solver: Str, owner: Str) {
+  state.plays.put(play_key(solver, monday), Private(owner, Play()))
+}
+
+test "a solver changes only their own plays" {
+  expect is_allowed("ann", 0, state => add_play(edit state, "ann", owner: "ann"))
+  expect not is_allowed("ann", 0, state => add_play(edit state, "ann", owner: "bo"))
+  expect not is_allowed("ed", editor_role, state => add_play(edit state, "ann", owner: "ann"))
+}
+
+test "a removed member's plays are deleted, and nobody else's are" {
+  var state = State {}, tx = saved_state.fake_tx("ann", Moment.epoch())
+  for solver in ["ann", "bo"] { add_play(edit state, solver, owner: solver) }
+  state.remove_member(edit tx, "ann")
+  expect state.plays.size() == 1 and state.plays.has(play_key("bo", monday))
+}

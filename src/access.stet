@@ -1,0 +1,24 @@
+// Who may look inside a stored play. Handlers read plays only through this module.
+import time
+import server/private_rows { Private, Reader }
+import server/saved_state { Tx }
+import ./play { Play }
+import ./state { State, play_key }
+
+// The right to read one solver's plays.
+pub check Solver { reader: Reader }
+
+pub fn writer_for(tx: Tx) -> Solver {
+  claim result.reader.owner == tx.user_id
+
+  Solver { reader: private_rows.read_as(tx.user_id) }
+}
+
+fn Solver.open(self, stored: Private<Play>) -> Play {
+  stored.read(@reader) else panic("a play is stored under its owner's id")
+}
+
+// The play is empty if the solver hasn't touched that puzzle.
+pub fn Solver.play(self, state: State, date: time.Date) -> Play {
+  @open(state.plays.get(play_key(@reader.owner, date)) else return Play())
+}

@@ -1,0 +1,57 @@
+// The route that apps post their events to.
+import json { Json }
+import time
+import server/http { Request, Response, SignedIn }
+import server/private_rows { Private }
+import server/saved_state { Tx }
+import server/verbs { Verbs }
+import ./access
+import ./play { Device, Event, Kind }
+import ./puzzle
+import ./state { database, State, play_key }
+
+pub fn add_routes(edit router: http.Router<Text>) {
+  router.with(http.Options { max_body: 256 << 10 }, group => group.write("POST /events", upload))
+}
+
+data SentEvent { puzzle: time.Date, device: Device, kind: Kind, at: Moment }
+type SentEvents = List<SentEvent> where it.size <= 500, "can have at most 500 events"
+data Batch is Json { events: SentEvents }
+
+type Reason = unknown_puzzle | too_many_events
+data Refusal { index: Int, reason: Reason }
+data Receipt is Json { accepted: Int, refused: List<Refusal> }
+
+fn upload(caller: SignedIn<Text>, request: Request, batch: Batch) -> Response {
+  database.write(request, caller, (state, tx) => {
+    refused = merge(edit state, tx, batch.events)
+    http.json_of(200, Receipt { accepted: batch.events.size - refused.size, refused })
+  })
+}
+
+// Events are refused one by one, so that a bad one can't hold up a finish in the same batch.
+fn merge(edit state: State, tx: Tx, events: [SentEvent]) -> List<Refusal> {
+  solver = access.writer_for(tx)
+  var indexes_by_date = Map<time.Date, List<Int>>(), refused = List<Refusal>()
+  for index, sent in events {
+    if state.puzzles.has(sent.puzzle) and puzzle.release(sent.puzzle) <= tx.now {
+      indexes_by_date.get_or_insert(sent.puzzle, []).push(index)
+    } else {
+      refused.push(Refusal { index, reason: :unknown_puzzle })
+    }
+  }
+
+  for date, indexes in indexes_by_date {
+    var merged = solver.play(state, date)
+    for index in indexes {
+      SentEvent { at, kind, device, .. } = events[index]
+      if not merged.record(Event { at, kind, device }, puzzle.deadline(date), tx.now) {
+        refused.push(Refusal { index, reason: :too_many_events })
+      }
+    }
+
+    state.plays.put(play_key(tx.user_id, date), Private(tx.user_id, merged))
+  }
+
+  refused.sorted_by(refusal => refusal.index)
+}
