@@ -1,5 +1,6 @@
 // Who may look inside a stored play. Handlers read plays only through this module.
 import time
+import server/http
 import server/private_rows { Private, Reader }
 import server/saved_state { Tx }
 import ./play { Play }
@@ -7,6 +8,12 @@ import ./state { State, play_key }
 
 // The right to read one solver's plays.
 pub check Solver { reader: Reader }
+
+pub fn solver_for(caller: http.SignedIn<Text>) -> Solver {
+  claim result.reader.owner == caller.id
+
+  Solver { reader: private_rows.read_as(caller.id) }
+}
 
 pub fn writer_for(tx: Tx) -> Solver {
   claim result.reader.owner == tx.user_id

@@ -12,16 +12,18 @@ import server/saved_state_disk
 import ./access
 import ./accounts
 import ./desk
+import ./records
 import ./state { database, editor_role }
 import ./uploads
 
 // These are the only ways to look inside a stored play.
-claim never uses private_rows.read_as except [access.writer_for]
+claim never uses private_rows.read_as except [access.solver_for, access.writer_for]
 
 fn add_routes(edit router: http.Router<Text>) {
   accounts.add_routes(edit router)
   desk.add_routes(edit router)
   uploads.add_routes(edit router)
+  records.add_routes(edit router)
   router.health("/healthz", () => true)
 }
 

@@ -1,6 +1,7 @@
 // These tests run the real server on a simulated network, disk and clock. It starts on Monday
 // 2027-03-01, just after 09:00 UTC.
 import json
+import tasks
 import server/access_test { Customer }
 import server/request_search
 import server/scenarios { Reply, TestClient, anonymous, as_user, day, kill, start, wait }
@@ -124,6 +125,65 @@ test "a malformed or oversized batch is refused whole" with scenarios {
     expect upload(ann, List.filled(501, good)).status() == 400
     expect upload(ann, List.filled(500, good)).status() == 200
     expect upload(anonymous(), [good]).status() == 401
+  })
+}
+
+test "two devices that upload at once are merged into one time" with scenarios {
+  with_server(() => {
+    _ = log_in("chief").put("/puzzles/2027-03-01", titled)
+    devices = [sign_up("ann"), log_in("ann")]
+    batches = [
+      [
+        event("2027-03-01", "open", "2027-03-01T08:00:00Z"),
+        event("2027-03-01", "pause", "2027-03-01T08:10:00Z"),
+      ],
+      [
+        event("2027-03-01", "open", "2027-03-01T03:05:00-05:00", device: "tablet"),
+        event("2027-03-01", "finish", "2027-03-01T03:12:00-05:00", device: "tablet"),
+      ],
+    ]
+
+    _ = simulate(only: [], () => tasks.map_index(2, i => upload(devices[i], batches[i])))
+    play = devices[0].get("/me/puzzles/2027-03-01")
+    expect play.int_at("solving_ms") == 720_000 and play.json_at("is_time_complete") == "true"
+    expect play.text_at("finished_at") == "2027-03-01T08:12:00.000Z"
+    expect sign_up("bo").get("/me/puzzles/2027-03-01").json_at("finished_at") == "null"
+    expect devices[0].get("/me/puzzles/2027-02-28").status() == 404
+  })
+}
+
+test "whatever fails, an acknowledged finish is kept and a retry counts once" with scenarios {
+  set_time_limit(120s)
+  with_server(() => {
+    _ = log_in("chief").put("/puzzles/2027-03-01", titled)
+    ann = sign_up("ann")
+    events = [("open", "00"), ("hint", "03"), ("finish", "05")].map(
+      ((kind, minute)) => event("2027-03-01", kind, "2027-03-01T08:{minute}:00Z")
+    )
+    reply = simulate(() => upload(ann, events))
+    if reply.end is :status(200) {
+      expect ann.get("/me/puzzles/2027-03-01").json_at("is_on_time") == "true"
+    }
+
+    expect upload(ann, events).int_at("accepted") == 3
+    play = ann.get("/me/puzzles/2027-03-01")
+    expect play.int_at("solving_ms") == 300_000 and play.int_at("hints") == 1
+  })
+}
+
+test "a device's clock can be anywhere in the calendar" with scenarios {
+  with_server(() => {
+    _ = log_in("chief").put("/puzzles/2027-03-01", titled)
+    ann = sign_up("ann")
+    at = each(
+      "0000-01-01T00:00:00Z",
+      "9999-12-31T23:59:59.999Z",
+      "0000-01-01T00:00:00+23:00",
+      "9999-12-31T23:59:59-23:00",
+    )
+    receipt = upload(ann, [event("2027-03-01", "finish", at)])
+    expect receipt.status() == if at.ends_with("Z") { 200 } else { 400 }
+    expect ann.get("/me/puzzles/2027-03-01").status() == 200
   })
 }
 

@@ -23,6 +23,11 @@ pub State is store.Tables
 
 pub const database = saved_state.Database<State>.new()
 
+// Whether this date has a puzzle that solvers can see by `now`.
+pub fn State.is_released(self, date: time.Date, now: Moment) -> Bool {
+  @puzzles.has(date) and puzzle.release(date) <= now
+}
+
 // Deletes what a removed member has stored. The library calls it as that member.
 pub fn State.remove_member(edit self, edit tx: Tx, _member_id: Str) {
   State { puzzles: _, plays: _ } = self  // A new table won't compile until it's listed here.

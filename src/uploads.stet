@@ -14,7 +14,10 @@ pub fn add_routes(edit router: http.Router<Text>) {
   router.with(http.Options { max_body: 256 << 10 }, group => group.write("POST /events", upload))
 }
 
-data SentEvent { puzzle: time.Date, device: Device, kind: Kind, at: Moment }
+// An offset can push a time out of the years 0 to 9999, and it then couldn't be written back.
+type EventTime = Moment where time.min_millis <= it.ms() <= time.max_millis
+
+data SentEvent { puzzle: time.Date, device: Device, kind: Kind, at: EventTime }
 type SentEvents = List<SentEvent> where it.size <= 500, "can have at most 500 events"
 data Batch is Json { events: SentEvents }
 
@@ -34,7 +37,7 @@ fn merge(edit state: State, tx: Tx, events: [SentEvent]) -> List<Refusal> {
   solver = access.writer_for(tx)
   var indexes_by_date = Map<time.Date, List<Int>>(), refused = List<Refusal>()
   for index, sent in events {
-    if state.puzzles.has(sent.puzzle) and puzzle.release(sent.puzzle) <= tx.now {
+    if state.is_released(sent.puzzle, tx.now) {
       indexes_by_date.get_or_insert(sent.puzzle, []).push(index)
     } else {
       refused.push(Refusal { index, reason: :unknown_puzzle })
