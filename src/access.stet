@@ -29,3 +29,14 @@ fn Solver.open(self, stored: Private<Play>) -> Play {
 pub fn Solver.play(self, state: State, date: time.Date) -> Play {
   @open(state.plays.get(play_key(@reader.owner, date)) else return Play())
 }
+
+// The dates of the puzzles that the solver finished on time.
+pub fn Solver.on_time_dates(self, state: State) -> Set<time.Date> {
+  var dates = Set<time.Date>()
+  for row in state.plays.all().under(@reader.owner) {
+    (_, _, date) = row.key()
+    if @open(row.value()).is_on_time { dates.add(date) }
+  }
+
+  dates
+}

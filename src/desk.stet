@@ -33,8 +33,8 @@ fn view(date: time.Date, entry: Puzzle) -> PuzzleView {
   }
 }
 
-type PageSize = Int where 1 <= it <= 400
-pub data Wanted is http.Query { from: Text = "", limit: PageSize = 50 }
+pub type PageSize = Int where 1 <= it <= 400
+data Wanted is http.Query { from: Text = "", limit: PageSize = 50 }
 
 data PuzzlePage { puzzles: List<PuzzleView>, next: Text? }
 PuzzlePage is Json { writes_null = true }

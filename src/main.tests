@@ -2,9 +2,12 @@
 // 2027-03-01, just after 09:00 UTC.
 import json
 import tasks
+import time
 import server/access_test { Customer }
 import server/request_search
-import server/scenarios { Reply, TestClient, anonymous, as_user, day, kill, start, wait }
+import server/scenarios {
+  Reply, TestClient, anonymous, as_user, day, kill, move_clock, start, wait,
+}
 
 fn with_server(scenario: fn()) {
   scenarios.run(main, settings: ["EDITOR_NAME=chief", "EDITOR_PASSWORD=chief password"], scenario)
@@ -184,6 +187,96 @@ test "a device's clock can be anywhere in the calendar" with scenarios {
     receipt = upload(ann, [event("2027-03-01", "finish", at)])
     expect receipt.status() == if at.ends_with("Z") { 200 } else { 400 }
     expect ann.get("/me/puzzles/2027-03-01").status() == 200
+  })
+}
+
+// Day 1 is the Monday on which the server starts.
+fn date_of(number: Int) -> time.Date {
+  time.Date { year: 2027, month: 3, day: 1 }.plus_days(number - 1) else panic("it's near 2027")
+}
+
+fn publish_days(editor: TestClient, first: Int, last: Int) {
+  for number in first..=last {
+    expect editor.put("/puzzles/{date_of(number)}", titled).status() == 201
+  }
+}
+
+// The events of a solve that begins at 08:00 UTC on the puzzle's date.
+fn solve(number: Int, minutes: Int = 5) -> List<Text> {
+  date = date_of(number)
+  opened = date.start_of_day() + 8h
+  [event("{date}", "open", "{opened}"), event("{date}", "finish", "{opened + 1m * minutes}")]
+}
+
+fn upload_solves(solver: TestClient, numbers: [Int]) {
+  expect upload(solver, numbers.flat_map(number => solve(number))).json_at("refused") == "[]"
+}
+
+// The current streak, the longest, and the grace days in hand.
+fn standing(solver: TestClient) -> (Int, Int, Int) {
+  reply = solver.get("/me/streak")
+  (reply.int_at("current"), reply.int_at("longest"), reply.int_at("grace_days"))
+}
+
+test "a late upload mends the streak and returns its grace day" with scenarios {
+  with_server(() => {
+    publish_days(log_in("chief"), 1, 12)
+    ann = sign_up("ann")
+    move_clock(day * 9)  // It's day 10. Day 8 is overdue, and day 9 has three hours left.
+    upload_solves(ann, [1, 2, 3, 4, 5, 6, 7, 10])
+    expect standing(ann) == (8, 8, 0)
+    expect ann.get("/me/history?before=2027-03-10&limit=2").json_at("days")
+      == `[{"date":"2027-03-09","outcome":"pending","spent_grace_day":false},`
+        + `{"date":"2027-03-08","outcome":"missed","spent_grace_day":true}]`
+
+    move_clock(3h)
+    expect standing(ann) == (1, 7, 0)
+    upload_solves(ann, [8])  // Its grace day moves on to day 9.
+    expect standing(ann) == (9, 9, 0)
+    upload_solves(ann, [9])
+    kill()
+    start([])
+    expect standing(ann) == (10, 10, 1)
+    expect ann.get("/me/streak").int_at("solves_until_grace_day") == 4
+    expect not ann.get("/me/history").contains(`"spent_grace_day":true`)
+  })
+}
+
+test "a finish counts years later, but only if it was before the deadline" with scenarios {
+  with_server(() => {
+    publish_days(log_in("chief"), 1, 1)
+    _ = (sign_up("ann"), sign_up("bo"))
+    move_clock(day * 1000)
+    (ann, bo) = (log_in("ann"), log_in("bo"))
+    _ = upload(ann, [event("2027-03-01", "finish", "2027-03-01T23:59:59.999-12:00")])
+    _ = upload(bo, [event("2027-03-01", "finish", "2027-03-02T12:00:00Z")])
+    expect standing(ann) == (1, 1, 0) and standing(bo) == (0, 0, 0)
+  })
+}
+
+test "a withdrawal mends a streak, and takes nothing from those who solved it" with scenarios {
+  with_server(() => {
+    (editor, ann, bo) = (log_in("chief"), sign_up("ann"), sign_up("bo"))
+    publish_days(editor, 1, 9)
+    move_clock(day * 10)
+    upload_solves(ann, [1, 2, 4, 5, 6, 7, 8, 9])
+    upload_solves(bo, [1, 2, 3, 4, 5, 6, 7, 9])  // Day 3 helped to earn the grace for day 8.
+    expect standing(ann) == (6, 6, 0) and standing(bo) == (8, 8, 0)
+    _ = editor.post("/puzzles/2027-03-03/withdraw", "")
+    expect standing(ann) == (8, 8, 1) and standing(bo) == (8, 8, 0)
+  })
+}
+
+test "a date with no puzzle, or with one that was published afterward, breaks nothing"
+    with scenarios {
+  with_server(() => {
+    (editor, ann) = (log_in("chief"), sign_up("ann"))
+    for number in [1, 3] { publish_days(editor, number, number) }
+    move_clock(day * 4)
+    upload_solves(ann, [1, 3])
+    expect standing(ann) == (2, 2, 0)
+    publish_days(editor, 2, 2)
+    expect standing(ann) == (2, 2, 0)
   })
 }
 

@@ -4,12 +4,17 @@ import json { Json }
 import time
 import server/http { Request, SignedIn }
 import server/verbs { Verbs }
-import ./access
-import ./state { database }
+import ./access { Solver }
+import ./desk { PageSize }
+import ./puzzle
+import ./state { database, State }
+import ./streak { Outcome }
 import ./timing
 
 pub fn add_routes(edit router: http.Router<Text>) {
   router.read("GET /me/puzzles/:date", show_play)
+  router.read("GET /me/streak", show_streak)
+  router.read("GET /me/history", show_history)
 }
 
 data PlayView {
@@ -37,5 +42,48 @@ fn show_play(caller: SignedIn<Text>, request: Request, date: time.Date) -> PlayV
       is_time_complete: timed.is_complete,
       hints: timed.hints,
     }
+  })
+}
+
+data Day is Json { date: time.Date, outcome: Outcome, spent_grace_day: Bool }
+
+// The solver's streak, and each released puzzle's part in it, oldest first.
+fn replay_calendar(state: State, solver: Solver, now: Moment) -> (streak.Streak, List<Day>) {
+  on_time = solver.on_time_dates(state)
+  released = state.puzzles.all().through(puzzle.latest_released(now)).to_list()
+  outcomes = released.map(((date, entry)) => streak.outcome(date, entry, on_time.has(date), now))
+  replay = streak.replay(outcomes)
+  days = List.filled_by(released.size, i => {
+    Day { date: released[i].0, outcome: outcomes[i], spent_grace_day: replay.spent_grace[i] }
+  })
+
+  (replay.streak, days)
+}
+
+data StreakView is Json { current: Int, longest: Int, grace_days: Int, solves_until_grace_day: Int }
+
+fn show_streak(caller: SignedIn<Text>, request: Request) -> StreakView {
+  now = Clock.now()
+  database.read(request, state => {
+    (found, _) = replay_calendar(state, access.solver_for(caller), now)
+    StreakView {
+      current: found.current,
+      longest: found.longest,
+      grace_days: found.grace_days,
+      solves_until_grace_day: found.solves_until_grace(),
+    }
+  })
+}
+
+data Wanted is http.Query { before: time.Date? = none, limit: PageSize = 50 }
+data History is Json { days: List<Day> }
+
+// Newest first. It shows a solver just where a streak broke, and where each grace day went.
+fn show_history(caller: SignedIn<Text>, request: Request, wanted: Wanted) -> History {
+  now = Clock.now()
+  database.read(request, state => {
+    var days = replay_calendar(state, access.solver_for(caller), now).1
+    if wanted.before is some(before) { days.retain(day => day.date < before) }
+    History { days: days.last_items(wanted.limit).reversed() }
   })
 }

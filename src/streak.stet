@@ -1,0 +1,59 @@
+// Streaks and grace days. Neither is stored: both are replayed from the first puzzle on each
+// request, so a late upload or a withdrawal leaves nothing to be put right.
+import time
+import ./puzzle { Puzzle }
+
+const solves_per_grace_day = 7
+
+// What a puzzle means for one solver's streak. `solved` is always on time.
+pub type Outcome = solved | missed | pending | excused
+
+// A solve still counts if its puzzle is withdrawn. Otherwise the withdrawal could take away a grace
+// day that it had earned, and so break the streak on a later day.
+pub fn outcome(date: time.Date, entry: Puzzle, is_on_time: Bool, now: Moment) -> Outcome {
+  if is_on_time { return :solved }
+  if not entry.can_break_streak(date) { return :excused }
+  if now < puzzle.deadline(date) { :pending } else { :missed }
+}
+
+pub data Streak {
+  current: Int = 0,
+  longest: Int = 0,
+  grace_days: Int = 0,
+  solves_toward_grace: Int = 0,
+}
+
+pub fn Streak.solves_until_grace(self) -> Int { solves_per_grace_day - @solves_toward_grace }
+
+fn Streak.spends_grace(self, next: Outcome) -> Bool { next is :missed and @grace_days > 0 }
+
+fn Streak.add(edit self, next: Outcome) {
+  match next {
+    :solved => {
+      @current += 1
+      @longest = max(@longest, @current)
+      @solves_toward_grace += 1
+      if @solves_toward_grace == solves_per_grace_day {
+        @grace_days += 1
+        @solves_toward_grace = 0
+      }
+    }
+    :missed if @spends_grace(next) => @grace_days -= 1
+    :missed => self = Streak { longest: @longest }
+    :pending | :excused => {}
+  }
+}
+
+// `spent_grace` says, for each outcome, whether a grace day was spent on it.
+pub data Replay { streak: Streak, spent_grace: List<Bool> }
+
+// The outcomes are in the order of their puzzles' dates.
+pub fn replay(outcomes: [Outcome]) -> Replay {
+  var streak = Streak {}, spent_grace = List<Bool>()
+  for next in outcomes {
+    spent_grace.push(streak.spends_grace(next))
+    streak.add(next)
+  }
+
+  Replay { streak, spent_grace }
+}

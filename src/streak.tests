@@ -1,0 +1,43 @@
+// Each character is a puzzle: # solved, x missed, ? pending, - excused.
+fn after(days: Str) -> Streak {
+  outcomes: List<Outcome> = days.bytes.map(day => match day {
+    '#' => :solved
+    'x' => :missed
+    '?' => :pending
+    else => :excused
+  })
+
+  replay(outcomes).streak
+}
+
+expect after("") == Streak {}
+expect after("xx##?") == Streak { current: 2, longest: 2, solves_toward_grace: 2 }
+expect after("#-#?#").current == 3
+
+test "the seventh solve earns a grace day, which bridges one miss and adds nothing" {
+  expect after("######x#") == Streak { current: 1, longest: 6, solves_toward_grace: 1 }
+  expect after("#######") == Streak { current: 7, longest: 7, grace_days: 1 }
+  expect after("#######x#") == Streak { current: 8, longest: 8, solves_toward_grace: 1 }
+  expect after("#######xx") == Streak { longest: 7 }
+  expect after("#".repeat(700)).grace_days == 100
+}
+
+test "a miss keeps the progress toward a grace day only if the streak survives it" {
+  expect after("##########x####").grace_days == 1
+  expect after("###x####").grace_days == 0
+}
+
+test "a returned grace day covers a later miss" {
+  expect after("#######xx#").current == 1
+  expect after("########x#").current == 9
+}
+
+test "a puzzle is pending until its deadline" {
+  date = time.Date { year: 2027, month: 3, day: 1 }
+  entry = Puzzle { title: "Crossword", published_at: date.start_of_day() }
+  due = date.start_of_day() + 36h
+  expect outcome(date, entry, false, due - 1ms) == :pending
+  expect outcome(date, entry, false, due) == :missed
+  expect outcome(date, Puzzle { ..entry, is_withdrawn: true }, false, due) == :excused
+  expect outcome(date, Puzzle { ..entry, is_withdrawn: true }, true, due) == :solved
+}
