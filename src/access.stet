@@ -21,19 +21,22 @@ pub fn writer_for(tx: Tx) -> Solver {
   Solver { reader: private_rows.read_as(tx.user_id) }
 }
 
-fn Solver.open(self, stored: Private<Play>) -> Play {
+pub fn Solver.id(self) -> Str { @reader.owner }
+
+// The row has to come from under this solver's id.
+pub fn Solver.open(self, stored: Private<Play>) -> Play {
   stored.read(@reader) else panic("a play is stored under its owner's id")
 }
 
 // The play is empty if the solver hasn't touched that puzzle.
 pub fn Solver.play(self, state: State, date: time.Date) -> Play {
-  @open(state.plays.get(play_key(@reader.owner, date)) else return Play())
+  @open(state.plays.get(play_key(@id(), date)) else return Play())
 }
 
 // The dates of the puzzles that the solver finished on time.
 pub fn Solver.on_time_dates(self, state: State) -> Set<time.Date> {
   var dates = Set<time.Date>()
-  for row in state.plays.all().under(@reader.owner) {
+  for row in state.plays.all().under(@id()) {
     (_, _, date) = row.key()
     if @open(row.value()).is_on_time { dates.add(date) }
   }

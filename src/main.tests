@@ -280,6 +280,42 @@ test "a date with no puzzle, or with one that was published afterward, breaks no
   })
 }
 
+// Uploads a solve of each of these lengths, on one Monday after another.
+fn solve_mondays(solver: TestClient, lengths: [Int]) {
+  for week, minutes in lengths {
+    expect upload(solver, solve(1 + 7 * week, minutes)).int_at("accepted") == 2
+  }
+}
+
+test "a usual time comes from the last eight clean solves on the same weekday" with scenarios {
+  with_server(() => {
+    editor = log_in("chief")
+    publish_days(editor, 1, 80)
+    move_clock(day * 80)
+    ann = sign_up("ann")
+    solve_mondays(ann, [99, 99, 1, 2, 3, 4, 5, 6, 7, 8, 9])
+    _ = upload(ann, solve(65, minutes: 500))  // a Tuesday
+    expect ann.get("/me/puzzles/{date_of(15)}").json_at("usual_ms") == "null"
+    expect ann.get("/me/puzzles/{date_of(22)}").int_at("usual_ms") == 99 * 60_000
+
+    last = "/me/puzzles/{date_of(71)}"
+    expect ann.get(last).int_at("usual_ms") == 270_000
+    expect ann.get(last).int_at("percent_of_usual") == 200
+
+    // A hint and a withdrawal each take a solve out, and an older one comes back in.
+    _ = upload(ann, [event("{date_of(15)}", "hint", "{date_of(15)}T08:00:30Z")])
+    expect ann.get(last).int_at("usual_ms") == 330_000
+    _ = log_in("chief").post("/puzzles/{date_of(22)}/withdraw", "")
+    expect ann.get(last).int_at("usual_ms") == 390_000
+
+    paces = ann.get("/me/pace")
+    expect paces.json_at("weekdays.0")
+      == `{"weekday":1,"timed_solves":9,"best_ms":180000,"usual_ms":390000}`
+    expect paces.json_at("weekdays.6")
+      == `{"weekday":7,"timed_solves":0,"best_ms":null,"usual_ms":null}`
+  })
+}
+
 test "an old session needs the password to delete the account" with scenarios {
   with_server(() => {
     ann = sign_up("ann")

@@ -6,6 +6,7 @@ import server/http { Request, SignedIn }
 import server/verbs { Verbs }
 import ./access { Solver }
 import ./desk { PageSize }
+import ./pace { WeekdayPace }
 import ./puzzle
 import ./state { database, State }
 import ./streak { Outcome }
@@ -15,6 +16,7 @@ pub fn add_routes(edit router: http.Router<Text>) {
   router.read("GET /me/puzzles/:date", show_play)
   router.read("GET /me/streak", show_streak)
   router.read("GET /me/history", show_history)
+  router.read("GET /me/pace", show_pace)
 }
 
 data PlayView {
@@ -24,6 +26,8 @@ data PlayView {
   solving_ms: Int,
   is_time_complete: Bool,
   hints: Int,
+  usual_ms: Int?,
+  percent_of_usual: Int?,
 }
 
 PlayView is Json { writes_null = true }
@@ -32,8 +36,9 @@ fn show_play(caller: SignedIn<Text>, request: Request, date: time.Date) -> PlayV
   now = Clock.now()
   database.read(request, state => {
     if not state.is_released(date, now) { fail error.not_found() }
-    play = access.solver_for(caller).play(state, date)
-    timed = timing.of(play)
+    solver = access.solver_for(caller)
+    play = solver.play(state, date)
+    (timed, usual_ms) = (timing.of(play), pace.usual_ms(state, solver, date))
     PlayView {
       date,
       finished_at: play.finished_at,
@@ -41,6 +46,8 @@ fn show_play(caller: SignedIn<Text>, request: Request, date: time.Date) -> PlayV
       solving_ms: timed.solving_ms,
       is_time_complete: timed.is_complete,
       hints: timed.hints,
+      usual_ms,
+      percent_of_usual: pace.compare(timed, usual_ms),
     }
   })
 }
@@ -85,5 +92,14 @@ fn show_history(caller: SignedIn<Text>, request: Request, wanted: Wanted) -> His
     var days = replay_calendar(state, access.solver_for(caller), now).1
     if wanted.before is some(before) { days.retain(day => day.date < before) }
     History { days: days.last_items(wanted.limit).reversed() }
+  })
+}
+
+data Pace is Json { weekdays: List<WeekdayPace> }
+
+fn show_pace(caller: SignedIn<Text>, request: Request) -> Pace {
+  database.read(request, state => {
+    solver = access.solver_for(caller)
+    Pace { weekdays: List.filled_by(7, i => pace.on_weekday(state, solver, i + 1)) }
   })
 }
