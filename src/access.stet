@@ -3,6 +3,7 @@ import time
 import server/http
 import server/private_rows { Private, Reader }
 import server/saved_state { Tx }
+import ./difficulty { Difficulty, Tally }
 import ./play { Play }
 import ./state { State, play_key }
 
@@ -42,4 +43,16 @@ pub fn Solver.on_time_dates(self, state: State) -> Set<time.Date> {
   }
 
   dates
+}
+
+// An editor's only way into solvers' plays, from which nothing but totals comes out.
+pub fn difficulty_for(_: http.Staff<Text>, state: State, date: time.Date) -> Difficulty {
+  var tally = Tally(date)
+  for row in state.plays.all_with_key(it => it.date, date) {
+    stored = row.value()
+    solver = Solver { reader: private_rows.read_as(stored.owner) }
+    tally.add(state, solver, solver.open(stored))
+  }
+
+  tally.difficulty()
 }

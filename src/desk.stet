@@ -4,6 +4,8 @@ import json { Json }
 import time
 import server/http { MaybeStaff, Request, Response, Staff }
 import server/verbs { Verbs }
+import ./access
+import ./difficulty { Difficulty }
 import ./puzzle { Puzzle, PuzzleDate, Title }
 import ./state { database }
 
@@ -11,6 +13,11 @@ pub fn add_routes(edit router: http.Router<Text>) {
   router.read("GET /puzzles", list)
   router.write("PUT /puzzles/:date", publish)
   router.write("POST /puzzles/:date/withdraw", withdraw)
+
+  // This reads several plays for each of the puzzle's solvers.
+  router.with(http.Options { cpu: 60s, time_limit: 60s }, group => {
+    group.read("GET /puzzles/:date/difficulty", show_difficulty)
+  })
 }
 
 data PuzzleView is Json {
@@ -70,5 +77,12 @@ fn withdraw(editor: Staff<Text>, request: Request, date: PuzzleDate) -> Response
     entry = Puzzle { ..error.found(state.puzzles.get(date)), is_withdrawn: true }
     state.puzzles.put(date, entry)
     http.json_of(200, view(date, entry))
+  })
+}
+
+fn show_difficulty(editor: Staff<Text>, request: Request, date: PuzzleDate) -> Difficulty {
+  database.read(request, state => {
+    if not state.puzzles.has(date) { fail error.not_found() }
+    access.difficulty_for(editor, state, date)
   })
 }

@@ -17,7 +17,11 @@ import ./state { database, editor_role }
 import ./uploads
 
 // These are the only ways to look inside a stored play.
-claim never uses private_rows.read_as except [access.solver_for, access.writer_for]
+claim never uses private_rows.read_as except [
+  access.solver_for,
+  access.writer_for,
+  access.difficulty_for,
+]
 
 fn add_routes(edit router: http.Router<Text>) {
   accounts.add_routes(edit router)

@@ -6,7 +6,7 @@ import time
 import server/access_test { Customer }
 import server/request_search
 import server/scenarios {
-  Reply, TestClient, anonymous, as_user, day, kill, move_clock, start, wait,
+  Reply, TestClient, anonymous, as_user, becomes_true, day, kill, move_clock, start, wait,
 }
 
 fn with_server(scenario: fn()) {
@@ -316,6 +316,35 @@ test "a usual time comes from the last eight clean solves on the same weekday" w
   })
 }
 
+test "difficulty compares each solver with their own pace" with scenarios {
+  with_server(() => {
+    publish_days(log_in("chief"), 1, 22)
+    move_clock(day * 22)
+    (editor, path) = (log_in("chief"), "/puzzles/2027-03-22/difficulty")
+    expect editor.get(path).json_at("percent_of_usual") == "null"
+
+    solve_mondays(sign_up("expert"), [2, 2, 2, 4])
+    solve_mondays(sign_up("regular"), [10, 9, 50, 15])
+    solve_mondays(sign_up("beginner"), [60, 60, 60, 54])
+    solve_mondays(sign_up("quitter"), [1, 1, 1])
+    _ = upload(log_in("quitter"), solve(22)[..1])
+    _ = upload(sign_up("newcomer"), solve(22, minutes: 300))
+    helped = sign_up("helped")
+    solve_mondays(helped, [30, 30, 30, 2])
+    _ = upload(helped, [event("2027-03-22", "hint", "2027-03-22T08:01:00Z")])
+    expect editor.get(path).body
+      == `{"date":"2027-03-22","started":6,"finished":5,"finished_with_hints":1,`
+        + `"compared":3,"percent_of_usual":150}`
+
+    // A solver who leaves takes their plays with them.
+    expect log_in("beginner").delete("/me").status() == 204
+    expect becomes_true(1m, () => editor.get(path).int_at("percent_of_usual") == 175)
+
+    expect helped.get(path).status() == 403
+    expect editor.get("/puzzles/2027-03-23/difficulty").status() == 404
+  })
+}
+
 test "an old session needs the password to delete the account" with scenarios {
   with_server(() => {
     ann = sign_up("ann")
@@ -333,7 +362,11 @@ fn set_up_customer(name: Str) -> Customer {
   Customer {
     people: [solver],
     staff: [editor],
-    staff_only: ["PUT /puzzles/:date", "POST /puzzles/:date/withdraw"],
+    staff_only: [
+      "PUT /puzzles/:date",
+      "POST /puzzles/:date/withdraw",
+      "GET /puzzles/:date/difficulty",
+    ],
     leavers: [(spare, spare.new_request("POST", "/logout", ""))],
   }
 }

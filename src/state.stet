@@ -14,9 +14,15 @@ pub type PlayKey = (Text, Int, time.Date)
 
 pub fn play_key(solver: Str, date: time.Date) -> PlayKey { (solver, date.weekday(), date) }
 
+pub data PlayIndexes { date: store.Index<time.Date> }
+
+pub PlayIndexes is store.Indexes<PlayKey, Private<Play>> {
+  fn add_keys(edit self, key: PlayKey, _play: Private<Play>) { @date.add(key.2) }
+}
+
 pub type State {
   pub puzzles: store.Table<time.Date, Puzzle> = store.Table(),
-  pub plays: store.Table<PlayKey, Private<Play>, store.OnDisk> = store.Table(),
+  pub plays: store.Table<PlayKey, Private<Play>, store.OnDisk, PlayIndexes> = store.Table(),
 }
 
 pub State is store.Tables

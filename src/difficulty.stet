@@ -1,0 +1,53 @@
+// How hard a puzzle was. Each solver is compared with themselves, so it makes no difference whether
+// a puzzle drew the experts or the beginners.
+import json { Json }
+import time
+import ./access { Solver }
+import ./pace
+import ./play { Play }
+import ./state { State }
+import ./timing
+
+// It names no solver.
+pub data Difficulty {
+  date: time.Date,
+  started: Int,
+  finished: Int,
+  finished_with_hints: Int,
+  compared: Int,           // Those with both a comparable solve and a usual time.
+  percent_of_usual: Int?,  // The median among them.
+}
+
+pub Difficulty is Json { writes_null = true }
+
+pub type Tally {
+  date: time.Date,
+  started: Int = 0,
+  finished: Int = 0,
+  finished_with_hints: Int = 0,
+  percents: List<Int> = [],
+}
+
+pub fn Tally.new(date: time.Date) -> Tally { Tally { date } }
+
+pub fn Tally.add(edit self, state: State, solver: Solver, play: Play) {
+  @started += 1
+  if play.finished_at is none { return }
+  @finished += 1
+  timed = timing.of(play)
+  if timed.hints > 0 { @finished_with_hints += 1 }
+  if pace.compare(timed, pace.usual_ms(state, solver, @date)) is some(percent) {
+    @percents.push(percent)
+  }
+}
+
+pub fn Tally.difficulty(self) -> Difficulty {
+  Difficulty {
+    date: @date,
+    started: @started,
+    finished: @finished,
+    finished_with_hints: @finished_with_hints,
+    compared: @percents.size,
+    percent_of_usual: pace.median(@percents),
+  }
+}
