@@ -1,12 +1,15 @@
-// Signing up, logging in and leaving.
+// Signing up, logging in, leaving, and appointing editors.
+import error
 import server/account
-import server/http { Anyone, NoLimit, Request, Response, SignedIn }
+import server/http { Anyone, NoLimit, Request, Response, SignedIn, Staff }
 import server/members
 import server/verbs { Verbs }
-import ./state { database, State }
+import ./state { chief_role, database, editor_role, solver_role, State }
 
 pub fn add_routes(edit router: http.Router<Text>) {
   router.write("POST /logout", log_out)
+  router.write("PUT /editors/:name", appoint)
+  router.write("DELETE /editors/:name", dismiss)
 
   // These hash a password, so they get a longer time limit.
   router.with(members.slow, group => {
@@ -35,4 +38,21 @@ fn log_out(caller: SignedIn<Text>, request: Request) -> Response {
 fn leave(caller: SignedIn<Text>, request: Request) -> Response {
   password = account.password_if_sent(request)
   members.delete_account(request, caller, password, database, password_grace: 600s)
+}
+
+fn appoint(chief: Staff<Text>, request: Request, name: Str) -> Response {
+  set_role(chief, request, name, editor_role)
+}
+
+fn dismiss(chief: Staff<Text>, request: Request, name: Str) -> Response {
+  set_role(chief, request, name, solver_role)
+}
+
+fn set_role(caller: Staff<Text>, request: Request, name: Str, role: Int) -> Response {
+  if caller.role < chief_role { fail error.forbidden("Only the chief editor can do that.") }
+  database.write(request, caller, (_, tx) => {
+    member = error.found(tx.members.any_by_name(name))
+    members.set_role(edit tx, member.id, role, members.as_staff(caller), database)
+    http.empty(204)
+  })
 }

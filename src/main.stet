@@ -13,7 +13,7 @@ import ./access
 import ./accounts
 import ./desk
 import ./records
-import ./state { database, editor_role }
+import ./state { chief_role, database, editor_role }
 import ./uploads
 
 // These are the only ways to look inside a stored play.
@@ -44,7 +44,7 @@ fn main() {
   // Check the settings first, since opening the data may upgrade it, and that can't be undone.
   http_config.validate(host)
   with saved_state.Store = saved_state_disk.open(database) {
-    members.add_admin_from_env("EDITOR_NAME", "EDITOR_PASSWORD", database, editor_role)
+    members.add_admin_from_env("EDITOR_NAME", "EDITOR_PASSWORD", database, chief_role)
     cores.each(config.core_count(port), _ => {
       http.serve(
         host,

@@ -345,6 +345,20 @@ test "difficulty compares each solver with their own pace" with scenarios {
   })
 }
 
+test "only the chief appoints and dismisses editors" with scenarios {
+  with_server(() => {
+    (chief, ann, _) = (log_in("chief"), sign_up("ann"), sign_up("bo"))
+    expect ann.put("/editors/ann", "").status() == 403
+    expect chief.put("/editors/nobody", "").status() == 404
+    expect chief.put("/editors/ann", "").status() == 204
+    expect ann.put("/puzzles/2027-03-01", titled).status() == 201
+    expect ann.put("/editors/bo", "").status() == 403
+    expect chief.delete("/editors/chief").status() == 403
+    expect chief.delete("/editors/ann").status() == 204
+    expect ann.put("/puzzles/2027-03-02", titled).status() == 403
+  })
+}
+
 test "an old session needs the password to delete the account" with scenarios {
   with_server(() => {
     ann = sign_up("ann")
@@ -366,6 +380,7 @@ fn set_up_customer(name: Str) -> Customer {
       "PUT /puzzles/:date",
       "POST /puzzles/:date/withdraw",
       "GET /puzzles/:date/difficulty",
+      "/editors/*",
     ],
     leavers: [(spare, spare.new_request("POST", "/logout", ""))],
   }

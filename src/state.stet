@@ -6,7 +6,9 @@ import server/store
 import ./play { Play }
 import ./puzzle { Puzzle }
 
+pub const solver_role = 0
 pub const editor_role = 1
+pub const chief_role = 2  // An editor who also appoints the others.
 
 // The solver, the weekday and the date, so that the plays behind a usual time are next to each
 // other.
