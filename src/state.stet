@@ -36,10 +36,11 @@ pub fn State.is_released(self, date: time.Date, now: Moment) -> Bool {
   @puzzles.has(date) and puzzle.release(date) <= now
 }
 
-// Deletes what a removed member has stored. The library calls it as that member.
-pub fn State.remove_member(edit self, edit tx: Tx, _member_id: Str) {
+// Deletes some of a removed member's plays, since years of them may not fit in one change. The
+// library calls it as that member, for as long as it returns true.
+pub fn State.remove_member(edit self, edit tx: Tx, _member_id: Str) -> Bool {
   State { puzzles: _, plays: _ } = self  // A new table won't compile until it's listed here.
-  _ = @plays.remove_range(:under(tx.user_id))
+  not @plays.remove_range(:under(tx.user_id), limit: 100).is_empty()
 }
 
 pub State is saved_state.Stored {

@@ -51,6 +51,11 @@ test "a solver changes only their own plays" {
 test "a removed member's plays are deleted, and nobody else's are" {
   var state = State {}, tx = saved_state.fake_tx("ann", Moment.epoch())
   for solver in ["ann", "bo"] { add_play(edit state, solver, owner: solver) }
-  state.remove_member(edit tx, "ann")
+  for days in 1..250 {
+    date = monday.plus_days(days) else panic("it's in 2027")
+    state.plays.put(play_key("ann", date), Private("ann", Play()))
+  }
+
+  while state.remove_member(edit tx, "ann") {}
   expect state.plays.size() == 1 and state.plays.has(play_key("bo", monday))
 }
