@@ -24,6 +24,15 @@ pub fn Play.is_full(self) -> Bool { @events.size >= max_events }
 // Adds an event that arrived at `now`. Returns false if there's no room for it, but a finish always
 // takes effect, so that the quota can't cost a streak.
 pub fn Play.record(edit self, event: Event, deadline: Moment, now: Moment) -> Bool {
+  // A finish before the deadline counts whenever it arrives, and nothing that follows undoes that.
+  claim if event.kind is :finish and event.at < deadline { result and @is_on_time }
+  claim if old @is_on_time { @is_on_time }
+
+  // Nothing else counts, apart from a finish that itself arrives before the deadline.
+  claim if @is_on_time and not old @is_on_time {
+    event.kind is :finish and (event.at < deadline or now < deadline)
+  }
+
   if event.kind is :finish {
     @finished_at = min(@finished_at else event.at, event.at)
 

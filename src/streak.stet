@@ -1,5 +1,7 @@
 // Streaks and grace days. Neither is stored: both are replayed from the first puzzle on each
 // request, so a late upload or a withdrawal leaves nothing to be put right.
+part streak_rules
+
 import time
 import ./puzzle { Puzzle }
 
@@ -11,6 +13,9 @@ pub type Outcome = solved | missed | pending | excused
 // A solve still counts if its puzzle is withdrawn. Otherwise the withdrawal could take away a grace
 // day that it had earned, and so break the streak on a later day.
 pub fn outcome(date: time.Date, entry: Puzzle, is_on_time: Bool, now: Moment) -> Outcome {
+  claim (result is :solved) == is_on_time
+  claim if entry.is_withdrawn or now < date.start_of_day() + 36h { result is not :missed }
+
   if is_on_time { return :solved }
   if not entry.can_break_streak(date) { return :excused }
   if now < puzzle.deadline(date) { :pending } else { :missed }
@@ -49,8 +54,15 @@ pub data Replay { streak: Streak, spent_grace: List<Bool> }
 
 // The outcomes are in the order of their puzzles' dates.
 pub fn replay(outcomes: [Outcome]) -> Replay {
+  claim agrees_with(result.streak, outcomes)
+  claim result.spent_grace.size == outcomes.size
+  claim every i in 0..outcomes.size { result.spent_grace[i] == is_bridged(outcomes, i) }
+
   var streak = Streak {}, spent_grace = List<Bool>()
-  for next in outcomes {
+  for done, next in outcomes {
+    invariant agrees_with(streak, outcomes[..done]) and spent_grace.size == done
+    invariant every i in 0..done { spent_grace[i] == is_bridged(outcomes, i) }
+
     spent_grace.push(streak.spends_grace(next))
     streak.add(next)
   }
