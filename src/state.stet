@@ -50,7 +50,8 @@ pub State is saved_state.Stored {
     State { puzzles, plays } = after  // A new table won't compile until it's listed here.
 
     by_editor = puzzles.all_changes(before.puzzles, (_, _, _) => tx.role >= editor_role)
-    tx.guard_rule("only an editor changes a puzzle", by_editor)
+    kept_by_editor = tx.keeps_rule("only an editor changes a puzzle", by_editor)
+    proved require kept_by_editor
 
     // Undoing either of these would break the streaks of those who skipped the puzzle.
     stays_excused = puzzles.all_changes(before.puzzles, (_, old_puzzle, new_puzzle) => {
@@ -60,12 +61,15 @@ pub State is saved_state.Stored {
         and (later.is_withdrawn or not earlier.is_withdrawn)
     })
 
-    tx.guard_rule("a puzzle's publication and withdrawal are final", stays_excused)
+    kept_stays_excused =
+      tx.keeps_rule("a puzzle's publication and withdrawal are final", stays_excused)
+    proved require kept_stays_excused
 
     only_own_plays = plays.all_changes(before.plays, ((solver, _, _), _, new_play) => {
       solver == tx.user_id and (new_play is none or new_play?.owner == solver)
     })
 
-    tx.guard_rule("a solver changes only their own plays", only_own_plays)
+    kept_only_own_plays = tx.keeps_rule("a solver changes only their own plays", only_own_plays)
+    proved require kept_only_own_plays
   }
 }

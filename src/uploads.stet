@@ -8,7 +8,7 @@ import server/verbs { Verbs }
 import ./access
 import ./play { Device, Event, Kind }
 import ./puzzle
-import ./state { database, State, play_key }
+import ./state { database, PlayKey, State, play_key }
 
 pub fn add_routes(edit router: http.Router<Text>) {
   router.with(http.Options { max_body: 256 << 10 }, group => group.write("POST /events", upload))
@@ -45,6 +45,11 @@ fn merge(edit state: State, tx: Tx, events: [SentEvent]) -> List<Refusal> {
   }
 
   for date, indexes in indexes_by_date {
+    invariant every key: PlayKey {
+      identical(state.plays.row(key), (old state).plays.row(key))
+        or (key.0 == tx.user_id and state.plays.row(key)?.owner == tx.user_id)
+    }
+
     var merged = solver.play(state, date)
     for index in indexes {
       SentEvent { at, kind, device, .. } = events[index]
