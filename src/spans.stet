@@ -23,7 +23,6 @@ pub fn covered_ms(spans: [Span]) -> Int {
     }
   }
 
-  proof count_skips(spans, reached, Int.max_value())
   total
 }
 

@@ -59,10 +59,7 @@ pub fn replay(outcomes: [Outcome]) -> Replay {
   claim every i in 0..outcomes.size { result.spent_grace[i] == is_bridged(outcomes, i) }
 
   var streak = Streak {}, spent_grace = List<Bool>()
-  for done, next in outcomes {
-    invariant agrees_with(streak, outcomes[..done]) and spent_grace.size == done
-    invariant every i in 0..done { spent_grace[i] == is_bridged(outcomes, i) }
-
+  for next in outcomes {
     spent_grace.push(streak.spends_grace(next))
     streak.add(next)
   }

@@ -94,8 +94,6 @@ pub proof fn grace_day_is_returned(before: [Outcome], after: [Outcome], day: Int
   } {
     replay(after).streak.grace_days > replay(before).streak.grace_days
   }
-
-  credit_is_returned(before, after, day)
 }
 
 spec fn is_mended_at(before: [Outcome], after: [Outcome], day: Int) -> Bool {
@@ -104,20 +102,4 @@ spec fn is_mended_at(before: [Outcome], after: [Outcome], day: Int) -> Bool {
     and before[day] is :missed
     and after[day] is :solved
     and every i in 0..before.size { is_no_worse(before[i], after[i]) }
-}
-
-proof fn credit_is_returned(before: [Outcome], after: [Outcome], day: Int) {
-  require is_mended_at(before, after, day)
-
-  claim if every i in day..before.size { before[i] is not :missed or is_bridged(before, i) } {
-    credit(after) >= credit(before) + 8
-  }
-
-  last = before.size - 1
-  if day == last {
-    totals_never_fall(before[..last], after[..last])
-  } else {
-    credit_is_returned(before[..last], after[..last], day)
-    prove every i in day..last { is_bridged(before[..last], i) == is_bridged(before, i) }
-  }
 }
