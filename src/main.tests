@@ -308,6 +308,7 @@ test "a usual time comes from the last eight clean solves on the same weekday" w
     _ = log_in("chief").post("/puzzles/{date_of(22)}/withdraw", "")
     expect ann.get(last).int_at("usual_ms") == 390_000
 
+    expect sign_up("bo").get("/me/pace").int_at("weekdays.0.timed_solves") == 0
     paces = ann.get("/me/pace")
     expect paces.json_at("weekdays.0")
       == `{"weekday":1,"timed_solves":9,"best_ms":180000,"usual_ms":390000}`
@@ -356,6 +357,69 @@ test "only the chief appoints and dismisses editors" with scenarios {
     expect chief.delete("/editors/chief").status() == 403
     expect chief.delete("/editors/ann").status() == 204
     expect ann.put("/puzzles/2027-03-02", titled).status() == 403
+  })
+}
+
+type DayNumber = Int where 7 <= it <= 12
+type Who = Int where 0 <= it <= 1
+type Step = finish(Who, DayNumber) | finish_late(Who, DayNumber) | withdraw(DayNumber) | pass_a_day
+
+// What `standing` should be at 09:00 on day `today`, when yesterday's puzzle isn't due yet.
+fn model_standing(solved: Set<Int>, withdrawn: Set<Int>, today: Int) -> (Int, Int, Int) {
+  var run = 0, longest = 0, spent = 0
+  for number in 1..=12 {
+    if solved.has(number) {
+      run += 1
+    } else if number < today - 1 and not withdrawn.has(number) {
+      if spent < run / 7 {
+        spent += 1
+      } else {
+        run = 0
+        spent = 0
+      }
+    }
+
+    longest = max(longest, run)
+  }
+
+  (run, longest, run / 7 - spent)
+}
+
+test "two solvers' streaks agree with a plain model" (steps: List<Step>) with scenarios {
+  set_time_limit(120s)
+  with_server(() => {
+    (editor, solvers) = (log_in("chief"), [sign_up("ann"), sign_up("bo")])
+    publish_days(editor, 1, 12)
+    move_clock(day * 8)
+    var today = 9
+    var withdrawn = Set<Int>()
+    var solved = [Set.of([1, 2, 3, 4, 5, 6]), Set.of([1, 2, 3, 4, 5, 6, 7, 8])]
+    for who in 0..2 { upload_solves(solvers[who], solved[who].keys()) }
+
+    for step in steps {
+      match step {
+        :finish(who, number) => {
+          _ = upload(solvers[who], solve(number))
+          if number <= today { solved[who].add(number) }
+        }
+        :finish_late(who, number) => {
+          _ = upload(solvers[who], [event("{date_of(number)}", "finish", "2027-04-01T00:00:00Z")])
+          if today - 1 <= number <= today { solved[who].add(number) }  // The clock must be fast.
+        }
+        :withdraw(number) => {
+          _ = editor.post("/puzzles/{date_of(number)}/withdraw", "")
+          withdrawn.add(number)
+        }
+        :pass_a_day => if today < 15 {  // By then, every puzzle is overdue.
+          move_clock(day)
+          today += 1
+        }
+      }
+
+      for who in 0..2 {
+        expect standing(solvers[who]) == model_standing(solved[who], withdrawn, today)
+      }
+    }
   })
 }
 
