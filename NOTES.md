@@ -15,8 +15,30 @@
 ## Rules that must always hold
 1. A puzzle that I finished on time counts, however late it is uploaded.
 2. A grace day that was spent on such a puzzle comes back, and no upload ever shortens my streak.
-3. A puzzle that the editors withdraw never breaks my streak, or costs me anything that I earned.
+3. A puzzle that the editors withdraw never breaks my streak, or costs me a grace day.
 4. Time that I spend on two devices at once is counted once.
-5. My times are the same whatever order my devices upload in, and however often they repeat it.
+5. My times are the same whatever order my devices upload in, and however often they repeat it,
+   within the quota of events below.
 6. Only I can see or change my play. Editors see totals, and only they change puzzles.
 7. A puzzle's difficulty compares each solver with their own usual time for that weekday.
+
+## Other rules
+- A puzzle is released when its date begins anywhere, at 10:00 UTC on the day before. Until then, or
+  if there's no such puzzle, its events are refused as `unknown_puzzle`, and may be sent again later.
+- A malformed event gets its whole batch refused with 400. Other refusals leave the rest alone.
+- A finish that reaches the server before the deadline is on time, whatever its own timestamp says.
+- A date with no puzzle doesn't break a streak. Nor does a puzzle that was published after its date
+  ended in UTC, though an on-time solve of it counts.
+- A grace day keeps a streak alive but doesn't lengthen it. A break resets the progress toward the
+  next one. A returned grace day goes at once to the next miss that had none.
+- The earliest finish on any device ends the solve. Later time and hints aren't counted.
+- A stretch that's missing its open adds no time, and one that's missing its pause counts only up to
+  its last hint. `is_time_complete` is false until that event arrives. The streak isn't affected.
+- An open and a pause on one device in the same millisecond cancel out.
+- A solve is comparable if its time is complete and above zero, and it had no hints. It may be late.
+- Withdrawn puzzles are left out of best and usual times, but editors still see their difficulty.
+- Difficulty is null until one solver can be compared. With so few, `compared` says how far to trust it.
+- A solver can store 1,000 events for a puzzle. Once they have, the time is marked incomplete, and
+  more are refused as `too_many_events`, apart from a finish, which always takes effect.
+- A device's name has up to 64 bytes, a title 200 characters, and a page 400 entries.
+- A session lasts 30 days. An app that was offline for longer logs in again before it uploads.
