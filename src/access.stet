@@ -5,6 +5,7 @@ import server/private_rows { Private, Reader }
 import server/saved_state { Tx }
 import ./difficulty { Difficulty, Tally }
 import ./play { Play }
+import ./play_rules
 import ./state { State, play_key }
 
 // The right to read one solver's plays.
@@ -32,6 +33,19 @@ pub fn Solver.open(self, stored: Private<Play>) -> Play {
 // The play is empty if the solver hasn't touched that puzzle.
 pub fn Solver.play(self, state: State, date: time.Date) -> Play {
   @open(state.plays.get(play_key(@id(), date)) else return Play())
+}
+
+// For `State.rules`: whether the solver may save this row in place of that one.
+pub fn Solver.may_replace(
+  self,
+  earlier: Private<Play>?,
+  later: Private<Play>,
+  date: time.Date,
+  now: Moment,
+) -> Bool {
+  after = later.read(@reader) else return false
+  stored = earlier else return play_rules.may_follow(Play(), after, date, now)
+  play_rules.may_follow(stored.read(@reader) else return false, after, date, now)
 }
 
 // The dates of the puzzles that the solver finished on time.

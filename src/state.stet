@@ -3,6 +3,7 @@ import time
 import server/private_rows { Private }
 import server/saved_state { Tx }
 import server/store
+import ./access
 import ./play { Play }
 import ./puzzle { Puzzle }
 
@@ -40,6 +41,7 @@ pub fn State.is_released(self, date: time.Date, now: Moment) -> Bool {
 // library calls it as that member, for as long as it returns true.
 pub fn State.remove_member(edit self, edit tx: Tx, _member_id: Str) -> Bool {
   State { puzzles: _, plays: _ } = self  // A new table won't compile until it's listed here.
+  if tx.members.get(tx.user_id) is not none { panic("only a removed member's plays are deleted") }
   not @plays.remove_range(:under(tx.user_id), limit: 100).is_empty()
 }
 
@@ -71,5 +73,18 @@ pub State is saved_state.Stored {
 
     kept_only_own_plays = tx.keeps_rule("a solver changes only their own plays", only_own_plays)
     proved require kept_only_own_plays
+
+    // A play is filed where streaks and usual times look for it. It loses nothing until its solver
+    // has left, and it's on time just if a finish was. These share a walk, which decodes each row.
+    writer = access.writer_for(tx)
+    plays_follow = plays.all_changes(before.plays, ((_, weekday, date), old_play, new_play) => {
+      later = new_play else return tx.members.get(tx.user_id) is none
+      weekday == date.weekday()
+        and puzzles.has(date)
+        and writer.may_replace(old_play, later, date, tx.now)
+    })
+
+    kept_plays_follow = tx.keeps_rule("a play follows from its events", plays_follow)
+    proved require kept_plays_follow
   }
 }

@@ -1,17 +1,25 @@
 // These tests break each rule in `State.rules` on purpose. The routes never do, so nothing else
 // would notice if a rule were weakened or removed.
+import server/members
+import ./play { Event, Kind }
 
 const monday = time.Date { year: 2027, month: 3, day: 1 }
+const due = monday.start_of_day() + 36h
 
-// Returns whether the rules let this member make this edit, when Monday has a withdrawn puzzle.
-fn is_allowed(user_id: Str, role: Int, make_edit: fn(edit State)) -> Bool {
-  var before = State {}
-  before.puzzles.put(monday, Puzzle {
+fn with_withdrawn_monday() -> State {
+  var state = State {}
+  state.puzzles.put(monday, Puzzle {
     title: "Crossword",
     published_at: Moment.epoch(),
     is_withdrawn: true,
   })
 
+  state
+}
+
+// Returns whether the rules let this member make this edit, when Monday has a withdrawn puzzle.
+fn is_allowed(user_id: Str, role: Int, make_edit: fn(edit State)) -> Bool {
+  before = with_withdrawn_monday()
   var after = copy before, tx = saved_state.fake_tx(user_id, Moment.epoch(), role)
   make_edit(edit after)
   saved_state.run_rules(before, after, edit tx)
@@ -46,6 +54,77 @@ test "a solver changes only their own plays" {
   expect is_allowed("ann", 0, state => add_play(edit state, "ann", owner: "ann"))
   expect not is_allowed("ann", 0, state => add_play(edit state, "ann", owner: "bo"))
   expect not is_allowed("ed", editor_role, state => add_play(edit state, "ann", owner: "ann"))
+}
+
+test "a play is filed under its puzzle's weekday" {
+  tuesday = time.Date { ..monday, day: 2 }
+  key: PlayKey = each(("ann", 2, monday), ("ann", 2, tuesday))
+  expect not is_allowed("ann", 0, state => state.plays.put(key, Private("ann", Play())))
+}
+
+fn event(kind: Kind, at: Moment) -> Event { Event { at, kind, device: "phone" } }
+
+// The play that a route would save if it took `deadline` for Monday's, and got these events late.
+fn played(events: [Event], deadline: Moment = due) -> Play {
+  var play = Play()
+  for sent in events { _ = play.record(sent, deadline, now: due + 1000h) }
+  play
+}
+
+// Returns whether the rules let Ann replace her play of Monday's puzzle at `now`.
+fn may_save(earlier: Play?, later: Play, now: Moment = due + 1000h) -> Bool {
+  var before = with_withdrawn_monday(), tx = saved_state.fake_tx("ann", now)
+  if earlier is some(play) {
+    before.plays.put(play_key("ann", monday), Private("ann", play))
+  }
+
+  var after = copy before
+  after.plays.put(play_key("ann", monday), Private("ann", later))
+  saved_state.run_rules(before, after, edit tx)
+  tx.broken_rule is none
+}
+
+test "a play is saved as on time just if its finish was" {
+  earlier = each(none, some(Play()))
+  (timely, late) = ([event(:finish, due - 1ms)], [event(:finish, due)])
+  expect may_save(earlier, played(timely))
+  expect may_save(earlier, played(late))
+  expect not may_save(earlier, played(timely, deadline: due - 1h))
+  expect not may_save(earlier, played(late, deadline: due + 1h))
+
+  // It arrives before the deadline, so its own timestamp doesn't matter.
+  expect may_save(earlier, played(late, deadline: due + 1h), now: due - 1ms)
+  expect not may_save(earlier, played(late), now: due - 1ms)
+}
+
+test "a finish that a full play has no room for is held to the same rule" {
+  hints = List.filled_by(1000, i => event(:hint, due - 1s * i))
+  (timely, late) = (event(:finish, due - 1ms), event(:finish, due))
+  expect may_save(played(hints), played(hints + [timely]))
+  expect not may_save(played(hints), played(hints + [timely], deadline: due - 1h))
+  expect not may_save(played(hints + [late]), played(hints))
+}
+
+test "a play loses neither its events nor its place in a streak" {
+  (open, hint, finish) = (event(:open, due - 3m), event(:hint, due - 2m), event(:finish, due - 1m))
+  solved = played([open, finish])
+  expect may_save(solved, played([open, finish, hint]))
+  expect not may_save(solved, played([finish]))
+  expect not may_save(solved, played([hint, finish]))
+  expect not may_save(solved, played([open, finish], deadline: due - 1h))
+}
+
+test "a play is deleted only once its solver has left" {
+  var before = with_withdrawn_monday(), tx = saved_state.fake_tx("", due)
+  ann = members.add_account(edit tx, "ann", members.no_password(), database).id
+  add_play(edit before, ann, owner: ann)
+  var after = copy before, as_ann = saved_state.fake_tx(ann, due)
+  after.plays.remove(play_key(ann, monday))
+
+  has_left = each(true, false)
+  if not has_left { as_ann.members = tx.members }
+  saved_state.run_rules(before, after, edit as_ann)
+  expect (as_ann.broken_rule is none) == has_left
 }
 
 test "a removed member's plays are deleted, and nobody else's are" {

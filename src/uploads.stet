@@ -6,7 +6,8 @@ import server/private_rows { Private }
 import server/saved_state { Tx }
 import server/verbs { Verbs }
 import ./access
-import ./play { Device, Event, Kind }
+import ./play { Device, Event, Kind, Play }
+import ./play_rules
 import ./puzzle
 import ./state { database, PlayKey, State, play_key }
 
@@ -37,6 +38,8 @@ fn merge(edit state: State, tx: Tx, events: [SentEvent]) -> List<Refusal> {
   solver = access.writer_for(tx)
   var indexes_by_date = Map<time.Date, List<Int>>(), refused = List<Refusal>()
   for index, sent in events {
+    invariant every date, _ in indexes_by_date { state.puzzles.row(date) is not none }
+
     if state.is_released(sent.puzzle, tx.now) {
       indexes_by_date.get_or_insert(sent.puzzle, []).push(index)
     } else {
@@ -47,19 +50,52 @@ fn merge(edit state: State, tx: Tx, events: [SentEvent]) -> List<Refusal> {
   for date, indexes in indexes_by_date {
     invariant every key: PlayKey {
       identical(state.plays.row(key), (old state).plays.row(key))
-        or (key.0 == tx.user_id and state.plays.row(key)?.owner == tx.user_id)
+        or (key == play_key(tx.user_id, key.2)
+          and not _rest.has(key.2)
+          and state.puzzles.row(key.2) is not none
+          and state.plays.row(key) is some(saved)
+          and saved.owner == tx.user_id
+          and solver.may_replace((old state).plays.row(key), saved, key.2, tx.now))
     }
 
     var merged = solver.play(state, date)
-    for index in indexes {
-      SentEvent { at, kind, device, .. } = events[index]
-      if not merged.record(Event { at, kind, device }, puzzle.deadline(date), tx.now) {
-        refused.push(Refusal { index, reason: :too_many_events })
-      }
+    for index in record_each(edit merged, date, events, indexes, tx.now) {
+      refused.push(Refusal { index, reason: :too_many_events })
     }
 
-    state.plays.put(play_key(tx.user_id, date), Private(tx.user_id, merged))
+    spec made = merged
+    row = Private(tx.user_id, merged)
+    prove identical(solver.open(row), made)
+    prove identical(
+      state.plays.row(play_key(tx.user_id, date)),
+      (old state).plays.row(play_key(tx.user_id, date)),
+    )
+    prove solver.may_replace(state.plays.row(play_key(tx.user_id, date)), row, date, tx.now)
+    state.plays.put(play_key(tx.user_id, date), row)
   }
 
   refused.sorted_by(refusal => refusal.index)
+}
+
+// Records the events at these indexes, and returns the indexes of those that it had no room for.
+fn record_each(
+  edit merged: Play,
+  date: time.Date,
+  events: [SentEvent],
+  indexes: [Int],
+  now: Moment,
+) -> List<Int> {
+  claim play_rules.may_follow(old merged, merged, date, now)
+
+  var left_out = List<Int>()
+  for index in indexes {
+    invariant play_rules.may_follow(old merged, merged, date, now)
+
+    SentEvent { at, kind, device, .. } = events[index]
+    if not merged.record(Event { at, kind, device }, puzzle.deadline(date), now) {
+      left_out.push(index)
+    }
+  }
+
+  left_out
 }
