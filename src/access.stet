@@ -25,6 +25,12 @@ pub fn writer_for(tx: Tx) -> Solver {
 
 pub fn Solver.id(self) -> Str { @reader.owner }
 
+// For claims: what's saved of a solver's play. It's empty if they haven't touched that puzzle.
+pub spec fn saved_play(state: State, solver: Str, date: time.Date) -> Play {
+  stored = state.plays.row(play_key(solver, date)) else return Play()
+  stored.read(private_rows.read_as(solver)) else Play()
+}
+
 // The row has to come from under this solver's id.
 pub fn Solver.open(self, stored: Private<Play>) -> Play {
   stored.read(@reader) else panic("a play is stored under its owner's id")
@@ -32,6 +38,8 @@ pub fn Solver.open(self, stored: Private<Play>) -> Play {
 
 // The play is empty if the solver hasn't touched that puzzle.
 pub fn Solver.play(self, state: State, date: time.Date) -> Play {
+  claim identical(result, saved_play(state, @id(), date))
+
   @open(state.plays.get(play_key(@id(), date)) else return Play())
 }
 

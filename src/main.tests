@@ -118,6 +118,25 @@ test "an event for an unknown puzzle is refused, and the rest of its batch is ke
   })
 }
 
+test "a full play refuses other events, but takes a finish" with scenarios {
+  with_server(() => {
+    publish_days(log_in("chief"), 1, 2)
+    ann = sign_up("ann")
+    move_clock(day * 3)
+    hints =
+      List.filled_by(1001, i => event("2027-03-01", "hint", "2027-03-01T08:00:00Z", device: "{i}"))
+    for batch in hints[..1000].chunks(500) { expect upload(ann, batch).int_at("accepted") == 500 }
+
+    unknown = event("2027-02-28", "open", "2027-03-01T08:00:00Z")
+    receipt = upload(ann, [hints[1000], unknown, hints[0], solve(1)[1]] + solve(2))
+    expect receipt.body
+      == `{"accepted":4,"refused":[{"index":0,"reason":"too_many_events"},`
+        + `{"index":1,"reason":"unknown_puzzle"}]}`
+    expect standing(ann) == (2, 2, 0)
+    expect ann.get("/me/puzzles/2027-03-01").json_at("is_time_complete") == "false"
+  })
+}
+
 test "a malformed or oversized batch is refused whole" with scenarios {
   with_server(() => {
     ann = sign_up("ann")

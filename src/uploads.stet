@@ -1,4 +1,6 @@
 // The route that apps post their events to.
+part upload_rules
+
 import json { Json }
 import time
 import server/http { Request, Response, SignedIn }
@@ -35,18 +37,17 @@ fn upload(caller: SignedIn<Text>, request: Request, batch: Batch) -> Response {
 
 // Events are refused one by one, so that a bad one can't hold up a finish in the same batch.
 fn merge(edit state: State, tx: Tx, events: [SentEvent]) -> List<Refusal> {
+  // Each event takes effect on the solver's saved play, unless the receipt refuses it.
+  claim every i in 0..events.size { is_answered(state, tx, events, i, result) }
+
+  // Nothing is refused without cause, and a finish of a released puzzle never is.
+  claim every refusal in result { is_deserved(state, tx, events, refusal) }
+
+  // A play gains nothing but what was sent for its own puzzle.
+  claim gains_only(old state, state, tx.user_id, events)
+
+  var (indexes_by_date, refused) = sort_out(state, tx, events)
   solver = access.writer_for(tx)
-  var indexes_by_date = Map<time.Date, List<Int>>(), refused = List<Refusal>()
-  for index, sent in events {
-    invariant every date, _ in indexes_by_date { state.puzzles.row(date) is not none }
-
-    if state.is_released(sent.puzzle, tx.now) {
-      indexes_by_date.get_or_insert(sent.puzzle, []).push(index)
-    } else {
-      refused.push(Refusal { index, reason: :unknown_puzzle })
-    }
-  }
-
   for date, indexes in indexes_by_date {
     invariant every key: PlayKey {
       identical(state.plays.row(key), (old state).plays.row(key))
@@ -58,44 +59,95 @@ fn merge(edit state: State, tx: Tx, events: [SentEvent]) -> List<Refusal> {
           and solver.may_replace((old state).plays.row(key), saved, key.2, tx.now))
     }
 
-    var merged = solver.play(state, date)
-    for index in record_each(edit merged, date, events, indexes, tx.now) {
-      refused.push(Refusal { index, reason: :too_many_events })
+    invariant every i in 0..events.size {
+      _rest.has(events[i].puzzle) or is_answered(state, tx, events, i, refused)
     }
 
-    spec made = merged
-    row = Private(tx.user_id, merged)
-    prove identical(solver.open(row), made)
-    prove identical(
-      state.plays.row(play_key(tx.user_id, date)),
-      (old state).plays.row(play_key(tx.user_id, date)),
-    )
-    prove solver.may_replace(state.plays.row(play_key(tx.user_id, date)), row, date, tx.now)
-    state.plays.put(play_key(tx.user_id, date), row)
+    invariant every refusal in refused {
+      is_deserved(state, tx, events, refusal) and not _rest.has(events[refusal.index].puzzle)
+    }
+
+    invariant gains_only(old state, state, tx.user_id, events)
+
+    save_events(edit state, tx, date, events, indexes, edit refused)
   }
 
   refused.sorted_by(refusal => refusal.index)
 }
 
-// Records the events at these indexes, and returns the indexes of those that it had no room for.
-fn record_each(
-  edit merged: Play,
-  date: time.Date,
+// The indexes of each released puzzle's events, and a refusal for each of the others.
+fn sort_out(
+  state: State,
+  tx: Tx,
   events: [SentEvent],
-  indexes: [Int],
-  now: Moment,
-) -> List<Int> {
-  claim play_rules.may_follow(old merged, merged, date, now)
+) -> (Map<time.Date, List<Int>>, List<Refusal>) {
+  claim is_sorted_out(state, tx.now, events, events.size, result.0, result.1)
 
-  var left_out = List<Int>()
-  for index in indexes {
-    invariant play_rules.may_follow(old merged, merged, date, now)
+  var indexes_by_date = Map<time.Date, List<Int>>(), refused = List<Refusal>()
+  for index, sent in events {
+    invariant is_sorted_out(state, tx.now, events, index, indexes_by_date, refused)
 
-    SentEvent { at, kind, device, .. } = events[index]
-    if not merged.record(Event { at, kind, device }, puzzle.deadline(date), now) {
-      left_out.push(index)
+    if state.is_released(sent.puzzle, tx.now) {
+      indexes_by_date.get_or_insert(sent.puzzle, []).push(index)
+    } else {
+      refused.push(Refusal { index, reason: :unknown_puzzle })
     }
   }
 
-  left_out
+  (indexes_by_date, refused)
+}
+
+// Adds the events at these indexes to the solver's saved play of one puzzle.
+fn save_events(
+  edit state: State,
+  tx: Tx,
+  date: time.Date,
+  events: [SentEvent],
+  indexes: [Int],
+  edit refused: List<Refusal>,
+) {
+  require every i in indexes { 0 <= i < events.size and events[i].puzzle == date }
+
+  spec key = play_key(tx.user_id, date)
+  spec earlier = access.saved_play(old state, tx.user_id, date)
+  claim identical(state.puzzles, old state.puzzles)
+  claim state.plays.differs_only_at(old state.plays, key)
+  claim state.plays.row(key) is some(saved)
+    and saved.owner == tx.user_id
+    and access.writer_for(tx).may_replace((old state).plays.row(key), saved, date, tx.now)
+  claim every i in indexes {
+    is_taken(access.saved_play(state, tx.user_id, date), events, i, tx.now, refused)
+  }
+
+  claim adds_only(earlier, access.saved_play(state, tx.user_id, date), events, date)
+  claim every refusal in old refused { refused.has(refusal) }
+  claim every refusal in refused {
+    (old refused).has(refusal)
+      or (indexes.has(refusal.index)
+        and is_over_quota(access.saved_play(state, tx.user_id, date), events, refusal))
+  }
+
+  solver = access.writer_for(tx)
+  var merged = solver.play(state, date)
+  for done, index in indexes {
+    invariant play_rules.may_follow(earlier, merged, date, tx.now)
+    invariant adds_only(earlier, merged, events, date)
+    invariant every j in 0..done { is_taken(merged, events, indexes[j], tx.now, refused) }
+    invariant every refusal in old refused { refused.has(refusal) }
+    invariant every refusal in refused {
+      (old refused).has(refusal)
+        or (indexes.has(refusal.index) and is_over_quota(merged, events, refusal))
+    }
+
+    SentEvent { at, kind, device, .. } = events[index]
+    if not merged.record(Event { at, kind, device }, puzzle.deadline(date), tx.now) {
+      refused.push(Refusal { index, reason: :too_many_events })
+    }
+  }
+
+  spec made = merged
+  row = Private(tx.user_id, merged)
+  prove identical(solver.open(row), made)
+  state.plays.put(play_key(tx.user_id, date), row)
+  prove identical(access.saved_play(state, tx.user_id, date), made)
 }
