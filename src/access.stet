@@ -6,7 +6,7 @@ import server/saved_state { Tx }
 import ./difficulty { Difficulty, Tally }
 import ./play { Play }
 import ./play_rules
-import ./state { State, play_key }
+import ./state { State, date_in, play_key }
 
 // The right to read one solver's plays.
 pub check Solver { reader: Reader }
@@ -58,9 +58,19 @@ pub fn Solver.may_replace(
 
 // The dates of the puzzles that the solver finished on time.
 pub fn Solver.on_time_dates(self, state: State) -> Set<time.Date> {
+  claim every date: time.Date {
+    result.has(date) == saved_play(state, @id(), date).is_on_time
+  }
+
   var dates = Set<time.Date>()
   for row in state.plays.all().under(@id()) {
-    (_, _, date) = row.key()
+    invariant every day: time.Date {
+      dates.has(day)
+        == (saved_play(state, @id(), day).is_on_time
+          and _rest.rows_left().get(play_key(@id(), day)) is none)
+    }
+
+    date = date_in(row.key())
     if @open(row.value()).is_on_time { dates.add(date) }
   }
 

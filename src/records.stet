@@ -4,12 +4,11 @@ import json { Json }
 import time
 import server/http { Request, SignedIn }
 import server/verbs { Verbs }
-import ./access { Solver }
+import ./access
+import ./calendar { Day }
 import ./desk { PageSize }
 import ./pace { WeekdayPace }
-import ./puzzle
-import ./state { database, State }
-import ./streak { Outcome }
+import ./state { database }
 import ./timing
 
 pub fn add_routes(edit router: http.Router<Text>) {
@@ -52,27 +51,12 @@ fn show_play(caller: SignedIn<Text>, request: Request, date: time.Date) -> PlayV
   })
 }
 
-data Day is Json { date: time.Date, outcome: Outcome, spent_grace_day: Bool }
-
-// The solver's streak, and each released puzzle's part in it, oldest first.
-fn replay_calendar(state: State, solver: Solver, now: Moment) -> (streak.Streak, List<Day>) {
-  on_time = solver.on_time_dates(state)
-  released = state.puzzles.all().through(puzzle.latest_released(now)).to_list()
-  outcomes = released.map(((date, entry)) => streak.outcome(date, entry, on_time.has(date), now))
-  replay = streak.replay(outcomes)
-  days = List.filled_by(released.size, i => {
-    Day { date: released[i].0, outcome: outcomes[i], spent_grace_day: replay.spent_grace[i] }
-  })
-
-  (replay.streak, days)
-}
-
 data StreakView is Json { current: Int, longest: Int, grace_days: Int, solves_until_grace_day: Int }
 
 fn show_streak(caller: SignedIn<Text>, request: Request) -> StreakView {
   now = Clock.now()
   database.read(request, state => {
-    (found, _) = replay_calendar(state, access.solver_for(caller), now)
+    found = calendar.of(state, access.solver_for(caller), now).streak
     StreakView {
       current: found.current,
       longest: found.longest,
@@ -89,7 +73,7 @@ data History is Json { days: List<Day> }
 fn show_history(caller: SignedIn<Text>, request: Request, wanted: Wanted) -> History {
   now = Clock.now()
   database.read(request, state => {
-    var days = replay_calendar(state, access.solver_for(caller), now).1
+    var days = calendar.of(state, access.solver_for(caller), now).days
     if wanted.before is some(before) { days.retain(day => day.date < before) }
     History { days: days.last_items(wanted.limit).reversed() }
   })

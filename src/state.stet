@@ -17,6 +17,12 @@ pub type PlayKey = (Text, Int, time.Date)
 
 pub fn play_key(solver: Str, date: time.Date) -> PlayKey { (solver, date.weekday(), date) }
 
+pub fn date_in(key: PlayKey) -> time.Date {
+  (_, weekday, date) = key
+  if weekday != date.weekday() { panic("a play is filed under its puzzle's weekday") }
+  date
+}
+
 pub data PlayIndexes { date: store.Index<time.Date> }
 
 pub PlayIndexes is store.Indexes<PlayKey, Private<Play>> {
@@ -34,7 +40,14 @@ pub const database = saved_state.Database<State>.new()
 
 // Whether this date has a puzzle that solvers can see by `now`.
 pub fn State.is_released(self, date: time.Date, now: Moment) -> Bool {
+  claim result == @lists(date, now)
+
   @puzzles.has(date) and puzzle.release(date) <= now
+}
+
+// The same for claims, with the time of release worked out apart from the code.
+pub spec fn State.lists(self, date: time.Date, now: Moment) -> Bool {
+  @puzzles.row(date) is not none and date.start_of_day() - 14h <= now
 }
 
 // Deletes some of a removed member's plays, since years of them may not fit in one change. The

@@ -16,7 +16,7 @@ spec fn credit(days: [Outcome]) -> Int {
   }
 }
 
-spec fn is_bridged(days: [Outcome], i: Int) -> Bool {
+pub spec fn is_bridged(days: [Outcome], i: Int) -> Bool {
   0 <= i < days.size and days[i] is :missed and credit(days[..i]) >= 7
 }
 
@@ -36,7 +36,7 @@ spec fn best_length(days: [Outcome]) -> Int {
   if days.size == 0 { 0 } else { max(best_length(days[..days.size - 1]), length(days)) }
 }
 
-spec fn agrees_with(streak: Streak, days: [Outcome]) -> Bool {
+pub spec fn agrees_with(streak: Streak, days: [Outcome]) -> Bool {
   streak.current == length(days)
     and streak.longest == best_length(days)
     and streak.grace_days == credit(days) / 7

@@ -1,10 +1,6 @@
 // What an upload promises, in the numbers of NOTES.md and not those of the code.
 part of uploads
 
-spec fn is_open(state: State, date: time.Date, now: Moment) -> Bool {
-  state.puzzles.row(date) is not none and date.start_of_day() - 14h <= now
-}
-
 spec fn event_of(sent: SentEvent) -> Event {
   Event { at: sent.at, kind: sent.kind, device: sent.device }
 }
@@ -39,7 +35,7 @@ spec fn is_answered(
   refused: [Refusal],
 ) -> Bool {
   sent = events.get(index) else return false
-  if is_open(state, sent.puzzle, tx.now) {
+  if state.lists(sent.puzzle, tx.now) {
     is_taken(access.saved_play(state, tx.user_id, sent.puzzle), events, index, tx.now, refused)
   } else {
     refused.has(Refusal { index, reason: :unknown_puzzle })
@@ -71,7 +67,7 @@ spec fn is_over_quota(play: Play, events: [SentEvent], refusal: Refusal) -> Bool
 
 spec fn is_deserved(state: State, tx: Tx, events: [SentEvent], refusal: Refusal) -> Bool {
   sent = events.get(refusal.index) else return false
-  if not is_open(state, sent.puzzle, tx.now) { return refusal.reason is :unknown_puzzle }
+  if not state.lists(sent.puzzle, tx.now) { return refusal.reason is :unknown_puzzle }
   is_over_quota(access.saved_play(state, tx.user_id, sent.puzzle), events, refusal)
 }
 
@@ -86,16 +82,15 @@ spec fn is_sorted_out(
 ) -> Bool {
   0 <= count <= events.size
     and every date, indexes in indexes_by_date {
-      is_open(state, date, now)
-        and every i in indexes { 0 <= i < count and events[i].puzzle == date }
+      state.lists(date, now) and every i in indexes { 0 <= i < count and events[i].puzzle == date }
     }
     and every refusal in refused {
       refusal.reason is :unknown_puzzle
         and 0 <= refusal.index < count
-        and not is_open(state, events[refusal.index].puzzle, now)
+        and not state.lists(events[refusal.index].puzzle, now)
     }
     and every i in 0..count {
-      if is_open(state, events[i].puzzle, now) {
+      if state.lists(events[i].puzzle, now) {
         indexes_by_date.get(events[i].puzzle) is some(indexes) and indexes.has(i)
       } else {
         refused.has(Refusal { index: i, reason: :unknown_puzzle })

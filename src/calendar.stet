@@ -1,0 +1,35 @@
+// One solver's way through the calendar, from the saved puzzles and plays.
+part calendar_rules
+
+import json { Json }
+import time
+import ./access { Solver }
+import ./puzzle
+import ./state { State }
+import ./streak { Outcome, Streak }
+
+pub data Day { date: time.Date, outcome: Outcome, spent_grace_day: Bool }
+pub Day is Json
+
+// The solver's streak, and each released puzzle's part in it, oldest first.
+pub data Calendar { streak: Streak, days: List<Day> }
+
+pub fn of(state: State, solver: Solver, now: Moment) -> Calendar {
+  claim result.days.map(day => day.date) == released_dates(state, now)
+  claim result.days.map(day => day.outcome) == due_outcomes(state, solver.id(), now)
+  claim is_replay_of(result, due_outcomes(state, solver.id(), now))
+
+  on_time = solver.on_time_dates(state)
+  var released = state.puzzles.all().to_list()
+  released.retain(((date, _)) => puzzle.release(date) <= now)
+  prove released.map(((date, _)) => date) == released_dates(state, now)
+  outcomes = released.map(((date, entry)) => streak.outcome(date, entry, on_time.has(date), now))
+  replay = streak.replay(outcomes)
+  days = List.filled_by(released.size, i => {
+    Day { date: released[i].0, outcome: outcomes[i], spent_grace_day: replay.spent_grace[i] }
+  })
+
+  prove every i in 0..released.size { days[i].date == released[i].0 }
+  prove outcomes == due_outcomes(state, solver.id(), now)
+  Calendar { streak: replay.streak, days }
+}
