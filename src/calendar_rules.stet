@@ -3,9 +3,7 @@ part of calendar
 
 // The date of each released puzzle, in order.
 spec fn released_dates(state: State, now: Moment) -> [time.Date] {
-  state.puzzles.entries()
-    .filter(((date, _)) => date.start_of_day() - 14h <= now)
-    .map(((date, _)) => date)
+  state.puzzles.entries().map(((date, _)) => date).filter(date => date.start_of_day() - 14h <= now)
 }
 
 spec fn due_outcome(state: State, solver: Str, date: time.Date, now: Moment) -> Outcome {
@@ -15,7 +13,7 @@ spec fn due_outcome(state: State, solver: Str, date: time.Date, now: Moment) -> 
   if now < date.start_of_day() + 36h { :pending } else { :missed }
 }
 
-spec fn due_outcomes(state: State, solver: Str, now: Moment) -> [Outcome] {
+pub spec fn due_outcomes(state: State, solver: Str, now: Moment) -> [Outcome] {
   released_dates(state, now).map(date => due_outcome(state, solver, date, now))
 }
 
@@ -25,4 +23,25 @@ spec fn is_replay_of(found: Calendar, outcomes: [Outcome]) -> Bool {
     and every i in 0..outcomes.size {
       found.days[i].spent_grace_day == streak.is_bridged(outcomes, i)
     }
+}
+
+// If the puzzles have the same dates and no day has got worse, then nor has the streak.
+pub proof fn better_state_never_hurts(before: State, after: State, solver: Str, now: Moment) {
+  require before.puzzles.entries().map(((date, _)) => date)
+    == after.puzzles.entries().map(((date, _)) => date)
+  require every date: time.Date {
+    streak.is_no_worse(
+      due_outcome(before, solver, date, now),
+      due_outcome(after, solver, date, now),
+    )
+  }
+
+  claim released_dates(before, now) == released_dates(after, now)
+  claim streak.has_no_worse_day(due_outcomes(before, solver, now), due_outcomes(after, solver, now))
+  claim streak.has_no_worse_totals(
+    due_outcomes(before, solver, now),
+    due_outcomes(after, solver, now),
+  )
+
+  streak.totals_never_fall(due_outcomes(before, solver, now), due_outcomes(after, solver, now))
 }

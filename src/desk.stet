@@ -7,7 +7,7 @@ import server/verbs { Verbs }
 import ./access
 import ./difficulty { Difficulty }
 import ./puzzle { Puzzle, PuzzleDate, Title }
-import ./state { database }
+import ./state { database, State }
 
 pub fn add_routes(edit router: http.Router<Text>) {
   router.read("GET /puzzles", list)
@@ -74,10 +74,14 @@ fn publish(editor: Staff<Text>, request: Request, date: PuzzleDate, new: NewPuzz
 
 fn withdraw(editor: Staff<Text>, request: Request, date: PuzzleDate) -> Response {
   database.write(request, editor, (state, _) => {
-    entry = Puzzle { ..error.found(state.puzzles.get(date)), is_withdrawn: true }
-    state.puzzles.put(date, entry)
-    http.json_of(200, view(date, entry))
+    http.json_of(200, view(date, mark_withdrawn(edit state, date)))
   })
+}
+
+pub fn mark_withdrawn(edit state: State, date: time.Date) -> Puzzle {
+  entry = Puzzle { ..error.found(state.puzzles.get(date)), is_withdrawn: true }
+  state.puzzles.put(date, entry)
+  entry
 }
 
 fn show_difficulty(editor: Staff<Text>, request: Request, date: PuzzleDate) -> Difficulty {

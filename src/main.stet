@@ -12,6 +12,7 @@ import server/saved_state_disk
 import ./access
 import ./accounts
 import ./desk
+import ./promises
 import ./records
 import ./state { chief_role, database, editor_role }
 import ./uploads

@@ -43,8 +43,18 @@ pub spec fn agrees_with(streak: Streak, days: [Outcome]) -> Bool {
     and streak.solves_toward_grace == credit(days) % 7
 }
 
-spec fn is_no_worse(before: Outcome, after: Outcome) -> Bool {
+pub spec fn is_no_worse(before: Outcome, after: Outcome) -> Bool {
   after is :solved or before is :missed or (before is not :solved and after is not :missed)
+}
+
+pub spec fn has_no_worse_day(before: [Outcome], after: [Outcome]) -> Bool {
+  before.size == after.size and every i in 0..before.size { is_no_worse(before[i], after[i]) }
+}
+
+pub spec fn has_no_worse_totals(before: [Outcome], after: [Outcome]) -> Bool {
+  credit(after) >= credit(before)
+    and length(after) >= length(before)
+    and best_length(after) >= best_length(before)
 }
 
 // An on-time finish or a withdrawal leaves its own day no worse for anyone.
@@ -72,11 +82,10 @@ pub proof fn better_days_never_hurt(before: [Outcome], after: [Outcome]) {
   totals_never_fall(before, after)
 }
 
-proof fn totals_never_fall(before: [Outcome], after: [Outcome]) {
-  require before.size == after.size, every i in 0..before.size { is_no_worse(before[i], after[i]) }
+pub proof fn totals_never_fall(before: [Outcome], after: [Outcome]) {
+  require has_no_worse_day(before, after)
 
-  claim credit(after) >= credit(before) and length(after) >= length(before)
-  claim best_length(after) >= best_length(before)
+  claim has_no_worse_totals(before, after)
 
   if before.size > 0 {
     totals_never_fall(before[..before.size - 1], after[..after.size - 1])
@@ -93,6 +102,14 @@ pub proof fn grace_day_is_returned(before: [Outcome], after: [Outcome], day: Int
     before[i] is not :missed or replay(before).spent_grace[i]
   } {
     replay(after).streak.grace_days > replay(before).streak.grace_days
+  }
+}
+
+// The same, without calling `replay`, for proofs that only know what it claims.
+pub proof fn credit_is_returned(before: [Outcome], after: [Outcome], day: Int) {
+  claim if is_mended_at(before, after, day)
+      and every i in day..before.size { before[i] is not :missed or is_bridged(before, i) } {
+    credit(after) >= credit(before) + 7
   }
 }
 

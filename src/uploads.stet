@@ -18,14 +18,14 @@ pub fn add_routes(edit router: http.Router<Text>) {
 }
 
 // An offset can push a time out of the years 0 to 9999, and it then couldn't be written back.
-type EventTime = Moment where time.min_millis <= it.ms() <= time.max_millis
+pub type EventTime = Moment where time.min_millis <= it.ms() <= time.max_millis
 
-data SentEvent { puzzle: time.Date, device: Device, kind: Kind, at: EventTime }
+pub data SentEvent { puzzle: time.Date, device: Device, kind: Kind, at: EventTime }
 type SentEvents = List<SentEvent> where it.size <= 500, "can have at most 500 events"
 data Batch is Json { events: SentEvents }
 
-type Reason = unknown_puzzle | too_many_events
-data Refusal { index: Int, reason: Reason }
+pub type Reason = unknown_puzzle | too_many_events
+pub data Refusal { index: Int, reason: Reason }
 data Receipt is Json { accepted: Int, refused: List<Refusal> }
 
 fn upload(caller: SignedIn<Text>, request: Request, batch: Batch) -> Response {
@@ -36,7 +36,7 @@ fn upload(caller: SignedIn<Text>, request: Request, batch: Batch) -> Response {
 }
 
 // Events are refused one by one, so that a bad one can't hold up a finish in the same batch.
-fn merge(edit state: State, tx: Tx, events: [SentEvent]) -> List<Refusal> {
+pub fn merge(edit state: State, tx: Tx, events: [SentEvent]) -> List<Refusal> {
   // Each event takes effect on the solver's saved play, unless the receipt refuses it.
   claim every i in 0..events.size { is_answered(state, tx, events, i, result) }
 
@@ -45,6 +45,14 @@ fn merge(edit state: State, tx: Tx, events: [SentEvent]) -> List<Refusal> {
 
   // A play gains nothing but what was sent for its own puzzle.
   claim gains_only(old state, state, tx.user_id, events)
+
+  // What was on time stays so, for everyone.
+  claim identical(state.puzzles, old state.puzzles)
+  claim every solver: Text, date: time.Date {
+    if access.saved_play(old state, solver, date).is_on_time {
+      access.saved_play(state, solver, date).is_on_time
+    }
+  }
 
   var (indexes_by_date, refused) = sort_out(state, tx, events)
   solver = access.writer_for(tx)
