@@ -8,6 +8,7 @@ import server/request_search
 import server/scenarios {
   Reply, TestClient, anonymous, as_user, becomes_true, day, kill, move_clock, start, wait,
 }
+import ./model { Action, Model }
 
 fn with_server(scenario: fn()) {
   scenarios.run(main, settings: ["EDITOR_NAME=chief", "EDITOR_PASSWORD=chief password"], scenario)
@@ -437,6 +438,85 @@ test "two solvers' streaks agree with a plain model" (steps: List<Step>) with sc
 
       for who in 0..2 {
         expect standing(solvers[who]) == model_standing(solved[who], withdrawn, today)
+      }
+    }
+  })
+}
+
+// The server and the model, which are told the same things.
+type Pair { editor: TestClient, solvers: List<TestClient>, model: Model = Model {} }
+
+fn Pair.new(names: [Str]) -> Pair {
+  Pair { editor: log_in("chief"), solvers: names.map(name => sign_up(name)) }
+}
+
+fn Pair.publish(edit self, number: Int) {
+  expect @editor.put("/puzzles/{date_of(number)}", titled).status() < 300
+  @model.publish(date_of(number), Clock.now().ms())
+}
+
+fn Pair.withdraw(edit self, number: Int) {
+  _ = @editor.post("/puzzles/{date_of(number)}/withdraw", "")
+  @model.withdraw(date_of(number))
+}
+
+// Uploads one batch. Each action comes with the number of its puzzle's day.
+fn Pair.send(edit self, who: Int, batch: [(Int, Action)]) {
+  var events = List<Text>(), accepted = 0
+  for (number, action) in batch {
+    date = date_of(number)
+    events.push(event("{date}", action.kind.name, "{Moment.from_ms(action.at)}", action.device))
+    if @model.receive(who, date, action, Clock.now().ms()) { accepted += 1 }
+  }
+
+  expect upload(@solvers[who], events).int_at("accepted") == accepted
+}
+
+// A finish at this many milliseconds after the day's deadline.
+fn finish_after_due(number: Int, ms: Int) -> (Int, Action) {
+  (
+    number,
+    Action { device: "phone", kind: :finish, at: (date_of(number).start_of_day() + 36h).ms() + ms },
+  )
+}
+
+type Slot = Int where 8 <= it <= 13
+type Hours = Int where 1 <= it <= 30
+type DeskStep = publish(Slot) | withdraw(Slot) | finish(Who, Slot, Bool) | pass(Hours)
+type DeskSteps = List<DeskStep> where it.size <= 20
+
+// It's 09:30 on day 9 at first, and a week of solves has earned Ann a grace day. A later day may
+// have no puzzle, or one that's published early or late. No step falls on the hour, as a limit
+// does.
+test "streaks and histories agree with the model, however puzzles are published" (
+  planned: List<Slot>,
+  steps: DeskSteps,
+) with scenarios {
+  set_time_limit(120s)
+  with_server(() => {
+    var pair = Pair(["ann", "bo"])
+    for number in 1..=7 { pair.publish(number) }
+    for number in Set.of(planned) { pair.publish(number) }
+    move_clock(day * 8 + 30m)
+    for who in 0..2 {
+      pair.send(who, List.filled_by(7 - who, i => finish_after_due(7 - i, -1)))
+    }
+
+    for step in steps {
+      match step {
+        :publish(number) => pair.publish(number)
+        :withdraw(number) => pair.withdraw(number)
+        :finish(who, number, is_late) =>
+          pair.send(who, [finish_after_due(number, if is_late { 0 } else { -1 })])
+        :pass(hours) => move_clock(1h * hours)
+      }
+
+      for who, solver in pair.solvers {
+        (streak, days) = pair.model.streak(who, Clock.now().ms())
+        expect solver.get("/me/streak").body == json.encode(streak)
+        expect solver.get("/me/history").json_at("days") == json.encode(days)
+        expect solver.get("/me/history?before={date_of(10)}&limit=3").json_at("days")
+          == json.encode(days.filter(it => it.date < date_of(10)).first_items(3))
       }
     }
   })

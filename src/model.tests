@@ -1,0 +1,81 @@
+// A plain model of the service, written from NOTES.md alone. It keeps all that it was sent, works
+// each answer out afresh, and shares no code with the server. Times are milliseconds since 1970.
+import json { Json }
+import time
+import ./play { Kind }
+
+const hour = 3_600_000
+
+pub data Published { at: Int, is_withdrawn: Bool = false }
+pub data Action { device: Text, kind: Kind, at: Int }
+pub data Received { solver: Int, date: time.Date, action: Action, arrived: Int }
+pub data Model { puzzles: Map<time.Date, Published> = Map(), received: List<Received> = [] }
+
+fn midnight(date: time.Date) -> Int { date.start_of_day().ms() }
+
+pub fn Model.publish(edit self, date: time.Date, now: Int) {
+  if not @puzzles.has(date) { @puzzles[date] = Published { at: now } }
+}
+
+pub fn Model.withdraw(edit self, date: time.Date) {
+  if edit @puzzles.get(date) is some(entry) { entry.is_withdrawn = true }
+}
+
+fn Model.is_released(self, date: time.Date, now: Int) -> Bool {
+  @puzzles.has(date) and now >= midnight(date) - 14 * hour
+}
+
+// Returns whether it's accepted. The quota is left out, since no drawn test comes near it.
+pub fn Model.receive(edit self, solver: Int, date: time.Date, action: Action, now: Int) -> Bool {
+  if not @is_released(date, now) { return false }
+  @received.push(Received { solver, date, action, arrived: now })
+  true
+}
+
+pub fn Model.is_on_time(self, solver: Int, date: time.Date) -> Bool {
+  @received.any(it => {
+    it.solver == solver
+      and it.date == date
+      and it.action.kind is :finish
+      and min(it.action.at, it.arrived) < midnight(date) + 36 * hour
+  })
+}
+
+pub data Day is Json { date: time.Date, outcome: Text, spent_grace_day: Bool }
+pub data Streak is Json { current: Int, longest: Int, grace_days: Int, solves_until_grace_day: Int }
+
+// The streak, and the history with the newest day first.
+pub fn Model.streak(self, solver: Int, now: Int) -> (Streak, List<Day>) {
+  var run = 0, longest = 0, spent = 0, days = List<Day>()
+  for date in @puzzles.keys().sorted() {
+    if not @is_released(date, now) { continue }
+    var day = Day { date, outcome: "missed", spent_grace_day: false }
+    if @is_on_time(solver, date) {
+      day.outcome = "solved"
+      run += 1
+    } else if @puzzles[date].is_withdrawn or @puzzles[date].at >= midnight(date) + 24 * hour {
+      day.outcome = "excused"
+    } else if now < midnight(date) + 36 * hour {
+      day.outcome = "pending"
+    } else if spent < run / 7 {
+      day.spent_grace_day = true
+      spent += 1
+    } else {
+      run = 0
+      spent = 0
+    }
+
+    longest = max(longest, run)
+    days.insert(0, day)
+  }
+
+  (
+    Streak {
+      current: run,
+      longest,
+      grace_days: run / 7 - spent,
+      solves_until_grace_day: 7 - run % 7,
+    },
+    days,
+  )
+}
