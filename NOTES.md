@@ -34,7 +34,9 @@
 - The earliest finish on any device ends the solve. Later time and hints aren't counted.
 - A stretch that's missing its open adds no time, and one that's missing its pause counts only up to
   its last hint. `is_time_complete` is false until that event arrives. The streak isn't affected.
-- An open and a pause on one device in the same millisecond cancel out.
+- A pause or a hint after the earliest finish isn't taken as a sign of a missing open.
+- An open and a pause on one device in the same millisecond cancel out, though a stretch that's
+  missing its pause counts up to them. Otherwise an open comes first among one millisecond's events.
 - A solve is comparable if its time is complete and above zero, and it had no hints. It may be late.
 - Withdrawn puzzles are left out of best and usual times, but editors still see their difficulty.
 - Difficulty is null until one solver can be compared. With so few, `compared` says how far to trust it.

@@ -1,6 +1,7 @@
 // These tests run the real server on a simulated network, disk and clock. It starts on Monday
 // 2027-03-01, just after 09:00 UTC.
 import json
+import random
 import tasks
 import time
 import server/access_test { Customer }
@@ -9,6 +10,7 @@ import server/scenarios {
   Reply, TestClient, anonymous, as_user, becomes_true, day, kill, move_clock, start, wait,
 }
 import ./model { Action, Model }
+import ./play { Kind }
 
 fn with_server(scenario: fn()) {
   scenarios.run(main, settings: ["EDITOR_NAME=chief", "EDITOR_PASSWORD=chief password"], scenario)
@@ -518,6 +520,46 @@ test "streaks and histories agree with the model, however puzzles are published"
         expect solver.get("/me/history?before={date_of(10)}&limit=3").json_at("days")
           == json.encode(days.filter(it => it.date < date_of(10)).first_items(3))
       }
+    }
+  })
+}
+
+type Tick = Int where -6 <= it <= 3
+type Drawn { is_tuesday: Bool, is_phone: Bool, kind: Kind, ms_after_due: Tick }
+type BatchSize = Int where 1 <= it <= 6
+
+// Ann uploads all at once. Bo sends the same events twice over, shuffled and in small batches.
+// Monday's puzzle is overdue by then, and Tuesday's isn't.
+test "the order and repeats of uploads change neither a time nor whether it's on time" (
+  drawn: List<Drawn>,
+  batch_size: BatchSize,
+  seed: u64,
+) with scenarios {
+  set_time_limit(120s)
+  with_server(() => {
+    var pair = Pair(["ann", "bo"])
+    for number in 1..=2 { pair.publish(number) }
+    move_clock(day * 2)
+    actions = drawn.first_items(16).map(it => {
+      (number, finish) = finish_after_due(if it.is_tuesday { 2 } else { 1 }, it.ms_after_due)
+      (
+        number,
+        Action { ..finish, kind: it.kind, device: if it.is_phone { "phone" } else { "tablet" } },
+      )
+    })
+
+    pair.send(0, actions)
+    var again = actions + actions, rng = random.new(seed)
+    rng.shuffle(edit again)
+    for batch in again.chunks(batch_size) { pair.send(1, batch) }
+
+    for date in [date_of(1), date_of(2)] {
+      reply = pair.solvers[0].get("/me/puzzles/{date}")
+      expect pair.solvers[1].get("/me/puzzles/{date}").body == reply.body
+      timed = model.timed(pair.model.actions(0, date))
+      expect reply.json_at("is_on_time") == "{pair.model.is_on_time(0, date)}"
+      expect reply.json_at("is_time_complete") == "{timed.is_complete}"
+      expect reply.int_at("solving_ms") == timed.solving_ms and reply.int_at("hints") == timed.hints
     }
   })
 }

@@ -79,3 +79,66 @@ pub fn Model.streak(self, solver: Int, now: Int) -> (Streak, List<Day>) {
     days,
   )
 }
+
+pub fn Model.actions(self, solver: Int, date: time.Date) -> List<Action> {
+  Set.of(@received.filter(it => it.solver == solver and it.date == date).map(it => it.action))
+    .keys()
+}
+
+pub data Timed { finished_at: Int?, solving_ms: Int, hints: Int, is_complete: Bool }
+
+// Cuts time at every event, and asks of each piece whether some device was in use.
+pub fn timed(sent: [Action]) -> Timed {
+  actions = Set.of(sent).keys()
+  finished_at = actions.filter(it => it.kind is :finish).map(it => it.at).min()
+  end = finished_at else Int.max_value()
+  cuts = Set.of(actions.map(it => it.at)).keys().sorted().filter(at => at <= end)
+  devices =
+    Set.of(actions.map(it => it.device)).keys().map(name => actions.filter(it => it.device == name))
+
+  var solving_ms = 0
+  for i in 1..max(cuts.size, 1) {
+    if devices.any(own => is_open_after(own, cuts[i - 1]) and is_heard_from(own, cuts[i - 1])) {
+      solving_ms += cuts[i] - cuts[i - 1]
+    }
+  }
+
+  lacks_pause = devices.any(
+    own => cuts.any(at => at < end and is_open_after(own, at) and not is_heard_from(own, at))
+  )
+  lacks_open = devices.any(
+    own => own.any(
+      it => it.at <= end and not has(own, :open, it.at) and not is_open_after(own, it.at - 1)
+    )
+  )
+  Timed {
+    finished_at,
+    solving_ms,
+    hints: actions.count(it => it.kind is :hint and it.at <= end),
+    is_complete: finished_at is not none and not lacks_pause and not lacks_open,
+  }
+}
+
+// The functions below take one device's actions.
+fn has(own: [Action], kind: Kind, at: Int) -> Bool {
+  own.any(it => it.kind == kind and it.at == at)
+}
+
+fn opens(own: [Action], at: Int) -> Bool { has(own, :open, at) and not has(own, :pause, at) }
+
+fn closes(own: [Action], at: Int) -> Bool {
+  (has(own, :pause, at) or has(own, :finish, at)) and not has(own, :open, at)
+}
+
+fn is_open_after(own: [Action], at: Int) -> Bool {
+  own.any(start => {
+    start.at <= at
+      and opens(own, start.at)
+      and not own.any(it => start.at < it.at <= at and closes(own, it.at))
+  })
+}
+
+// Whether what it does next shows that it was in use until then, as a fresh open doesn't.
+fn is_heard_from(own: [Action], after: Int) -> Bool {
+  own.filter(it => it.at > after).map(it => it.at).min() is some(next) and not opens(own, next)
+}

@@ -1,4 +1,5 @@
 import random
+import ./model { Action }
 import ./play { Kind }
 
 // Each event is a device, a kind and a minute.
@@ -88,4 +89,70 @@ test "the time is the minutes in which any device was in use" (
   }
 
   expect timed(events) == exactly(used)
+}
+
+fn agrees_with_model(actions: [Action]) -> Bool {
+  var play = Play()
+  for action in actions {
+    event = Event { at: Moment.from_ms(action.at), kind: action.kind, device: action.device }
+    _ = play.record(event, deadline: Moment.epoch(), now: Moment.epoch())
+  }
+
+  model.Timed { finished_at, solving_ms, hints, is_complete } = model.timed(actions)
+  play.finished_at?.ms() == finished_at and of(play) == Timing { solving_ms, hints, is_complete }
+}
+
+type Gadget = phone | tablet | laptop
+type Stretch { gadget: Gadget, start: Minute, hint: Minute?, length: Minute, is_finish: Bool }
+
+// Events that are drawn one by one seldom make a complete time, so these start from whole
+// stretches.
+test "a time agrees with the model, whichever events are lost" (
+  stretches: List<Stretch>,
+  lost: List<Minute>,
+) {
+  var actions = List<Action>(), free_at = [-5; 3]
+  for stretch in stretches.first_items(6) {
+    (device, start) = (stretch.gadget.name, free_at[Int(stretch.gadget)] + stretch.start)
+    end = start + stretch.length
+    actions.push(Action { device, kind: :open, at: start })
+    if stretch.hint is some(after) {
+      actions.push(Action { device, kind: :hint, at: min(start + after, end) })
+    }
+
+    actions.push(Action { device, kind: if stretch.is_finish { :finish } else { :pause }, at: end })
+    free_at[Int(stretch.gadget)] = end
+  }
+
+  expect agrees_with_model(actions)
+  for index in lost {
+    if index < actions.size { actions.remove(index) }
+    expect agrees_with_model(actions)
+  }
+}
+
+test "a time agrees with the model on any events" (drawn: List<(Gadget, Kind, Minute)>) {
+  expect agrees_with_model(drawn.map(((gadget, kind, at)) => Action {
+    device: gadget.name,
+    kind,
+    at,
+  }))
+}
+
+// This is where the ties are. Another device finishes before, among or after these events.
+test "a time agrees with the model on all that one device can do in three milliseconds" {
+  finished_at = each(0, 1, 3)
+  for chosen in 0..4096 {
+    var actions: List<Action> = [
+      Action { device: "tablet", kind: :open, at: finished_at },
+      Action { device: "tablet", kind: :finish, at: finished_at },
+    ]
+    for bit in 0..12 {
+      if ((chosen >> bit) & 1) == 1 {
+        actions.push(Action { device: "phone", kind: Kind.all[bit % 4], at: bit / 4 })
+      }
+    }
+
+    expect agrees_with_model(actions)
+  }
 }
