@@ -31,7 +31,7 @@ spec fn is_covered(spans: [Span], ms: Int) -> Bool {
 }
 
 // Counts the covered milliseconds before `limit`, one at a time.
-spec fn count_before(spans: [Span], limit: Int) -> Int {
+pub spec fn count_before(spans: [Span], limit: Int) -> Int {
   decreases max(limit - Int.min_value(), 0)
 
   if limit <= Int.min_value() { return 0 }
@@ -54,4 +54,14 @@ proof fn count_adds(spans: [Span], start: Int, end: Int) {
   decreases end - start
 
   if start < end { count_adds(spans, start, end - 1) }
+}
+
+pub proof fn count_is_bounded(spans: [Span], first: Int, last: Int, limit: Int) {
+  claim if every span in spans { first <= span.start and span.end <= last } {
+    count_before(spans, limit) <= max(min(last, limit) - first, 0)
+  }
+
+  decreases max(limit - Int.min_value(), 0)
+
+  if limit > Int.min_value() { count_is_bounded(spans, first, last, limit - 1) }
 }

@@ -1,4 +1,6 @@
 // Works out a solving time from a play's events.
+part timing_rules
+
 import ./play { Event, Play }
 import ./spans { Span }
 
@@ -10,16 +12,48 @@ pub data Timing {
 
 // Nothing after the first finish counts.
 pub fn of(play: Play) -> Timing {
-  end = play.finished_at?.ms() else Int.max_value()
-  ordered = play.events.sorted_by(event => (event.device[..], event.at))
-  var active = List<Span>(), is_complete = play.finished_at is not none and not play.is_full()
+  // However many devices were in use, the time is no more than passed between the first event and
+  // the finish.
+  claim every first: Int {
+    if play.finished_at is some(end) and every event in play.events { first <= event.at.ms() } {
+      result.solving_ms <= max(end.ms() - first, 0)
+    }
+  }
+
+  of_ordered(in_order(play.events), play.finished_at, play.is_full())
+}
+
+// Different events never tie, so the order in which they were stored leaves no trace.
+fn in_order(events: [Event]) -> List<Event> {
+  events.sorted_by(event => (event.device[..], event.at, Int(event.kind)))
+}
+
+fn of_ordered(ordered: [Event], finished_at: Moment?, is_full: Bool) -> Timing {
+  claim every first: Int {
+    if finished_at is some(end) and every event in ordered { first <= event.at.ms() } {
+      result.solving_ms <= max(end.ms() - first, 0)
+    }
+  }
+
+  end = finished_at?.ms() else Int.max_value()
+  var active = List<Span>(), is_complete = finished_at is not none and not is_full
   for events in ordered.chunks_by(event => event.device[..]) {
+    invariant every span in active { lies_within(span, ordered, end) }
+
     stretches = device_stretches(events, end)
     active.extend(stretches.spans)
     if stretches.has_gap { is_complete = false }
   }
 
-  hints = play.events.count(event => event.kind is :hint and event.at.ms() <= end)
+  prove every first: Int {
+    if every event in ordered { first <= event.at.ms() } {
+      spans.count_before(active, Int.max_value()) <= max(end - first, 0)
+    }
+  } by {
+    spans.count_is_bounded(active, first, end, Int.max_value())
+  }
+
+  hints = ordered.count(event => event.kind is :hint and event.at.ms() <= end)
   Timing { solving_ms: spans.covered_ms(active), hints, is_complete }
 }
 
@@ -41,8 +75,15 @@ data Stretches { spans: List<Span> = [], has_gap: Bool = false }
 // When one device was in use before `end`, given its events in order. A stretch that's missing its
 // open or its pause isn't guessed at, since a phone that died at breakfast wasn't in use all day.
 fn device_stretches(events: [Event], end: Int) -> Stretches {
+  claim every span in result.spans { lies_within(span, events, end) }
+
   var found = Stretches {}, running_since: Int? = none
   for instant in events.chunks_by(event => event.at.ms()) {
+    invariant every span in found.spans { lies_within(span, events, end) }
+    invariant if running_since is some(since) {
+      any event in events { event.at.ms() == since }
+    }
+
     (at, action) = (instant[0].at.ms(), action_of(instant))
     match (running_since, action) {
       (some(_), :start) => found.has_gap = true
