@@ -31,6 +31,17 @@ pub type Tally {
 pub fn Tally.new(date: time.Date) -> Tally { Tally { date } }
 
 pub fn Tally.add(edit self, state: State, solver: Solver, play: Play) {
+  // The solver adds one figure at most, which compares this play with their own usual time.
+  spec usual = pace.own_usual_ms(state, solver.id(), old @date)
+  claim @date == old @date
+    and (old @percents).is_prefix_of(@percents)
+    and @percents.size <= old @percents.size + 1
+  claim if play.finished_at is none {
+    @percents == old @percents
+  } else {
+    pace.is_comparison(@percents.get(old @percents.size), timing.of(play), usual)
+  }
+
   @started += 1
   if play.finished_at is none { return }
   @finished += 1
@@ -42,6 +53,8 @@ pub fn Tally.add(edit self, state: State, solver: Solver, play: Play) {
 }
 
 pub fn Tally.difficulty(self) -> Difficulty {
+  claim result.compared == @percents.size and pace.is_median(result.percent_of_usual, @percents)
+
   Difficulty {
     date: @date,
     started: @started,
