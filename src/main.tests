@@ -564,6 +564,61 @@ test "the order and repeats of uploads change neither a time nor whether it's on
   })
 }
 
+type Attempt = clean | skipped | hinted | unfinished | open_lost | instant | finished_late
+type Cell = Int where 0 <= it <= 23
+
+// Twelve weeks of Mondays and Tuesdays, so that eight solves aren't always all of them.
+fn day_in(cell: Int) -> Int { 1 + 7 * (cell / 2) + cell % 2 }
+
+fn attempt(how: Attempt, number: Int, ms: Int) -> List<(Int, Action)> {
+  start = (date_of(number).start_of_day() + if how is :finished_late { day * 2 } else { 8h }).ms()
+  events: List<(Kind, Int)> = match how {
+    :clean | :finished_late => [(:open, 0), (:finish, ms)]
+    :skipped => []
+    :hinted => [(:open, 0), (:hint, 1), (:finish, ms)]
+    :unfinished => [(:open, 0), (:pause, ms)]
+    :open_lost => [(:open, 0), (:pause, ms), (:finish, 2 * ms)]
+    :instant => [(:open, 0), (:finish, 0)]
+  }
+
+  events.map(((kind, after)) => (number, Action { device: "phone", kind, at: start + after }))
+}
+
+// Each solver has a speed of their own, and solves every puzzle cleanly but for those in `odd`.
+test "usual times and difficulty agree with the model" (
+  odd: List<(Who, Cell, Attempt)>,
+  withdrawn: List<Cell>,
+  seed: u64,
+) with scenarios {
+  set_time_limit(120s)
+  with_server(() => {
+    move_clock(day * 90)
+    var pair = Pair(["ann", "bo", "cy"]), rng = random.new(seed)
+    for cell in 0..24 { pair.publish(day_in(cell)) }
+    for cell in withdrawn.first_items(4) { pair.withdraw(day_in(cell)) }
+    for who, slowest in [9, 1000, 600_000] {
+      var batch = List<(Int, Action)>()
+      for cell in 0..24 {
+        how = odd.first_where(it => it.0 == who and it.1 == cell)?.2 else Attempt.clean
+        batch.extend(attempt(how, day_in(cell), 1 + rng.below(slowest)))
+      }
+
+      pair.send(who, batch)
+      expect pair.solvers[who].get("/me/pace").json_at("weekdays")
+        == json.encode(List.filled_by(7, i => pair.model.pace(who, i + 1)))
+    }
+
+    for cell in 0..24 {
+      date = date_of(day_in(cell))
+      expect pair.editor.get("/puzzles/{date}/difficulty").body
+        == json.encode(pair.model.difficulty(date))
+      own = pair.solvers[0].get("/me/puzzles/{date}")
+      expect own.json_at("usual_ms").to_int() == pair.model.usual_ms(0, date)
+      expect own.json_at("percent_of_usual").to_int() == pair.model.percent_of_usual(0, date)
+    }
+  })
+}
+
 test "an old session needs the password to delete the account" with scenarios {
   with_server(() => {
     ann = sign_up("ann")

@@ -142,3 +142,67 @@ fn is_open_after(own: [Action], at: Int) -> Bool {
 fn is_heard_from(own: [Action], after: Int) -> Bool {
   own.filter(it => it.at > after).map(it => it.at).min() is some(next) and not opens(own, next)
 }
+
+fn median(values: [Int]) -> Int? {
+  var left = values.sorted()
+  while left.size > 2 { left = copy left[1..left.size - 1] }
+  if left.is_empty() { none } else { left.sum() / left.size }
+}
+
+fn Model.comparable_ms(self, solver: Int, date: time.Date) -> Int? {
+  Timed { solving_ms, hints, is_complete, .. } = timed(@actions(solver, date))
+  if is_complete and hints == 0 and solving_ms > 0 { solving_ms } else { none }
+}
+
+// Oldest first.
+fn Model.times(self, solver: Int, is_wanted: fn(time.Date) -> Bool) -> List<Int> {
+  dates =
+    @puzzles.keys().sorted().filter(date => is_wanted(date) and not @puzzles[date].is_withdrawn)
+  dates.filter_map(date => @comparable_ms(solver, date))
+}
+
+fn usual(times: [Int]) -> Int? {
+  if times.size >= 3 { median(times.last_items(8)) } else { none }
+}
+
+pub fn Model.usual_ms(self, solver: Int, date: time.Date) -> Int? {
+  usual(@times(solver, other => other < date and (date.day_number() - other.day_number()) % 7 == 0))
+}
+
+pub fn Model.percent_of_usual(self, solver: Int, date: time.Date) -> Int? {
+  (ms, usual_ms) = (try @comparable_ms(solver, date), try @usual_ms(solver, date))
+  (1000 * ms / usual_ms + 5) / 10
+}
+
+pub data Pace { weekday: Int, timed_solves: Int, best_ms: Int?, usual_ms: Int? }
+pub Pace is Json { writes_null = true }
+
+pub fn Model.pace(self, solver: Int, weekday: Int) -> Pace {
+  times = @times(solver, date => date.weekday() == weekday)
+  Pace { weekday, timed_solves: times.size, best_ms: times.min(), usual_ms: usual(times) }
+}
+
+pub data Difficulty {
+  date: time.Date,
+  started: Int,
+  finished: Int,
+  finished_with_hints: Int,
+  compared: Int,
+  percent_of_usual: Int?,
+}
+
+pub Difficulty is Json { writes_null = true }
+
+pub fn Model.difficulty(self, date: time.Date) -> Difficulty {
+  solvers = Set.of(@received.filter(it => it.date == date).map(it => it.solver)).keys()
+  finishes = solvers.map(who => timed(@actions(who, date))).filter(it => it.finished_at is not none)
+  percents = solvers.filter_map(who => @percent_of_usual(who, date))
+  Difficulty {
+    date,
+    started: solvers.size,
+    finished: finishes.size,
+    finished_with_hints: finishes.count(it => it.hints > 0),
+    compared: percents.size,
+    percent_of_usual: median(percents),
+  }
+}
