@@ -6,7 +6,7 @@ import server/saved_state { Tx }
 import ./difficulty { Difficulty, Tally }
 import ./play { Play }
 import ./play_rules
-import ./state { State, date_in, play_key }
+import ./state { PlayKey, State, date_in, play_key }
 
 // The right to read one solver's plays.
 pub check Solver { reader: Reader }
@@ -29,6 +29,12 @@ pub fn Solver.id(self) -> Str { @reader.owner }
 pub spec fn saved_play(state: State, solver: Str, date: time.Date) -> Play {
   stored = state.plays.row(play_key(solver, date)) else return Play()
   stored.read(private_rows.read_as(solver)) else Play()
+}
+
+pub spec fn differ_only_in_others(one: State, other: State, solver: Str) -> Bool {
+  identical(one.puzzles, other.puzzles) and every key: PlayKey {
+    key.0 != solver or identical(one.plays.row(key), other.plays.row(key))
+  }
 }
 
 // The row has to come from under this solver's id.

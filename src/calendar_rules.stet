@@ -45,3 +45,10 @@ pub proof fn better_state_never_hurts(before: State, after: State, solver: Str, 
 
   streak.totals_never_fall(due_outcomes(before, solver, now), due_outcomes(after, solver, now))
 }
+
+pub proof fn outcomes_ignore_others(one: State, other: State, solver: Str, now: Moment) {
+  require access.differ_only_in_others(one, other, solver)
+
+  claim released_dates(one, now) == released_dates(other, now)
+  claim due_outcomes(one, solver, now) == due_outcomes(other, solver, now)
+}

@@ -114,9 +114,7 @@ pub WeekdayPace is Json { writes_null = true }
 
 // Monday is 1.
 pub fn on_weekday(state: State, solver: Solver, weekday: Int) -> WeekdayPace {
-  spec own = own_times(state, solver.id(), weekday, none)
-  claim result.weekday == weekday and result.timed_solves == own.size
-  claim result.best_ms == own.min() and result.usual_ms == usual_from(own)
+  claim is_own_pace(result, state, solver.id(), weekday)
 
   times = weekday_times(state, solver, weekday, before: none, limit: Int.max_value())
   WeekdayPace { weekday, timed_solves: times.size, best_ms: times.min(), usual_ms: usual_of(times) }

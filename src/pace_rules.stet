@@ -6,6 +6,14 @@ pub spec fn own_usual_ms(state: State, solver: Str, date: time.Date) -> Int? {
   usual_from(own_times(state, solver, date.weekday(), date))
 }
 
+pub spec fn is_own_pace(found: WeekdayPace, state: State, solver: Str, weekday: Int) -> Bool {
+  times = own_times(state, solver, weekday, none)
+  found.weekday == weekday
+    and found.timed_solves == times.size
+    and found.best_ms == times.min()
+    and found.usual_ms == usual_from(times)
+}
+
 // The median of the last eight, if there are three.
 spec fn usual_from(newest_first: [Int]) -> Int? {
   if newest_first.size < 3 { none } else { median(newest_first[..min(8, newest_first.size)]) }
@@ -76,4 +84,26 @@ pub spec fn is_comparison(found: Int?, timed: Timing, usual: Int?) -> Bool {
   if not is_comparable(timed) { return found is none }
   found is some(percent)
     and -usual_ms <= 2 * (percent * usual_ms - 100 * timed.solving_ms) <= usual_ms
+}
+
+pub proof fn times_ignore_others(
+  one: State,
+  other: State,
+  solver: Str,
+  weekday: Int,
+  before: time.Date?,
+) {
+  require access.differ_only_in_others(one, other, solver)
+
+  claim own_times(one, solver, weekday, before) == own_times(other, solver, weekday, before)
+
+  prove every date: time.Date {
+    identical(access.saved_play(one, solver, date), access.saved_play(other, solver, date))
+  }
+
+  prove every date: time.Date {
+    is_clean(one, solver, weekday, before, date) == is_clean(other, solver, weekday, before, date)
+  }
+
+  prove clean_dates(one, solver, weekday, before) == clean_dates(other, solver, weekday, before)
 }

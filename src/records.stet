@@ -1,14 +1,19 @@
-// The routes that show solvers their own records.
+// The routes that show solvers their own records. Each handler only passes its inputs to a view,
+// which privacy.stet proves to be blind to other solvers, so put any new logic in the view.
+part privacy
+
 import error
 import json { Json }
 import time
 import server/http { Request, SignedIn }
+import server/private_rows { Private }
 import server/verbs { Verbs }
-import ./access
+import ./access { Solver }
 import ./calendar { Day }
 import ./desk { PageSize }
 import ./pace { WeekdayPace }
-import ./state { database }
+import ./play { Play }
+import ./state { database, PlayKey, State }
 import ./timing
 
 pub fn add_routes(edit router: http.Router<Text>) {
@@ -33,57 +38,81 @@ PlayView is Json { writes_null = true }
 
 fn show_play(caller: SignedIn<Text>, request: Request, date: time.Date) -> PlayView {
   now = Clock.now()
-  database.read(request, state => {
-    if not state.is_released(date, now) { fail error.not_found() }
-    solver = access.solver_for(caller)
-    play = solver.play(state, date)
-    (timed, usual_ms) = (timing.of(play), pace.usual_ms(state, solver, date))
-    PlayView {
-      date,
-      finished_at: play.finished_at,
-      is_on_time: play.is_on_time,
-      solving_ms: timed.solving_ms,
-      is_time_complete: timed.is_complete,
-      hints: timed.hints,
-      usual_ms,
-      percent_of_usual: pace.compare(timed, usual_ms),
-    }
-  })
+  error.found(
+    database.read(request, state => play_view(state, access.solver_for(caller), date, now))
+  )
+}
+
+fn play_view(state: State, solver: Solver, date: time.Date, now: Moment) -> PlayView? {
+  if not state.is_released(date, now) { return none }
+  play = solver.play(state, date)
+  (timed, usual_ms) = (timing.of(play), pace.usual_ms(state, solver, date))
+  PlayView {
+    date,
+    finished_at: play.finished_at,
+    is_on_time: play.is_on_time,
+    solving_ms: timed.solving_ms,
+    is_time_complete: timed.is_complete,
+    hints: timed.hints,
+    usual_ms,
+    percent_of_usual: pace.compare(timed, usual_ms),
+  }
 }
 
 data StreakView is Json { current: Int, longest: Int, grace_days: Int, solves_until_grace_day: Int }
 
 fn show_streak(caller: SignedIn<Text>, request: Request) -> StreakView {
   now = Clock.now()
-  database.read(request, state => {
-    found = calendar.of(state, access.solver_for(caller), now).streak
-    StreakView {
-      current: found.current,
-      longest: found.longest,
-      grace_days: found.grace_days,
-      solves_until_grace_day: found.solves_until_grace(),
-    }
-  })
+  database.read(request, state => streak_view(state, access.solver_for(caller), now))
 }
 
-data Wanted is http.Query { before: time.Date? = none, limit: PageSize = 50 }
+fn streak_view(state: State, solver: Solver, now: Moment) -> StreakView {
+  found = calendar.of(state, solver, now).streak
+  StreakView {
+    current: found.current,
+    longest: found.longest,
+    grace_days: found.grace_days,
+    solves_until_grace_day: found.solves_until_grace(),
+  }
+}
+
+pub data Wanted is http.Query { before: time.Date? = none, limit: PageSize = 50 }
 data History is Json { days: List<Day> }
 
 // Newest first. It shows a solver just where a streak broke, and where each grace day went.
 fn show_history(caller: SignedIn<Text>, request: Request, wanted: Wanted) -> History {
   now = Clock.now()
-  database.read(request, state => {
-    var days = calendar.of(state, access.solver_for(caller), now).days
-    if wanted.before is some(before) { days.retain(day => day.date < before) }
-    History { days: days.last_items(wanted.limit).reversed() }
-  })
+  database.read(request, state => history_view(state, access.solver_for(caller), wanted, now))
+}
+
+fn history_view(state: State, solver: Solver, wanted: Wanted, now: Moment) -> History {
+  page_of(calendar.of(state, solver, now).days, wanted)
+}
+
+fn page_of(take days: List<Day>, wanted: Wanted) -> History {
+  if wanted.before is some(before) { days.retain(day => day.date < before) }
+  History { days: days.last_items(wanted.limit).reversed() }
 }
 
 data Pace is Json { weekdays: List<WeekdayPace> }
 
 fn show_pace(caller: SignedIn<Text>, request: Request) -> Pace {
-  database.read(request, state => {
-    solver = access.solver_for(caller)
-    Pace { weekdays: List.filled_by(7, i => pace.on_weekday(state, solver, i + 1)) }
-  })
+  database.read(request, state => pace_view(state, access.solver_for(caller)))
+}
+
+fn pace_view(state: State, solver: Solver) -> Pace {
+  claim result.weekdays.size == 7
+  claim every i in 0..7 {
+    pace.is_own_pace(result.weekdays[i], state, solver.id(), i + 1)
+  }
+
+  var weekdays = List<WeekdayPace>()
+  for i in 0..7 {
+    invariant weekdays.size == i
+      and every j in 0..i { pace.is_own_pace(weekdays[j], state, solver.id(), j + 1) }
+
+    weekdays.push(pace.on_weekday(state, solver, i + 1))
+  }
+
+  Pace { weekdays }
 }
