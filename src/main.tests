@@ -9,6 +9,7 @@ import server/request_search
 import server/scenarios {
   Reply, TestClient, anonymous, as_user, becomes_true, day, kill, move_clock, start, wait,
 }
+import server/two_worlds
 import ./model { Action, Model }
 import ./play { Kind }
 
@@ -625,6 +626,64 @@ test "an old session needs the password to delete the account" with scenarios {
     wait(day)
     expect ann.delete("/me").status() == 403
     expect ann.call("DELETE", "/me", `{"password":"ann password"}`).status() == 204
+  })
+}
+
+// Four Mondays, of which Ann and Bo have solved three, and so have a usual time.
+fn set_up_mondays() -> (TestClient, TestClient, TestClient) {
+  move_clock(day * 21)
+  (editor, ann, bo) = (log_in("chief"), sign_up("ann"), sign_up("bo"))
+  for number in [1, 8, 15, 22] { publish_days(editor, number, number) }
+  for solver in [ann, bo] { solve_mondays(solver, [4, 5, 6]) }
+  (editor, ann, bo)
+}
+
+const monday_paths: List<Text> = [
+  "/me/puzzles/2027-03-01",
+  "/me/puzzles/2027-03-22",
+  "/puzzles/2027-03-01/difficulty",
+  "/puzzles/2027-03-22/difficulty",
+]
+
+// This covers every route, including the two whose replies the access test can't judge.
+test "nothing that Bo is sent depends on Ann's play" with scenarios {
+  set_time_limit(120s)
+  two_worlds.run(with_server, worlds => {
+    (_, ann, bo) = set_up_mondays()
+    hint = event("2027-03-01", "hint", "2027-03-01T08:01:00Z")
+    _ = worlds.secretly(
+      owner: ann,
+      outsiders: [bo, anonymous()],
+      () => upload(ann, solve(22, minutes: 1) + [hint]),
+    )
+    _ = upload(bo, solve(22, minutes: 1)[..1] + [hint])
+    worlds.also_get(monday_paths)
+  })
+}
+
+test "an editor can't tell who solved a puzzle, when, or on what" with scenarios {
+  set_time_limit(120s)
+  two_worlds.run(with_server, worlds => {
+    (editor, ann, bo) = set_up_mondays()
+    by_bo = solve(22).map(sent => sent.replace("phone", "tablet").replace("T08", "T07"))
+    _ = worlds.secretly_either(
+      owner: ann,
+      outsiders: [editor],
+      () => upload(ann, solve(22)),
+      () => upload(bo, by_bo),
+    )
+    worlds.also_get(monday_paths)
+  })
+}
+
+test "someone who takes a leaver's name doesn't get their play" with scenarios {
+  with_server(() => {
+    publish_days(log_in("chief"), 1, 1)
+    leaver = sign_up("ann")
+    upload_solves(leaver, [1])
+    expect leaver.delete("/me").status() == 204
+    expect upload(leaver, solve(1)).status() == 401
+    expect standing(sign_up("ann")) == (0, 0, 0)
   })
 }
 
