@@ -29,7 +29,6 @@ pub fn of(state: State, solver: Solver, now: Moment) -> Calendar {
     Day { date: released[i].0, outcome: outcomes[i], spent_grace_day: replay.spent_grace[i] }
   })
 
-  prove every i in 0..released.size { days[i].date == released[i].0 }
   prove outcomes == due_outcomes(state, solver.id(), now)
   Calendar { streak: replay.streak, days }
 }

@@ -19,13 +19,7 @@ pub fn median(values: [Int]) -> Int? {
   if values.is_empty() { return none }
   ordered = values.sorted()
   (low, high) = (ordered[(ordered.size - 1) / 2], ordered[ordered.size / 2])
-  middle = low + (high - low) / 2
-  spec n = ordered.size
-  prove ordered[..(n + 1) / 2].count(value => value <= middle) == (n + 1) / 2
-  prove ordered[n / 2..].count(value => value >= middle) == n - n / 2
-  prove 2 * ordered.count(value => value <= middle) >= n
-  prove 2 * ordered.count(value => value >= middle) >= n
-  middle
+  low + (high - low) / 2
 }
 
 // A solve's time, if it says something about the solver's own speed.

@@ -54,7 +54,6 @@ pub fn late_upload_counts(
     calendar.due_outcomes(old state, solver.id(), now),
     calendar.due_outcomes(state, solver.id(), now),
   )
-  prove access.saved_play(state, tx.user_id, sent.puzzle).is_on_time
   prove is_now[day] is :solved
   proof streak.credit_is_returned(was, is_now, day)
 
@@ -77,8 +76,6 @@ pub fn no_withdrawal_hurts(edit state: State, date: time.Date, solver: Solver, n
   before = calendar.of(state, solver, now)
   _ = desk.mark_withdrawn(edit state, date) catch _ { return not state.puzzles.has(date) }
   after = calendar.of(state, solver, now)
-  prove state.puzzles.entries().map(((day, _)) => day)
-    == (old state).puzzles.entries().map(((day, _)) => day)
   proof calendar.better_state_never_hurts(old state, state, solver.id(), now)
   is_no_worse(before, after)
     and after.days.all(

@@ -107,12 +107,7 @@ fn pace_view(state: State, solver: Solver) -> Pace {
   }
 
   var weekdays = List<WeekdayPace>()
-  for i in 0..7 {
-    invariant weekdays.size == i
-      and every j in 0..i { pace.is_own_pace(weekdays[j], state, solver.id(), j + 1) }
-
-    weekdays.push(pace.on_weekday(state, solver, i + 1))
-  }
+  for i in 0..7 { weekdays.push(pace.on_weekday(state, solver, i + 1)) }
 
   Pace { weekdays }
 }

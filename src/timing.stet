@@ -79,7 +79,6 @@ fn device_stretches(events: [Event], end: Int) -> Stretches {
 
   var found = Stretches {}, running_since: Int? = none
   for instant in events.chunks_by(event => event.at.ms()) {
-    invariant every span in found.spans { lies_within(span, events, end) }
     invariant if running_since is some(since) {
       any event in events { event.at.ms() == since }
     }

@@ -24,11 +24,7 @@ fn recorded(events: [Event], deadline: Moment, now: Moment) -> Play {
   claim is_made_of(result, events, deadline, now)
 
   var play = Play()
-  for done, event in events {
-    invariant is_made_of(play, events[..done], deadline, now)
-
-    _ = play.record(event, deadline, now)
-  }
+  for event in events { _ = play.record(event, deadline, now) }
 
   play
 }

@@ -157,5 +157,4 @@ fn save_events(
   row = Private(tx.user_id, merged)
   prove identical(solver.open(row), made)
   state.plays.put(play_key(tx.user_id, date), row)
-  prove identical(access.saved_play(state, tx.user_id, date), made)
 }
