@@ -35,7 +35,12 @@ fn comparable_ms(timed: Timing) -> Int? {
 
 // Claims call this and not `timing.of`, since a proof can use any function whose result is
 // optional.
-fn comparable_ms_of(play: Play) -> Int? { comparable_ms(timing.of(play)) }
+fn comparable_ms_of(play: Play) -> Int? {
+  spec timed = timing.of(play)
+  claim result == if is_comparable(timed) { some(timed.solving_ms) } else { none }
+
+  comparable_ms(timing.of(play))
+}
 
 // The solver's comparable times on this weekday, newest first, without those of withdrawn puzzles.
 fn weekday_times(
