@@ -53,26 +53,75 @@ the finer rules.
 
 ## What's proved
 
-- Recording a finish that was made before the deadline marks the play as on time, whenever it
-  arrives, and no later event undoes that.
-- A withdrawn puzzle is never a miss, and still counts for those who solved it on time.
-- Turning a day into an on-time solve, or withdrawing its puzzle, never lowers the streak, the
-  longest streak or the grace days in hand.
-- When a missed day turns into a solve, it no longer costs a grace day. If the streak hadn't broken
-  on or since that day, the solver has at least one more in hand.
-- Adding up stretches of play counts each millisecond once, however they overlap.
-- Only editors change puzzles, no withdrawal is undone, and a change touches only the plays of the
-  solver it's made for. These are also checked on every write, and their proofs trust the store.
+The numbers are those of the rules in NOTES.md. Every proof about saved data trusts the store, and
+none says anything of a call that panics. They stop short of HTTP: signing in, reading a request,
+passing it to the proved function, and writing the reply are only tested.
 
-The compiler checks that a stored play can be opened in only three ways: for its signed-in owner, in
-a change made for its owner, and for an editor's difficulty report.
+**Every change to the saved data**, by any route or job (src/state.stet, src/play_rules.stet). These
+are also checked on every write.
+
+- Only editors change puzzles, no withdrawal is undone, and a change touches only the plays of the
+  solver it's made for (3, 6).
+- A play is saved under a real puzzle and its weekday. It never loses an event, its finish never
+  moves later, and once it's on time it stays so (1, 2).
+- A play that gains a finish which was made or arrived before its puzzle's deadline is saved as on
+  time, and nothing else makes it so (1).
+- A play is deleted only after its solver has left. The job that deletes them checks that each time.
+
+**Uploads** (src/uploads.stet)
+
+- Each event is saved in its sender's play of its puzzle, or else the receipt refuses it. A finish
+  that a full play has no room for still takes effect. A play gains no event that wasn't sent for it.
+- An event is refused only if its puzzle is unknown or unreleased, or if it isn't a finish and its
+  play is full.
+
+**Streaks** (src/calendar.stet, src/promises.stet)
+
+- A solver's calendar has each released puzzle in order, with the outcome that the saved puzzle and
+  play call for, and their streak and grace days follow from it. Cutting it into pages is only tested.
+- After the upload of a finish from before the deadline, however late, that day is solved and costs
+  no grace day. If it had cost one, and the streak hasn't broken since, the solver has at least one
+  more in hand (1, 2).
+- No upload and no withdrawal lowers anyone's streak, longest streak or grace days in hand. A
+  withdrawn puzzle is nobody's miss, and costs nobody a grace day (2, 3).
+
+**Times** (src/spans.stet, src/timing.stet)
+
+- Adding up stretches of play counts each millisecond once, however they overlap, and a finished
+  solve never takes longer than passed between its first event and its finish (4). Turning events
+  into stretches, counting hints and deciding whether a time is complete are only tested.
+- Recording the same events in any order, with any repeats, gives the same finish and the same
+  answer to whether it's on time, if they arrive at the same moment. Unless the play fills up, it
+  gives the same time, hints and completeness too (5). That's about one play in memory. The same
+  through separate uploads is only tested.
+
+**Usual times and difficulty** (src/pace.stet, src/difficulty.stet)
+
+- A usual time is a median of the solver's own last eight comparable solves on that weekday, without
+  withdrawn puzzles, and takes at least three (7). That the store then gives just the dates before
+  the puzzle's is only tested, and so is which value is taken between the middle two.
+- A solver adds at most one figure to a difficulty: their comparable time as a percentage of their
+  own usual one. The difficulty is a median of those (7). Finding the puzzle's solvers and their
+  plays of it, and the counts of starts, finishes and hints, are only tested.
+
+**Privacy** (src/privacy.stet)
+
+- Adding, changing or deleting another solver's play makes no difference to what the four `GET /me`
+  routes work out for a solver, including whether there's a 404 (6). That trusts each handler to
+  pass the real caller, and says nothing of how long a reply takes.
+- The compiler checks that a stored play can be opened in only three ways: for its signed-in owner,
+  in a change made for its owner, and for an editor's difficulty report.
 
 ## What's only tested
 
-- Everything between those functions and HTTP: saving an upload with the right deadline, reading
-  the calendar and the plays back, and the replies. Streaks are compared with a plain model.
-- Turning events into stretches of play, and that their order and repeats make no difference.
-- Usual times and difficulty, and that the report holds nothing but totals.
+Besides what's named above:
+
+- The server's replies are compared with a plain model (src/model.tests): streaks and histories with
+  gaps and puzzles published early or late, times with lost, tied, shuffled and repeated events,
+  and usual times and difficulty over twelve weeks.
+- Two runs that differ in one solver's play give another solver the same replies from every route.
+  An editor gets the same replies whichever of two like solvers played, when, and on what device.
+  The access test can't judge `/me/streak` and `/me/pace`, and says so. These two runs cover them.
 - Sign-in and roles, uploads at the same time, and crashes or disk faults during an upload.
 
 test/run.stet runs the built server on ten years of puzzles. Measured by hand, a ten-year streak
