@@ -265,6 +265,20 @@ test "a late upload mends the streak and returns its grace day" with scenarios {
   })
 }
 
+test "a solve after a skipped puzzle earns nothing that the deadline takes back" with scenarios {
+  with_server(() => {
+    publish_days(log_in("chief"), 1, 8)
+    (ann, bo) = (sign_up("ann"), sign_up("bo"))
+    move_clock(day * 7)  // It's day 8, and day 7 has three hours left.
+    for solver in [ann, bo] { upload_solves(solver, [1, 2, 3, 4, 5, 6, 8]) }
+    expect standing(ann) == (6, 6, 0)
+
+    upload_solves(bo, [7])
+    move_clock(3h)
+    expect standing(ann) == (1, 6, 0) and standing(bo) == (8, 8, 1)
+  })
+}
+
 test "a finish counts years later, but only if it was before the deadline" with scenarios {
   with_server(() => {
     publish_days(log_in("chief"), 1, 1)
