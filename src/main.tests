@@ -279,6 +279,35 @@ test "a solve after a skipped puzzle earns nothing that the deadline takes back"
   })
 }
 
+type Skipped = Int where 2 <= it <= 17
+
+// Ann plays at 11:00 each day, when three puzzles are open, and the oldest of them is due at noon.
+test "no deadline takes back a record or a grace day" (skipped: List<Skipped>, plays_ahead: Bool)
+    with scenarios {
+  set_time_limit(120s)
+  with_server(() => {
+    publish_days(log_in("chief"), 1, 18)
+    (ann, misses) = (sign_up("ann"), skipped.first_items(3).map(number => Int(number)))
+    move_clock(day + 2h)
+    upload_solves(ann, [1])
+    for today in 2..=18 {
+      wanted: List<Int> = if plays_ahead and today < 18 { [today, today + 1] } else { [today] }
+      upload_solves(ann, wanted.filter(number => not misses.has(number)))
+      (current, longest, grace_days) = standing(ann)
+      expect current <= longest
+
+      move_clock(2h)
+      cost = if misses.has(today - 1) { 1 } else { 0 }
+      expect standing(ann).1 == longest
+      if cost <= grace_days {
+        expect standing(ann).0 == current and standing(ann).2 >= grace_days - cost
+      }
+
+      move_clock(22h)
+    }
+  })
+}
+
 test "a finish counts years later, but only if it was before the deadline" with scenarios {
   with_server(() => {
     publish_days(log_in("chief"), 1, 1)
