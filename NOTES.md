@@ -3,6 +3,9 @@
 ## Open questions about the spec
 - **What is "on time"?** The spec names no time zone, and solvers fly. So a puzzle is due when its
   date has ended everywhere on Earth, at 12:00 UTC on the next day.
+- **How late may a puzzle be published and still break a streak?** Until its date ends in UTC, which
+  leaves solvers twelve hours. From 10:00 UTC that date is over in places, and a solver may already
+  have done the next puzzle. Excusing it from 10:00 would be kinder, but that's 05:00 in New York.
 - **How are grace days earned?** One for every seven puzzles solved on time within a streak. The spec
   gives no cap, and a cap could swallow a grace day that has to be returned, so there is none.
 - **Can a device's clock be trusted?** It has to be, since a finish counts however late it arrives.
@@ -21,6 +24,8 @@
    within the quota of events below.
 6. Only I can see or change my play. Editors see totals, and only they change puzzles.
 7. A puzzle's difficulty compares each solver with their own usual time for that weekday.
+8. No deadline takes back my longest streak, and a grace day that I'm shown covers my next miss.
+   Only a puzzle that's published after I've solved the next day's can undo either (see above).
 
 ## Other rules
 - A puzzle is released when its date begins anywhere, at 10:00 UTC on the day before. Until then, or
@@ -31,6 +36,8 @@
   ended in UTC, though an on-time solve of it counts.
 - A grace day keeps a streak alive but doesn't lengthen it. A break resets the progress toward the
   next one. A returned grace day goes at once to the next miss that had none.
+- Solves on both sides of a pending puzzle make one run only if a grace day would cover it. Otherwise
+  the streak is the longer run until that puzzle is settled, and the later solves' grace waits too.
 - The earliest finish on any device ends the solve. Later time and hints aren't counted.
 - A stretch that's missing its open adds no time, and one that's missing its pause counts only up to
   its last hint. `is_time_complete` is false until that event arrives. The streak isn't affected.

@@ -75,7 +75,7 @@ are also checked on every write.
 - An event is refused only if its puzzle is unknown or unreleased, or if it isn't a finish and its
   play is full.
 
-**Streaks** (src/calendar.stet, src/promises.stet)
+**Streaks** (src/calendar.stet, src/streak_rules.stet, src/promises.stet)
 
 - A solver's calendar has each released puzzle in order, with the outcome that the saved puzzle and
   play call for, and their streak and grace days follow from it. Cutting it into pages is only tested.
@@ -84,6 +84,9 @@ are also checked on every write.
   more in hand (1, 2).
 - No upload and no withdrawal lowers anyone's streak, longest streak or grace days in hand. A
   withdrawn puzzle is nobody's miss, and costs nobody a grace day (2, 3).
+- When the oldest pending puzzle becomes a miss, the longest streak stands. If the solver had a grace
+  day, just that one is spent and the streak is unchanged (8). That's about a list of outcomes. That
+  the clock turns them into misses one by one, oldest first, is only tested.
 
 **Times** (src/spans.stet, src/timing.stet)
 

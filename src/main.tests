@@ -247,7 +247,7 @@ test "a late upload mends the streak and returns its grace day" with scenarios {
     ann = sign_up("ann")
     move_clock(day * 9)  // It's day 10. Day 8 is overdue, and day 9 has three hours left.
     upload_solves(ann, [1, 2, 3, 4, 5, 6, 7, 10])
-    expect standing(ann) == (8, 8, 0)
+    expect standing(ann) == (7, 7, 0)
     expect ann.get("/me/history?before=2027-03-10&limit=2").json_at("days")
       == `[{"date":"2027-03-09","outcome":"pending","spent_grace_day":false},`
         + `{"date":"2027-03-08","outcome":"missed","spent_grace_day":true}]`
@@ -432,23 +432,21 @@ type Step = finish(Who, DayNumber) | finish_late(Who, DayNumber) | withdraw(DayN
 
 // What `standing` should be at 09:00 on day `today`, when yesterday's puzzle isn't due yet.
 fn model_standing(solved: Set<Int>, withdrawn: Set<Int>, today: Int) -> (Int, Int, Int) {
-  var run = 0, longest = 0, spent = 0
-  for number in 1..=12 {
+  outcomes: List<Text> = List.filled_by(12, i => {
+    number = i + 1
     if solved.has(number) {
-      run += 1
-    } else if number < today - 1 and not withdrawn.has(number) {
-      if spent < run / 7 {
-        spent += 1
-      } else {
-        run = 0
-        spent = 0
-      }
+      "solved"
+    } else if withdrawn.has(number) {
+      "excused"
+    } else if number < today - 1 {
+      "missed"
+    } else {
+      "pending"
     }
+  })
 
-    longest = max(longest, run)
-  }
-
-  (run, longest, run / 7 - spent)
+  streak = model.streak_of(outcomes)
+  (streak.current, streak.longest, streak.grace_days)
 }
 
 test "two solvers' streaks agree with a plain model" (steps: List<Step>) with scenarios {

@@ -46,38 +46,69 @@ pub data Streak is Json { current: Int, longest: Int, grace_days: Int, solves_un
 
 // The streak, and the history with the newest day first.
 pub fn Model.streak(self, solver: Int, now: Int) -> (Streak, List<Day>) {
-  var run = 0, longest = 0, spent = 0, days = List<Day>()
-  for date in @puzzles.keys().sorted() {
-    if not @is_released(date, now) { continue }
-    var day = Day { date, outcome: "missed", spent_grace_day: false }
+  dates = @puzzles.keys().sorted().filter(date => @is_released(date, now))
+  outcomes: List<Text> = dates.map(date => {
     if @is_on_time(solver, date) {
-      day.outcome = "solved"
-      run += 1
+      "solved"
     } else if @puzzles[date].is_withdrawn or @puzzles[date].at >= midnight(date) + 24 * hour {
-      day.outcome = "excused"
+      "excused"
     } else if now < midnight(date) + 36 * hour {
-      day.outcome = "pending"
-    } else if spent < run / 7 {
-      day.spent_grace_day = true
-      spent += 1
+      "pending"
     } else {
-      run = 0
-      spent = 0
+      "missed"
     }
+  })
 
-    longest = max(longest, run)
-    days.insert(0, day)
+  days = List.filled_by(dates.size, i => Day {
+    date: dates[i],
+    outcome: outcomes[i],
+    spent_grace_day: outcomes[i] == "missed" and once_due(outcomes[..i]).grace_days > 0,
+  })
+
+  (streak_of(outcomes), days.reversed())
+}
+
+data Run { length: Int, grace_days: Int }
+
+// The run that these outcomes leave, once each pending puzzle has been missed.
+fn once_due(outcomes: [Text]) -> Run {
+  var length = 0, spent = 0
+  for outcome in outcomes {
+    if outcome == "solved" {
+      length += 1
+    } else if outcome != "excused" {
+      spent += 1
+      if spent > length / 7 {
+        length = 0
+        spent = 0
+      }
+    }
   }
 
-  (
-    Streak {
-      current: run,
-      longest,
-      grace_days: run / 7 - spent,
-      solves_until_grace_day: 7 - run % 7,
-    },
-    days,
-  )
+  Run { length, grace_days: length / 7 - spent }
+}
+
+// Oldest first. A run is still alive if it stops at a pending puzzle, or at the end.
+pub fn streak_of(outcomes: [Text]) -> Streak {
+  var current = 0, longest = 0, pending = 0, grace_days: Int? = none
+  for end in 0..=outcomes.size {
+    run = once_due(outcomes[..end])
+    longest = max(longest, run.length)
+    if end < outcomes.size and outcomes[end] != "pending" { continue }
+    current = max(current, run.length)
+    if grace_days is none and (run.grace_days == 0 or end == outcomes.size) {
+      grace_days = run.grace_days + pending  // Those for pending puzzles aren't spent yet.
+    }
+
+    pending += 1
+  }
+
+  Streak {
+    current,
+    longest,
+    grace_days: grace_days else panic("the loop reaches the end"),
+    solves_until_grace_day: 7 - current % 7,
+  }
 }
 
 pub fn Model.actions(self, solver: Int, date: time.Date) -> List<Action> {

@@ -21,14 +21,11 @@ pub fn outcome(date: time.Date, entry: Puzzle, is_on_time: Bool, now: Moment) ->
   if now < puzzle.deadline(date) { :pending } else { :missed }
 }
 
-pub data Streak {
-  current: Int = 0,
-  longest: Int = 0,
-  grace_days: Int = 0,
-  solves_toward_grace: Int = 0,
-}
+pub data Streak { current: Int = 0, longest: Int = 0, grace_days: Int = 0 }
 
-pub fn Streak.solves_until_grace(self) -> Int { solves_per_grace_day - @solves_toward_grace }
+pub fn Streak.solves_until_grace(self) -> Int {
+  solves_per_grace_day - @current % solves_per_grace_day
+}
 
 fn Streak.spends_grace(self, next: Outcome) -> Bool { next is :missed and @grace_days > 0 }
 
@@ -37,11 +34,7 @@ fn Streak.add(edit self, next: Outcome) {
     :solved => {
       @current += 1
       @longest = max(@longest, @current)
-      @solves_toward_grace += 1
-      if @solves_toward_grace == solves_per_grace_day {
-        @grace_days += 1
-        @solves_toward_grace = 0
-      }
+      if @current % solves_per_grace_day == 0 { @grace_days += 1 }
     }
     :missed if @spends_grace(next) => @grace_days -= 1
     :missed => self = Streak { longest: @longest }
@@ -58,11 +51,24 @@ pub fn replay(outcomes: [Outcome]) -> Replay {
   claim result.spent_grace.size == outcomes.size
   claim every i in 0..outcomes.size { result.spent_grace[i] == is_bridged(outcomes, i) }
 
-  var streak = Streak {}, spent_grace = List<Bool>()
-  for next in outcomes {
+  // `sure` is what would be left if every pending puzzle were missed. Once one of those would break
+  // the streak, the solves after it make a run of their own, or its deadline would take them back.
+  var streak = Streak {}, sure = Streak {}, could_break = false, spent_grace = List<Bool>()
+  for done, next in outcomes {
+    invariant is_on_course(streak, sure, outcomes[..done])
+    invariant could_break == is_at_risk(outcomes[..done])
+    invariant spent_grace.size == done
+    invariant every i in 0..done { spent_grace[i] == is_bridged(outcomes, i) }
+
     spent_grace.push(streak.spends_grace(next))
-    streak.add(next)
+    if next is :pending and sure.grace_days == 0 { could_break = true }
+    sure.add(if next is :pending { :missed } else { next })
+    if next is :solved and could_break {
+      streak.current = max(streak.current, sure.current)
+    } else {
+      streak.add(next)
+    }
   }
 
-  Replay { streak, spent_grace }
+  Replay { streak: Streak { ..streak, longest: sure.longest }, spent_grace }
 }

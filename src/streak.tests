@@ -11,13 +11,14 @@ fn after(days: Str) -> Streak {
 }
 
 expect after("") == Streak {}
-expect after("xx##?") == Streak { current: 2, longest: 2, solves_toward_grace: 2 }
-expect after("#-#?#").current == 3
+expect after("xx##?") == Streak { current: 2, longest: 2 }
+expect after("#-#?").current == 2
 
 test "the seventh solve earns a grace day, which bridges one miss and adds nothing" {
-  expect after("######x#") == Streak { current: 1, longest: 6, solves_toward_grace: 1 }
+  expect after("######x#") == Streak { current: 1, longest: 6 }
   expect after("#######") == Streak { current: 7, longest: 7, grace_days: 1 }
-  expect after("#######x#") == Streak { current: 8, longest: 8, solves_toward_grace: 1 }
+  expect after("#######x#") == Streak { current: 8, longest: 8 }
+  expect after("#######x#").solves_until_grace() == 6
   expect after("#######xx") == Streak { longest: 7 }
   expect after("#".repeat(700)).grace_days == 100
 }
@@ -30,6 +31,15 @@ test "a miss keeps the progress toward a grace day only if the streak survives i
 test "a returned grace day covers a later miss" {
   expect after("#######xx#").current == 1
   expect after("########x#").current == 9
+}
+
+test "a pending puzzle joins two runs only if a grace day would cover it" {
+  expect after("#-#?#") == Streak { current: 2, longest: 2 }
+  expect after("#?##") == Streak { current: 2, longest: 2 }
+  expect after("x?#?") == Streak { current: 1, longest: 1 }
+  expect after("#######?#") == Streak { current: 8, longest: 8, grace_days: 1 }
+  expect after("#######??#") == Streak { current: 7, longest: 7, grace_days: 1 }
+  expect after("#############?#") == Streak { current: 14, longest: 14, grace_days: 2 }
 }
 
 test "a puzzle is pending until its deadline" {
