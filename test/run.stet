@@ -3,6 +3,7 @@
 import exec
 import json { Json }
 import settings
+import tasks
 import time
 import web
 
@@ -58,6 +59,32 @@ fn upload(solver: web.Client, events: [Event]) -> Int {
   accepted
 }
 
+// One solver all but fills 500 plays, and then sends eight batches at once that each add to all of
+// them. Another solver's finish mustn't have to wait for those.
+fn check_crowding(crowder: web.Client, other: web.Client, today: time.Date) {
+  dates = List.filled_by(largest_batch, age => today.plus_days(-age) else panic("it's a date"))
+  for date in dates {
+    _ = upload(crowder, List.filled_by(990, i => event(date, "hint", i)))
+  }
+
+  began = Clock.monotonic()
+  (waited, accepted) = tasks.all(
+    () => {
+      _ = tasks.sleep(200ms)
+      sent = Clock.monotonic()
+      if upload(other, [event(today, "finish", 60)]) != 1 { panic("the finish was refused") }
+      Clock.monotonic() - sent
+    },
+    () => tasks.map_index(8, i => upload(crowder, dates.map(date => event(date, "open", i)))),
+  )
+
+  took = Clock.monotonic() - began
+  if accepted.sum() != 8 * largest_batch { panic("a large upload was refused") }
+  if waited > took / 4 {
+    panic("a finish waited {waited}, of the {took} that the crowd took")
+  }
+}
+
 fn main() {
   url = settings.url("URL") else panic("URL isn't set")
   var server = start()
@@ -106,5 +133,6 @@ fn main() {
   _ = ann.request("/me/pace", web.Request {})
   _ = ann.request("/me/history?limit=400", web.Request {})
   _ = ann.request("/puzzles?limit=400", web.Request {})
+  check_crowding(signed_in(url, "/join", "cy"), signed_in(url, "/join", "di"), today)
   if exec.stop(server, :term, 10s) is not :exited(0) { panic("the server didn't stop cleanly") }
 }
