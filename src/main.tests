@@ -141,6 +141,26 @@ test "a full play refuses other events, but takes a finish" with scenarios {
   })
 }
 
+test "a batch may span any number of puzzles, and a leaver's plays all go" with scenarios {
+  with_server(() => {
+    (editor, ann) = (log_in("chief"), sign_up("ann"))
+    publish_days(editor, -118, 1)
+
+    // Days 2 and 3 have no puzzle.
+    numbers = List.filled_by(120, i => 1 - i)
+    receipt = upload(ann, solve(2)[..1] + numbers.flat_map(number => solve(number)) + solve(3)[..1])
+    expect receipt.body
+      == `{"accepted":240,"refused":[{"index":0,"reason":"unknown_puzzle"},`
+        + `{"index":241,"reason":"unknown_puzzle"}]}`
+    expect standing(ann) == (120, 120, 17)
+
+    expect ann.delete("/me").status() == 204
+    expect becomes_true(1m, () => numbers.all(number => {
+      editor.get("/puzzles/{date_of(number)}/difficulty").int_at("started") == 0
+    }))
+  })
+}
+
 test "a malformed or oversized batch is refused whole" with scenarios {
   with_server(() => {
     ann = sign_up("ann")

@@ -11,6 +11,9 @@ pub const solver_role = 0
 pub const editor_role = 1
 pub const chief_role = 2  // An editor who also appoints the others.
 
+// Everyone else's writes wait for a change, and a full play takes about a millisecond to rewrite.
+pub const max_plays_per_change = 25
+
 // The solver, the weekday and the date, so that the plays behind a usual time are next to each
 // other.
 pub type PlayKey = (Text, Int, time.Date)
@@ -99,5 +102,13 @@ pub State is saved_state.Stored {
 
     kept_plays_follow = tx.keeps_rule("a play follows from its events", plays_follow)
     proved require kept_plays_follow
+
+    var changed_plays = 0
+    _ = plays.all_changes(before.plays, (_, _, _) => {
+      changed_plays += 1
+      true
+    })
+
+    tx.guard_rule("a change alters only a few plays", changed_plays <= max_plays_per_change)
   }
 }

@@ -127,6 +127,23 @@ test "a play is deleted only once its solver has left" {
   expect (as_ann.broken_rule is none) == has_left
 }
 
+test "a change alters only a few plays" {
+  count = each(25, 26)
+  var before = State {}, tx = saved_state.fake_tx("ann", due)
+  dates = List.filled_by(count, i => monday.plus_days(i) else panic("it's in 2027"))
+  for date in dates {
+    before.puzzles.put(date, Puzzle { title: "Crossword", published_at: due })
+  }
+
+  var after = copy before
+  for date in dates {
+    after.plays.put(play_key("ann", date), Private("ann", Play()))
+  }
+
+  saved_state.run_rules(before, after, edit tx)
+  expect (tx.broken_rule is none) == (count == 25)
+}
+
 test "a removed member's plays are deleted, and nobody else's are" {
   var state = State {}, tx = saved_state.fake_tx("ann", Moment.epoch())
   for solver in ["ann", "bo"] { add_play(edit state, solver, owner: solver) }
