@@ -26,11 +26,15 @@
 7. A puzzle's difficulty compares each solver with their own usual time for that weekday.
 8. No deadline takes back my longest streak, and a grace day that I'm shown covers my next miss.
    Only a puzzle that's published after I've solved the next day's can undo either (see above).
+9. No change to the store alters more than 25 plays, since everyone else's writes wait for it.
 
 ## Other rules
 - A puzzle is released when its date begins anywhere, at 10:00 UTC on the day before. Until then, or
   if there's no such puzzle, its events are refused as `unknown_puzzle`, and may be sent again later.
 - A malformed event gets its whole batch refused with 400. Other refusals leave the rest alone.
+- A batch for more than 25 puzzles is saved in pieces, so after a 5xx or no reply, part of it may be
+  saved, and the app sends it all again. `POST /events` ignores an `idempotency-key`.
+- A solver's uploads take turns. One that has waited 20 s for the others gets 429.
 - A finish that reaches the server before the deadline is on time, whatever its own timestamp says.
 - A date with no puzzle doesn't break a streak. Nor does a puzzle that was published after its date
   ended in UTC, though an on-time solve of it counts.

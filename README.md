@@ -68,7 +68,8 @@ are also checked on every write.
   time, and nothing else makes it so (1).
 - A play is deleted only after its solver has left. The job that deletes them checks that each time.
 
-**Uploads** (src/uploads.stet)
+**Uploads** (src/uploads.stet). These are about one piece of a batch. Cutting a batch for more than
+25 puzzles into pieces, and joining their receipts, is only tested.
 
 - Each event is saved in its sender's play of its puzzle, or else the receipt refuses it. A finish
   that a full play has no room for still takes effect. A play gains no event that wasn't sent for it.
@@ -125,7 +126,9 @@ Besides what's named above:
 - Two runs that differ in one solver's play give another solver the same replies from every route.
   An editor gets the same replies whichever of two like solvers played, when, and on what device.
   The access test can't judge `/me/streak` and `/me/pace`, and says so. These two runs cover them.
+- That a change alters at most 25 plays (9) isn't proved, but is checked on every write.
 - Sign-in and roles, uploads at the same time, and crashes or disk faults during an upload.
 
-test/run.stet runs the built server on ten years of puzzles. Measured by hand, a ten-year streak
-takes 3 ms, and the difficulty of a puzzle with 20,000 solvers takes half a second.
+test/run.stet runs the built server on ten years of puzzles, and checks that a finish doesn't wait
+for another solver's heaviest uploads. Measured by hand, a ten-year streak takes 3 ms, and the
+difficulty of a puzzle with 20,000 solvers takes half a second.

@@ -217,6 +217,36 @@ test "whatever fails, an acknowledged finish is kept and a retry counts once" wi
   })
 }
 
+// The opens come first, so each solve is saved in two pieces.
+test "whatever fails partway through a large batch, a retry completes it" with scenarios {
+  set_time_limit(120s)
+  with_server(() => {
+    publish_days(log_in("chief"), -24, 1)
+    ann = sign_up("ann")
+    events = [0, 1].flat_map(step => List.filled_by(26, i => solve(1 - i)[step]))
+    reply = simulate(() => upload(ann, events))
+    if reply.end is :status(200) { expect standing(ann) == (26, 26, 3) }
+
+    expect upload(ann, events).int_at("accepted") == 52
+    expect standing(ann) == (26, 26, 3)
+    expect ann.get("/me/puzzles/2027-03-01").int_at("solving_ms") == 300_000
+  })
+}
+
+test "all of a solver's devices can upload large batches at once" with scenarios {
+  with_server(() => {
+    publish_days(log_in("chief"), -18, 1)
+    devices = [sign_up("ann")] + List.filled_by(19, _ => log_in("ann"))
+    accepted = tasks.map_index(20, i => {
+      date = date_of(1 - i)
+      hints = List.filled_by(498, n => event("{date}", "hint", "{date.start_of_day() + 1s * n}"))
+      upload(devices[i], hints + solve(1 - i)).int_at("accepted")
+    })
+
+    expect accepted == List.filled(20, 500) and standing(devices[0]) == (20, 20, 2)
+  })
+}
+
 test "a device's clock can be anywhere in the calendar" with scenarios {
   with_server(() => {
     _ = log_in("chief").put("/puzzles/2027-03-01", titled)

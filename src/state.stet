@@ -58,7 +58,7 @@ pub spec fn State.lists(self, date: time.Date, now: Moment) -> Bool {
 pub fn State.remove_member(edit self, edit tx: Tx, _member_id: Str) -> Bool {
   State { puzzles: _, plays: _ } = self  // A new table won't compile until it's listed here.
   if tx.members.get(tx.user_id) is not none { panic("only a removed member's plays are deleted") }
-  not @plays.remove_range(:under(tx.user_id), limit: 100).is_empty()
+  not @plays.remove_range(:under(tx.user_id), limit: max_plays_per_change).is_empty()
 }
 
 pub State is saved_state.Stored {

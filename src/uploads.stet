@@ -1,17 +1,19 @@
 // The route that apps post their events to.
 part upload_rules
 
+import error
 import json { Json }
 import time
-import server/http { Request, Response, SignedIn }
+import server/http { SignedIn }
 import server/private_rows { Private }
 import server/saved_state { Tx }
+import server/slots
 import server/verbs { Verbs }
 import ./access
 import ./play { Device, Event, Kind, Play }
 import ./play_rules
 import ./puzzle
-import ./state { database, PlayKey, State, play_key }
+import ./state { database, max_plays_per_change, PlayKey, State, play_key }
 
 pub fn add_routes(edit router: http.Router<Text>) {
   router.with(http.Options { max_body: 256 << 10 }, group => group.write("POST /events", upload))
@@ -28,11 +30,41 @@ pub type Reason = unknown_puzzle | too_many_events
 pub data Refusal { index: Int, reason: Reason }
 data Receipt is Json { accepted: Int, refused: List<Refusal> }
 
-fn upload(caller: SignedIn<Text>, request: Request, batch: Batch) -> Response {
-  database.write(request, caller, (state, tx) => {
-    refused = merge(edit state, tx, batch.events)
-    http.json_of(200, Receipt { accepted: batch.events.size - refused.size, refused })
-  })
+// A solver's uploads take turns, so that each solver has one place in the store's queue.
+fn upload(caller: SignedIn<Text>, batch: Batch) -> Receipt {
+  slots.run_when_free(
+    "uploads by {caller.id}",
+    () => 1,
+    20s,
+    () => save_batch(caller, batch.events),
+  ) else fail error.new(429, code: "busy")
+}
+
+// Others can write between the pieces. If one fails, the earlier ones stay saved, and it's harmless
+// to send them again.
+fn save_batch(caller: SignedIn<Text>, events: [SentEvent]) -> Receipt {
+  var refused = List<Refusal>(), first = 0
+  while first < events.size {
+    piece = first_piece(events[first..])
+    for refusal in database.change(caller, (state, tx) => merge(edit state, tx, piece)) {
+      refused.push(Refusal { ..refusal, index: first + refusal.index })
+    }
+
+    first += piece.size
+  }
+
+  Receipt { accepted: events.size - refused.size, refused }
+}
+
+// As many of the first events as one change can take, which is usually all of them.
+fn first_piece(events: [SentEvent]) -> [SentEvent] {
+  var dates = Set<time.Date>()
+  for index, sent in events {
+    dates.add(sent.puzzle)
+    if dates.size > max_plays_per_change { return events[..index] }
+  }
+
+  events
 }
 
 // Events are refused one by one, so that a bad one can't hold up a finish in the same batch.
