@@ -62,6 +62,7 @@ are also checked on every write.
 
 - Only editors change puzzles, no withdrawal is undone, and a change touches only the plays of the
   solver it's made for (3, 6).
+- A puzzle is saved with the time at which it was really published, and that never changes.
 - A play is saved under a real puzzle and its weekday. It never loses an event, its finish never
   moves later, and once it's on time it stays so (1, 2).
 - A play that gains a finish which was made or arrived before its puzzle's deadline is saved as on

@@ -83,6 +83,14 @@ pub State is saved_state.Stored {
       tx.keeps_rule("a puzzle's publication and withdrawal are final", stays_excused)
     proved require kept_stays_excused
 
+    // With an earlier time, a puzzle for a past date would break everyone's streak.
+    not_backdated = puzzles.all_changes(before.puzzles, (_, old_puzzle, new_puzzle) => {
+      old_puzzle is not none or new_puzzle?.published_at == tx.now
+    })
+
+    kept_not_backdated = tx.keeps_rule("a puzzle is never backdated", not_backdated)
+    proved require kept_not_backdated
+
     only_own_plays = plays.all_changes(before.plays, ((solver, _, _), _, new_play) => {
       solver == tx.user_id and (new_play is none or new_play?.owner == solver)
     })

@@ -46,6 +46,12 @@ test "a puzzle's publication and withdrawal are final" {
   })
 }
 
+test "a puzzle is never backdated" {
+  (tuesday, age) = (time.Date { ..monday, day: 2 }, each(0ms, 1ms))
+  entry = Puzzle { title: "Mini", published_at: Moment.epoch() - age }
+  expect is_allowed("ed", editor_role, state => state.puzzles.put(tuesday, entry)) == (age == 0ms)
+}
+
 fn add_play(edit state: State, solver: Str, owner: Str) {
   state.plays.put(play_key(solver, monday), Private(owner, Play()))
 }
