@@ -57,8 +57,6 @@ pub fn replay(outcomes: [Outcome]) -> Replay {
   for done, next in outcomes {
     invariant is_on_course(streak, sure, outcomes[..done])
     invariant could_break == is_at_risk(outcomes[..done])
-    invariant spent_grace.size == done
-    invariant every i in 0..done { spent_grace[i] == is_bridged(outcomes, i) }
 
     spent_grace.push(streak.spends_grace(next))
     if next is :pending and sure.grace_days == 0 { could_break = true }

@@ -173,10 +173,7 @@ pub proof fn credit_is_returned(before: [Outcome], after: [Outcome], day: Int) {
   if is_mended_at(before, after, day) {
     spec last = before.size - 1
     totals_never_fall(before[..last], after[..last])
-    if day < last {
-      prove every i in day..last { is_bridged(before[..last], i) == is_bridged(before, i) }
-      credit_is_returned(before[..last], after[..last], day)
-    }
+    if day < last { credit_is_returned(before[..last], after[..last], day) }
   }
 }
 
@@ -219,9 +216,7 @@ proof fn totals_at_deadline(before: [Outcome], after: [Outcome], day: Int) {
   spec last = before.size - 1
   if day < last {
     totals_at_deadline(before[..last], after[..last], day)
-    prove is_bridged(after[..last], day) == is_bridged(after, day)
   } else {
-    prove after[..last] == before[..last]
     risk_free_is_sure(before[..last])
   }
 }
