@@ -9,7 +9,20 @@
 - **How are grace days earned?** One for every seven puzzles solved on time within a streak. The spec
   gives no cap, and a cap could swallow a grace day that has to be returned, so there is none.
 - **Can a device's clock be trusted?** It has to be, since a finish counts however late it arrives.
-  Someone who sets their clock back can therefore mend their own streak.
+  Someone who sets their clock back can therefore mend their own streak. And a finish from a device
+  whose clock says 1970 is the earliest, so it leaves that puzzle with no time. Finishes from before a
+  puzzle's release could be set aside, at the cost of an honest solver whose clock is slow.
+- **Which came first, if a device sends an open and a finish for the same millisecond?** The open. So
+  a stretch that was running is taken to have lost its pause, and is left out of the time for good.
+  Taking the finish first would count it, but would count all day for a phone that died at breakfast.
+- **Should one malformed event hold up its batch?** It does, finishes included, until the app leaves it
+  out. The 400 names it. It could be refused by itself, as an unknown puzzle's events are.
+- **May editors see a figure that comes from one solver?** They do, without a name. An editor who knows
+  who played can learn that solver's percentage. A minimum would hide small puzzles' difficulty.
+- **Who may join?** Anyone, at 600 accounts an hour from one address. Each can store about 80 KB for
+  each puzzle, and has one vote in its difficulty. Tying accounts to subscriptions would limit both.
+- **May the chief editor leave?** Yes, and their name is then free to any solver. Nobody can appoint
+  editors until the server is started with a new `EDITOR_NAME`. No password can be changed or reset.
 - **Do hints spoil a solve?** Not for the streak. A solve with hints is left out of usual times and of
   difficulty, and editors see how many there were.
 - **What is a "usual time"?** The median of the solver's last eight comparable solves on that weekday,
@@ -25,7 +38,7 @@
 6. Only I can see or change my play. Editors see totals, and only they change puzzles.
 7. A puzzle's difficulty compares each solver with their own usual time for that weekday.
 8. No deadline takes back my longest streak, and a grace day that I'm shown covers my next miss.
-   Only a puzzle that's published after I've solved the next day's can undo either (see above).
+   Only a puzzle that's published after I've solved the next day's can undo either.
 9. No change to the store alters more than 25 plays, since everyone else's writes wait for it.
 
 ## Other rules
@@ -49,9 +62,11 @@
 - An open and a pause on one device in the same millisecond cancel out, though a stretch that's
   missing its pause counts up to them. Otherwise an open comes first among one millisecond's events.
 - A solve is comparable if its time is complete and above zero, and it had no hints. It may be late.
-- Withdrawn puzzles are left out of best and usual times, but editors still see their difficulty.
+- Withdrawn puzzles are left out of best and usual times, but editors still see their difficulty, and
+  an on-time solve of one counts toward a streak.
 - Difficulty is null until one solver can be compared. With so few, `compared` says how far to trust it.
 - A solver can store 1,000 events for a puzzle. Once they have, the time is marked incomplete, and
   more are refused as `too_many_events`, apart from a finish, which always takes effect.
 - A device's name has up to 64 bytes, a title 200 characters, and a page 400 entries.
 - A session lasts 30 days. An app that was offline for longer logs in again before it uploads.
+  A solver's 21st session ends the one that was used least recently.

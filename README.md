@@ -9,8 +9,8 @@ hard each puzzle was against its solvers' own usual times.
     stet build
     EDITOR_NAME=chief EDITOR_PASSWORD='a long password' tmp/main
 
-That account is the chief editor. `HOST`, `PORT` and `DATA` default to 127.0.0.1, 8080 and data/.
-In another shell:
+That account is the chief editor. It's made once, so a later `EDITOR_PASSWORD` changes nothing.
+`HOST`, `PORT` and `DATA` default to 127.0.0.1, 8080 and data/. In another shell:
 
     api=127.0.0.1:8080 today=$(date -u +%F)
     token() { curl -s $api/$1 --json '{"name":"'$2'","password":"a long password"}' | sed 's/.*"token":"\([^"]*\)".*/\1/'; }
