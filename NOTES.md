@@ -1,32 +1,16 @@
 # Notes
 
 ## Open questions about the spec
-- **What is "on time"?** The spec names no time zone, and solvers fly. So a puzzle is due when its
-  date has ended everywhere on Earth, at 12:00 UTC on the next day.
-- **How late may a puzzle be published and still break a streak?** Until its date ends in UTC, which
-  leaves solvers twelve hours. From 10:00 UTC that date is over in places, and a solver may already
-  have done the next puzzle. Excusing it from 10:00 would be kinder, but that's 05:00 in New York.
-- **How are grace days earned?** One for every seven puzzles solved on time within a streak. The spec
-  gives no cap, and a cap could swallow a grace day that has to be returned, so there is none.
 - **Can a device's clock be trusted?** It has to be, since a finish counts however late it arrives.
   Someone who sets their clock back can therefore mend their own streak. And a finish from a device
   whose clock says 1970 is the earliest, so it leaves that puzzle with no time. Finishes from before a
   puzzle's release could be set aside, at the cost of an honest solver whose clock is slow.
-- **Which came first, if a device sends an open and a finish for the same millisecond?** The open. So
-  a stretch that was running is taken to have lost its pause, and is left out of the time for good.
-  Taking the finish first would count it, but would count all day for a phone that died at breakfast.
 - **Should one malformed event hold up its batch?** It does, finishes included, until the app leaves it
   out. The 400 names it. It could be refused by itself, as an unknown puzzle's events are.
 - **May editors see a figure that comes from one solver?** They do, without a name. An editor who knows
   who played can learn that solver's percentage. A minimum would hide small puzzles' difficulty.
-- **Who may join?** Anyone, at 600 accounts an hour from one address. Each can store about 80 KB for
-  each puzzle, and has one vote in its difficulty. Tying accounts to subscriptions would limit both.
 - **May the chief editor leave?** Yes, and their name is then free to any solver. Nobody can appoint
-  editors until the server is started with a new `EDITOR_NAME`. No password can be changed or reset.
-- **Do hints spoil a solve?** Not for the streak. A solve with hints is left out of usual times and of
-  difficulty, and editors see how many there were.
-- **What is a "usual time"?** The median of the solver's last eight comparable solves on that weekday,
-  before the puzzle in question. It takes at least three.
+  editors until the server is started with a new `EDITOR_NAME`.
 
 ## Rules that must always hold
 1. A puzzle that I finished on time counts, however late it is uploaded.
@@ -48,9 +32,11 @@
 - A batch for more than 25 puzzles is saved in pieces, so after a 5xx or no reply, part of it may be
   saved, and the app sends it all again. `POST /events` ignores an `idempotency-key`.
 - A solver's uploads take turns. One that has waited 20 s for the others gets 429.
+- A puzzle is due when its date has ended everywhere on Earth, at 12:00 UTC on the next day.
 - A finish that reaches the server before the deadline is on time, whatever its own timestamp says.
 - A date with no puzzle doesn't break a streak. Nor does a puzzle that was published after its date
-  ended in UTC, though an on-time solve of it counts.
+  ended in UTC, though an on-time solve of it counts. One that's published any earlier can.
+- Every seventh puzzle solved on time within a streak earns a grace day, and there's no cap on them.
 - A grace day keeps a streak alive but doesn't lengthen it. A break resets the progress toward the
   next one. A returned grace day goes at once to the next miss that had none.
 - Solves on both sides of a pending puzzle make one run only if a grace day would cover it. Otherwise
@@ -61,12 +47,18 @@
 - A pause or a hint after the earliest finish isn't taken as a sign of a missing open.
 - An open and a pause on one device in the same millisecond cancel out, though a stretch that's
   missing its pause counts up to them. Otherwise an open comes first among one millisecond's events.
+  So if it ties with a finish, a stretch that was running has lost its pause, and is left out for good.
+- Hints don't affect a streak. Editors see how many solves had them.
 - A solve is comparable if its time is complete and above zero, and it had no hints. It may be late.
+- A usual time is the median of the solver's last eight comparable solves on that weekday, before the
+  puzzle in question. It takes at least three.
 - Withdrawn puzzles are left out of best and usual times, but editors still see their difficulty, and
   an on-time solve of one counts toward a streak.
 - Difficulty is null until one solver can be compared. With so few, `compared` says how far to trust it.
 - A solver can store 1,000 events for a puzzle. Once they have, the time is marked incomplete, and
   more are refused as `too_many_events`, apart from a finish, which always takes effect.
 - A device's name has up to 64 bytes, a title 200 characters, and a page 400 entries.
+- Anyone may join, at 600 accounts an hour from one address. Each can store about 80 KB for each
+  puzzle, and has one vote in its difficulty. No password can be changed or reset.
 - A session lasts 30 days. An app that was offline for longer logs in again before it uploads.
   A solver's 21st session ends the one that was used least recently.
