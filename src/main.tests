@@ -174,6 +174,60 @@ test "a malformed or oversized batch is refused whole" with scenarios {
   })
 }
 
+const wednesday = "2027-01-06"  // Its puzzle was released at 10:00 UTC on the 5th, and is overdue.
+
+fn on_wednesday(kind: Str, time_of_day: Str) -> Text {
+  event(wednesday, kind, "{wednesday}T{time_of_day}:00Z")
+}
+
+// Whether the play of Wednesday's puzzle is on time, whether its time is complete, and that time.
+fn wednesday_play(solver: TestClient) -> (Bool, Bool, Int) {
+  play = solver.get("/me/puzzles/{wednesday}")
+  (
+    play.json_at("is_on_time") == "true",
+    play.json_at("is_time_complete") == "true",
+    play.int_at("solving_ms"),
+  )
+}
+
+test "a malformed event is refused by itself, and the rest of its batch is kept" with scenarios {
+  with_server(() => {
+    _ = log_in("chief").put("/puzzles/{wednesday}", titled)
+    ann = sign_up("ann")
+    receipt = upload(ann, [
+      on_wednesday("open", "08:00"),
+      on_wednesday("resume", "08:02"),
+      on_wednesday("finish", "08:05"),
+      event("2027-01-07", "finish", "2027-01-07T08:05:00Z"),
+      "5",
+    ])
+    expect receipt.status() == 200
+    expect receipt.body
+      == `{"accepted":2,"refused":[`
+        + `{"index":1,"reason":"malformed","message":"kind: must be open, hint, pause or finish"},`
+        + `{"index":3,"reason":"unknown_puzzle"},`
+        + `{"index":4,"reason":"malformed","message":"must be an object"}]}`
+    expect wednesday_play(ann) == (true, true, 300_000)
+  })
+}
+
+test "a malformed event holds up no piece of a large batch, but counts toward its size"
+    with scenarios {
+  with_server(() => {
+    publish_days(log_in("chief"), -112, -53)
+    (ann, bo) = (sign_up("ann"), sign_up("bo"))
+    finishes = List.filled_by(60, i => solve(-53 - i)[1])
+    nameless = event(wednesday, "open", "{wednesday}T08:00:00Z", device: "")
+    expect upload(ann, finishes[..40] + [nameless] + finishes[40..]).body
+      == `{"accepted":60,"refused":[`
+        + `{"index":40,"reason":"malformed","message":"device: must have 1 to 64 bytes"}]}`
+    expect standing(ann) == (60, 60, 8)
+
+    expect upload(bo, List.filled_by(500, i => finishes[i % 60]) + [nameless]).status() == 400
+    expect standing(bo) == (0, 0, 0)
+  })
+}
+
 test "two devices that upload at once are merged into one time" with scenarios {
   with_server(() => {
     _ = log_in("chief").put("/puzzles/2027-03-01", titled)
