@@ -228,6 +228,77 @@ test "a malformed event holds up no piece of a large batch, but counts toward it
   })
 }
 
+type Field = puzzle | device | kind | at
+type Junk = null | number | list | object | deep | empty | overlong | half_a_pair
+
+// JSON that's neither an event nor any field of one.
+fn Junk.json(self) -> Text {
+  match self {
+    :null => "null"
+    :number => "1e999"
+    :list => `["finish"]`
+    :object => `{"open":1,"open":2}`
+    :deep => "[".repeat(300) + "]".repeat(300)
+    :empty => `""`
+    :overlong => json.quote("é".repeat(33))
+    :half_a_pair => `"\ud83d"`
+  }
+}
+
+type Flaw = wrong(Field, Junk) | missing(Field) | repeated(Field) | extra(Junk) | no_event(Junk)
+
+// A finish of this day's puzzle, but for the flaw.
+fn spoiled(number: Int, flaw: Flaw) -> Text {
+  values: List<Text> = ["{date_of(number)}", "phone", "finish", "{date_of(number)}T08:05:00Z"]
+  var members = Field.all.map(field => "\"{field.name}\":\"{values[Int(field)]}\"")
+  match flaw {
+    :wrong(field, junk) => members[Int(field)] = "\"{field.name}\":{junk.json()}"
+    :missing(field) => _ = members.remove(Int(field))
+    :repeated(field) => members.push(copy members[Int(field)])
+    :extra(junk) => members.push("\"note\":{junk.json()}")
+    :no_event(junk) => return junk.json()
+  }
+
+  "\{" + members.join(",") + "}"
+}
+
+type Intruder = flawed(Flaw) | unknown_puzzle
+type Place = Int where 0 <= it <= 30
+
+// Thirty finishes take two pieces. The flawed events are for day 1, which must stay unsolved.
+test "each finish counts and each refusal is in its place, whatever shares the batch" (
+  intruders: List<(Place, Intruder)>,
+) with scenarios {
+  set_time_limit(120s)
+  with_server(() => {
+    publish_days(log_in("chief"), -29, 1)
+    var events = List<Text>(), expected = List<(Int, Text)>()
+    for place in 0..=30 {
+      for (_, intruder) in intruders.first_items(40).filter(it => it.0 == place) {
+        (sent, reason) = match intruder {
+          :flawed(flaw) => (spoiled(1, flaw), "malformed")
+          :unknown_puzzle => (solve(2)[1], "unknown_puzzle")
+        }
+
+        expected.push((events.size, reason))
+        events.push(sent)
+      }
+
+      if place < 30 { events.push(solve(-place)[1]) }
+    }
+
+    ann = sign_up("ann")
+    receipt = upload(ann, events)
+    expect receipt.status() == 200 and standing(ann) == (30, 30, 4)
+    expect receipt.int_at("accepted") == 30 and receipt.int_at("refused.size") == expected.size
+    for i, (index, reason) in expected {
+      expect receipt.int_at("refused.{i}.index") == index
+      expect receipt.text_at("refused.{i}.reason") == reason
+      if reason == "malformed" { expect not receipt.text_at("refused.{i}.message").is_blank() }
+    }
+  })
+}
+
 test "two devices that upload at once are merged into one time" with scenarios {
   with_server(() => {
     _ = log_in("chief").put("/puzzles/2027-03-01", titled)
