@@ -5,15 +5,14 @@
   Someone who sets their clock back can therefore mend their own streak. And a finish from a device
   whose clock says 1970 is the earliest, so it leaves that puzzle with no time. Finishes from before a
   puzzle's release could be set aside, at the cost of an honest solver whose clock is slow.
-- **Should one malformed event hold up its batch?** It does, finishes included, until the app leaves it
-  out. The 400 names it. It could be refused by itself, as an unknown puzzle's events are.
 - **May editors see a figure that comes from one solver?** They do, without a name. An editor who knows
   who played can learn that solver's percentage. A minimum would hide small puzzles' difficulty.
 - **May the chief editor leave?** Yes, and their name is then free to any solver. Nobody can appoint
   editors until the server is started with a new `EDITOR_NAME`.
 
 ## Rules that must always hold
-1. A puzzle that I finished on time counts, however late it is uploaded.
+1. A puzzle that I finished on time counts, however late it is uploaded. If the finish is well
+   formed, it makes no difference what other events share its batch.
 2. A grace day that was spent on such a puzzle comes back, and no upload ever shortens my streak.
 3. A puzzle that the editors withdraw never breaks my streak, or costs me a grace day.
 4. Time that I spend on two devices at once is counted once.
@@ -28,7 +27,10 @@
 ## Other rules
 - A puzzle is released when its date begins anywhere, at 10:00 UTC on the day before. Until then, or
   if there's no such puzzle, its events are refused as `unknown_puzzle`, and may be sent again later.
-- A malformed event gets its whole batch refused with 400. Other refusals leave the rest alone.
+- An event is refused as `malformed`, with a `message`, if it isn't an object or has a field that's
+  missing, invalid, unknown or repeated. Indexes count every event sent, and refusals are in their order.
+- A body is refused whole only if it's over 256 KiB (413), or isn't an object in valid JSON and UTF-8
+  that holds just a list of at most 500 `events`, malformed ones included (400).
 - A batch for more than 25 puzzles is saved in pieces, so after a 5xx or no reply, part of it may be
   saved, and the app sends it all again. `POST /events` ignores an `idempotency-key`.
 - A solver's uploads take turns. One that has waited 20 s for the others gets 429.

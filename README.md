@@ -45,7 +45,8 @@ That account is the chief editor. It's made once, so a later `EDITOR_PASSWORD` c
 | Chief | `PUT`, `DELETE /editors/:name` | Appoints or dismisses an editor |
 
 An app sends `open` whenever play starts or resumes, and ends each stretch with `pause` or `finish`.
-Events may come in any order, and sending one again is harmless.
+Events may come in any order, and sending one again is harmless. A malformed event is refused by
+itself, with a `message` that says what's wrong, and the rest of its batch is merged.
 
 A puzzle is due at 12:00 UTC on the day after its date, when that date has ended everywhere. Every
 seventh on-time solve in a streak earns a grace day, which is spent on the next miss. NOTES.md has
@@ -69,8 +70,9 @@ are also checked on every write.
   time, and nothing else makes it so (1).
 - A play is deleted only after its solver has left. The job that deletes them checks that each time.
 
-**Uploads** (src/uploads.stet). These are about one piece of a batch. Cutting a batch for more than
-25 puzzles into pieces, and joining their receipts, is only tested.
+**Uploads** (src/uploads.stet). These are about the well-formed events in one piece of a batch.
+Setting malformed ones aside, cutting a batch for more than 25 puzzles into pieces, and joining their
+receipts are only tested.
 
 - Each event is saved in its sender's play of its puzzle, or else the receipt refuses it. A finish
   that a full play has no room for still takes effect. A play gains no event that wasn't sent for it.

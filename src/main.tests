@@ -161,16 +161,45 @@ test "a batch may span any number of puzzles, and a leaver's plays all go" with 
   })
 }
 
-test "a malformed or oversized batch is refused whole" with scenarios {
+test "a body that isn't just a list of at most 500 events is refused whole" with scenarios {
   with_server(() => {
-    ann = sign_up("ann")
-    good = event("2027-03-01", "open", "2027-03-01T08:00:00Z")
-    expect upload(ann, [good.replace("open", "peek")]).status() == 400
-    expect upload(ann, [good.replace("08:00:00Z", "8am")]).status() == 400
-    expect upload(ann, [good.replace("phone", "")]).status() == 400
+    publish_days(log_in("chief"), 1, 1)
+    (ann, good) = (sign_up("ann"), solve(1)[1])
+    for body in [
+      "",
+      "[GOOD]",
+      `{}`,
+      `{"events":null}`,
+      `{"events":GOOD}`,
+      `{"events":[GOOD],"more":1}`,
+      `{"events":[GOOD],"events":[GOOD]}`,
+      `{"events":[GOOD,{]}`,
+    ] {
+      expect ann.post("/events", body.replace("GOOD", good)).status() == 400
+    }
+
+    expect ann.post("/events", `{"events":[],"more":1}`).text_at("error") == "unknown_name"
     expect upload(ann, List.filled(501, good)).status() == 400
-    expect upload(ann, List.filled(500, good)).status() == 200
+    expect upload(ann, [good, json.quote("x".repeat(256 << 10))]).status() == 413
     expect upload(anonymous(), [good]).status() == 401
+    expect standing(ann) == (0, 0, 0)
+    expect upload(ann, List.filled(500, good)).int_at("accepted") == 500
+  })
+}
+
+test "a malformed event's refusal says what's wrong with it" with scenarios {
+  with_server(() => {
+    (ann, good) = (sign_up("ann"), event("2027-03-01", "open", "2027-03-01T08:00:00Z"))
+    for (sent, message) in [
+      (good.replace("open", "peek"), "kind: must be open, hint, pause or finish"),
+      (
+        good.replace("08:00:00Z", "8am"),
+        "at: must be a date and time, such as 2026-01-02T03:04:05Z",
+      ),
+      (good.replace("phone", ""), "device: must have 1 to 64 bytes"),
+    ] {
+      expect upload(ann, [sent]).text_at("refused.0.message") == "events[0].{message}"
+    }
   })
 }
 
@@ -204,9 +233,10 @@ test "a malformed event is refused by itself, and the rest of its batch is kept"
     expect receipt.status() == 200
     expect receipt.body
       == `{"accepted":2,"refused":[`
-        + `{"index":1,"reason":"malformed","message":"kind: must be open, hint, pause or finish"},`
+        + `{"index":1,"reason":"malformed",`
+        + `"message":"events[1].kind: must be open, hint, pause or finish"},`
         + `{"index":3,"reason":"unknown_puzzle"},`
-        + `{"index":4,"reason":"malformed","message":"must be an object"}]}`
+        + `{"index":4,"reason":"malformed","message":"events[4]: must be an object"}]}`
     expect wednesday_play(ann) == (true, true, 300_000)
   })
 }
@@ -220,7 +250,8 @@ test "a malformed event holds up no piece of a large batch, but counts toward it
     nameless = event(wednesday, "open", "{wednesday}T08:00:00Z", device: "")
     expect upload(ann, finishes[..40] + [nameless] + finishes[40..]).body
       == `{"accepted":60,"refused":[`
-        + `{"index":40,"reason":"malformed","message":"device: must have 1 to 64 bytes"}]}`
+        + `{"index":40,"reason":"malformed",`
+        + `"message":"events[40].device: must have 1 to 64 bytes"}]}`
     expect standing(ann) == (60, 60, 8)
 
     expect upload(bo, List.filled_by(500, i => finishes[i % 60]) + [nameless]).status() == 400
@@ -383,7 +414,15 @@ test "a device's clock can be anywhere in the calendar" with scenarios {
       "9999-12-31T23:59:59-23:00",
     )
     receipt = upload(ann, [event("2027-03-01", "finish", at)])
-    expect receipt.status() == if at.ends_with("Z") { 200 } else { 400 }
+    expect receipt.body
+      == if at.ends_with("Z") {
+        `{"accepted":1,"refused":[]}`
+      } else {
+        `{"accepted":0,"refused":[`
+          + `{"index":0,"reason":"malformed",`
+          + `"message":"events[0].at: must be in the years 0 to 9999"}]}`
+      }
+
     expect ann.get("/me/puzzles/2027-03-01").status() == 200
   })
 }

@@ -15,45 +15,75 @@ import ./play_rules
 import ./puzzle
 import ./state { database, max_plays_per_change, PlayKey, State, play_key }
 
+const max_batch_size = 500
+
 pub fn add_routes(edit router: http.Router<Text>) {
   router.with(http.Options { max_body: 256 << 10 }, group => group.write("POST /events", upload))
 }
 
 // An offset can push a time out of the years 0 to 9999, and it then couldn't be written back.
-pub type EventTime = Moment where time.min_millis <= it.ms() <= time.max_millis
+pub type EventTime = Moment
+  where time.min_millis <= it.ms() <= time.max_millis, "must be in the years 0 to 9999"
 
-pub data SentEvent { puzzle: time.Date, device: Device, kind: Kind, at: EventTime }
-type SentEvents = List<SentEvent> where it.size <= 500, "can have at most 500 events"
-data Batch is Json { events: SentEvents }
+pub data SentEvent is Json { puzzle: time.Date, device: Device, kind: Kind, at: EventTime }
+type SentEvents = List<SentEvent> where it.size <= max_batch_size, "can have at most 500 events"
+data WellFormed is Json { events: SentEvents }
 
-pub type Reason = unknown_puzzle | too_many_events
-pub data Refusal { index: Int, reason: Reason }
+pub type Reason = malformed | unknown_puzzle | too_many_events
+pub data Refusal { index: Int, reason: Reason, message: Text? = none }
 data Receipt is Json { accepted: Int, refused: List<Refusal> }
 
 // A solver's uploads take turns, so that each solver has one place in the store's queue.
-fn upload(caller: SignedIn<Text>, batch: Batch) -> Receipt {
-  slots.run_when_free(
-    "uploads by {caller.id}",
-    () => 1,
-    20s,
-    () => save_batch(caller, batch.events),
-  ) else fail error.new(429, code: "busy")
+fn upload(caller: SignedIn<Text>, body: http.Body, strict: http.Later<WellFormed>) -> Receipt {
+  batch = read_batch(body.bytes) catch e {
+    _ = strict.read()  // It fails too, and words the 400 as every other route's is.
+    fail e
+  }
+
+  slots.run_when_free("uploads by {caller.id}", () => 1, 20s, () => save_batch(caller, batch))
+    else fail error.new(429, code: "busy")
+}
+
+// The well-formed events, the index that each was sent at, and a refusal for each of the others.
+data Batch { events: List<SentEvent> = [], indexes: List<Int> = [], malformed: List<Refusal> = [] }
+
+// Fails only for what's wrong outside the events, so even a repeated name is left to its own event.
+fn read_batch(body: [u8]) -> Batch {
+  options = json.Options { from_request: true, allow_duplicates: true, keep_deeper_raw: true }
+  doc = json.parse_with(body, options)
+  if doc.root().entries().count() != 1 { fail doc.root().error("must hold only events") }
+
+  var batch = Batch {}
+  for index, item in doc.at("events").list(max_items: max_batch_size, item => item) {
+    sent = item.decode_strict<SentEvent>() catch e {
+      batch.malformed.push(Refusal { index, reason: :malformed, message: "{e.path}: {e.reason}" })
+      continue
+    }
+
+    batch.events.push(sent)
+    batch.indexes.push(index)
+  }
+
+  batch
 }
 
 // Others can write between the pieces. If one fails, the earlier ones stay saved, and it's harmless
 // to send them again.
-fn save_batch(caller: SignedIn<Text>, events: [SentEvent]) -> Receipt {
+fn save_batch(caller: SignedIn<Text>, batch: Batch) -> Receipt {
   var refused = List<Refusal>(), first = 0
-  while first < events.size {
-    piece = first_piece(events[first..])
+  while first < batch.events.size {
+    piece = first_piece(batch.events[first..])
     for refusal in database.change(caller, (state, tx) => merge(edit state, tx, piece)) {
-      refused.push(Refusal { ..refusal, index: first + refusal.index })
+      refused.push(Refusal { ..refusal, index: batch.indexes[first + refusal.index] })
     }
 
     first += piece.size
   }
 
-  Receipt { accepted: events.size - refused.size, refused }
+  Receipt {
+    accepted: batch.events.size - refused.size,
+    refused: (refused + batch.malformed).sorted_by(refusal => refusal.index),
+  }
 }
 
 // As many of the first events as one change can take, which is usually all of them.
@@ -112,7 +142,7 @@ pub fn merge(edit state: State, tx: Tx, events: [SentEvent]) -> List<Refusal> {
     save_events(edit state, tx, date, events, indexes, edit refused)
   }
 
-  refused.sorted_by(refusal => refusal.index)
+  refused
 }
 
 // The indexes of each released puzzle's events, and a refusal for each of the others.
