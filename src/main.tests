@@ -427,6 +427,42 @@ test "a device's clock can be anywhere in the calendar" with scenarios {
   })
 }
 
+fn wednesday_outcome(solver: TestClient) -> Text {
+  solver.get("/me/history?before=2027-01-07").text_at("days.0.outcome")
+}
+
+test "a finish from before the release is on time, but doesn't end the solve" with scenarios {
+  with_server(() => {
+    _ = log_in("chief").put("/puzzles/{wednesday}", titled)
+    (ann, bo) = (sign_up("ann"), sign_up("bo"))
+    phone: List<Text> = [on_wednesday("open", "08:00"), on_wednesday("finish", "08:05")]
+    tablet: List<Text> = [event(wednesday, "finish", "1970-01-01T00:00:01Z", device: "tablet")]
+    for batch in each([phone, tablet], [tablet, phone]) { _ = upload(ann, batch) }
+    expect wednesday_play(ann) == (true, false, 300_000) and wednesday_outcome(ann) == "solved"
+    expect ann.get("/me/puzzles/{wednesday}").text_at("finished_at") == "2027-01-06T08:05:00.000Z"
+
+    expect upload(bo, tablet).int_at("accepted") == 1
+    expect wednesday_play(bo) == (true, false, 0) and wednesday_outcome(bo) == "solved"
+    expect bo.get("/me/puzzles/{wednesday}").text_at("finished_at") == "1970-01-01T00:00:01.000Z"
+  })
+}
+
+test "an open from before the release starts no stretch" with scenarios {
+  with_server(() => {
+    _ = log_in("chief").put("/puzzles/{wednesday}", titled)
+    (ann, bo, cy) = (sign_up("ann"), sign_up("bo"), sign_up("cy"))
+    opened = event(wednesday, "open", "1971-02-05T00:00:00Z")
+    _ = upload(ann, [opened, on_wednesday("finish", "08:00")])
+    expect wednesday_play(ann) == (true, false, 0)
+    expect ann.get("/me/pace").int_at("weekdays.2.timed_solves") == 0
+
+    finished = event(wednesday, "finish", "2027-01-05T10:05:00Z")
+    _ = upload(bo, [event(wednesday, "open", "2027-01-05T10:00:00.000Z"), finished])
+    _ = upload(cy, [event(wednesday, "open", "2027-01-05T09:59:59.999Z"), finished])
+    expect wednesday_play(bo) == (true, true, 300_000) and wednesday_play(cy) == (true, false, 0)
+  })
+}
+
 // Day 1 is the Monday on which the server starts.
 fn date_of(number: Int) -> time.Date {
   time.Date { year: 2027, month: 3, day: 1 }.plus_days(number - 1) else panic("it's near 2027")
