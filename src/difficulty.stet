@@ -42,6 +42,9 @@ pub fn Tally.add(edit self, state: State, solver: Solver, play: Play) {
     pace.is_comparison(@percents.get(old @percents.size), timing.of(play), usual)
   }
 
+  // No wrong clock puts a time into the difficulty.
+  claim if timing.has_wrong_clock(play, old @date) { @percents == old @percents }
+
   @started += 1
   if play.finished_at is none { return }
   @finished += 1

@@ -822,41 +822,76 @@ type BatchSize = Int where 1 <= it <= 6
 
 // Ann uploads all at once. Bo sends the same events twice over, shuffled and in small batches.
 // Monday's puzzle is overdue by then, and Tuesday's isn't.
+fn check_plays_against_model(actions: [(Int, Action)], batch_size: Int, seed: u64) {
+  var pair = Pair(["ann", "bo"])
+  for number in 1..=2 { pair.publish(number) }
+  move_clock(day * 2)
+  pair.send(0, actions)
+  var again = actions + actions, rng = random.new(seed)
+  rng.shuffle(edit again)
+  for batch in again.chunks(batch_size) { pair.send(1, batch) }
+
+  for date in [date_of(1), date_of(2)] {
+    reply = pair.solvers[0].get("/me/puzzles/{date}")
+    expect pair.solvers[1].get("/me/puzzles/{date}").body == reply.body
+    timed = model.timed(pair.model.actions(0, date), date)
+    expect reply.json_at("finished_at")
+      == json.encode(timed.finished_at.map(ms => Moment.from_ms(ms)))
+    expect reply.json_at("is_on_time") == "{pair.model.is_on_time(0, date)}"
+    expect reply.json_at("is_time_complete") == "{timed.is_complete}"
+    expect reply.int_at("solving_ms") == timed.solving_ms and reply.int_at("hints") == timed.hints
+  }
+}
+
 test "the order and repeats of uploads change neither a time nor whether it's on time" (
   drawn: List<Drawn>,
   batch_size: BatchSize,
   seed: u64,
 ) with scenarios {
   set_time_limit(120s)
-  with_server(() => {
-    var pair = Pair(["ann", "bo"])
-    for number in 1..=2 { pair.publish(number) }
-    move_clock(day * 2)
-    actions = drawn.first_items(16).map(it => {
-      (number, finish) = finish_after_due(if it.is_tuesday { 2 } else { 1 }, it.ms_after_due)
-      (
-        number,
-        Action { ..finish, kind: it.kind, device: if it.is_phone { "phone" } else { "tablet" } },
-      )
-    })
-
-    pair.send(0, actions)
-    var again = actions + actions, rng = random.new(seed)
-    rng.shuffle(edit again)
-    for batch in again.chunks(batch_size) { pair.send(1, batch) }
-
-    for date in [date_of(1), date_of(2)] {
-      reply = pair.solvers[0].get("/me/puzzles/{date}")
-      expect pair.solvers[1].get("/me/puzzles/{date}").body == reply.body
-      timed = model.timed(pair.model.actions(0, date))
-      expect reply.json_at("is_on_time") == "{pair.model.is_on_time(0, date)}"
-      expect reply.json_at("is_time_complete") == "{timed.is_complete}"
-      expect reply.int_at("solving_ms") == timed.solving_ms and reply.int_at("hints") == timed.hints
-    }
+  actions = drawn.first_items(16).map(it => {
+    (number, finish) = finish_after_due(if it.is_tuesday { 2 } else { 1 }, it.ms_after_due)
+    (
+      number,
+      Action { ..finish, kind: it.kind, device: if it.is_phone { "phone" } else { "tablet" } },
+    )
   })
+
+  with_server(() => check_plays_against_model(actions, batch_size, seed))
 }
 
-type Attempt = clean | skipped | hinted | unfinished | open_lost | instant | finished_late
+type Landmark = epoch | release | deadline
+
+test "a play agrees with the model, whichever of its events are dated before the release" (
+  drawn: List<(Bool, Kind, Landmark, Tick)>,
+  batch_size: BatchSize,
+  seed: u64,
+) with scenarios {
+  set_time_limit(120s)
+  released = model.release(date_of(1))
+  actions = drawn.first_items(16).map(((is_phone, kind, landmark, tick)) => {
+    near = match landmark {
+      :epoch => 0
+      :release => released
+      :deadline => released + 50h.ms()
+    }
+
+    (1, Action { device: if is_phone { "phone" } else { "tablet" }, kind, at: near - tick })
+  })
+
+  with_server(() => check_plays_against_model(actions, batch_size, seed))
+}
+
+type Attempt =
+  | clean
+  | skipped
+  | hinted
+  | unfinished
+  | open_lost
+  | instant
+  | finished_late
+  | opened_early
+
 type Cell = Int where 0 <= it <= 23
 
 // Twelve weeks of Mondays and Tuesdays, so that eight solves aren't always all of them.
@@ -871,6 +906,7 @@ fn attempt(how: Attempt, number: Int, ms: Int) -> List<(Int, Action)> {
     :unfinished => [(:open, 0), (:pause, ms)]
     :open_lost => [(:open, 0), (:pause, ms), (:finish, 2 * ms)]
     :instant => [(:open, 0), (:finish, 0)]
+    :opened_early => [(:open, (-23h).ms()), (:finish, ms)]
   }
 
   events.map(((kind, after)) => (number, Action { device: "phone", kind, at: start + after }))

@@ -13,6 +13,8 @@ pub data Model { puzzles: Map<time.Date, Published> = Map(), received: List<Rece
 
 fn midnight(date: time.Date) -> Int { date.start_of_day().ms() }
 
+pub fn release(date: time.Date) -> Int { midnight(date) - 14 * hour }
+
 pub fn Model.publish(edit self, date: time.Date, now: Int) {
   if not @puzzles.has(date) { @puzzles[date] = Published { at: now } }
 }
@@ -22,7 +24,7 @@ pub fn Model.withdraw(edit self, date: time.Date) {
 }
 
 fn Model.is_released(self, date: time.Date, now: Int) -> Bool {
-  @puzzles.has(date) and now >= midnight(date) - 14 * hour
+  @puzzles.has(date) and now >= release(date)
 }
 
 // Returns whether it's accepted. The quota is left out, since no drawn test comes near it.
@@ -118,8 +120,21 @@ pub fn Model.actions(self, solver: Int, date: time.Date) -> List<Action> {
 
 pub data Timed { finished_at: Int?, solving_ms: Int, hints: Int, is_complete: Bool }
 
+// What's dated before the release has no part in the time, except to make it incomplete.
+pub fn timed(sent: [Action], date: time.Date) -> Timed {
+  early = Set.of(sent.filter(it => it.at < release(date))).keys()
+  rest = timed_by_good_clocks(sent.filter(it => it.at >= release(date)))
+  Timed {
+    finished_at: rest.finished_at
+      else early.filter(it => it.kind is :finish).map(it => it.at).min(),
+    solving_ms: rest.solving_ms,
+    hints: rest.hints + early.count(it => it.kind is :hint),
+    is_complete: rest.is_complete and early.is_empty(),
+  }
+}
+
 // Cuts time at every event, and asks of each piece whether some device was in use.
-pub fn timed(sent: [Action]) -> Timed {
+fn timed_by_good_clocks(sent: [Action]) -> Timed {
   actions = Set.of(sent).keys()
   finished_at = actions.filter(it => it.kind is :finish).map(it => it.at).min()
   end = finished_at else Int.max_value()
@@ -181,7 +196,7 @@ fn median(values: [Int]) -> Int? {
 }
 
 fn Model.comparable_ms(self, solver: Int, date: time.Date) -> Int? {
-  Timed { solving_ms, hints, is_complete, .. } = timed(@actions(solver, date))
+  Timed { solving_ms, hints, is_complete, .. } = timed(@actions(solver, date), date)
   if is_complete and hints == 0 and solving_ms > 0 { solving_ms } else { none }
 }
 
@@ -226,7 +241,8 @@ pub Difficulty is Json { writes_null = true }
 
 pub fn Model.difficulty(self, date: time.Date) -> Difficulty {
   solvers = Set.of(@received.filter(it => it.date == date).map(it => it.solver)).keys()
-  finishes = solvers.map(who => timed(@actions(who, date))).filter(it => it.finished_at is not none)
+  finishes =
+    solvers.map(who => timed(@actions(who, date), date)).filter(it => it.finished_at is not none)
   percents = solvers.filter_map(who => @percent_of_usual(who, date))
   Difficulty {
     date,

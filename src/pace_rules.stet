@@ -34,6 +34,11 @@ spec fn clean_dates(state: State, solver: Str, weekday: Int, before: time.Date?)
     if is_clean(state, solver, weekday, before, date) { result.has(date) }
   }
 
+  // No wrong clock puts a time into the solver's pace.
+  claim every date in result {
+    not timing.has_wrong_clock(access.saved_play(state, solver, date), date)
+  }
+
   state.puzzles.entries()
     .map(((date, _)) => date)
     .filter(date => is_clean(state, solver, weekday, before, date))

@@ -1,6 +1,7 @@
 // Works out a solving time from a play's events.
 part timing_rules
 
+import time
 import ./play { Event, Play }
 import ./spans { Span }
 

@@ -1,6 +1,9 @@
 import random
+import time
 import ./model { Action }
 import ./play { Kind }
+
+const monday = time.Date { year: 1969, month: 12, day: 29 }  // So every time near 0 is after it.
 
 // Each event is a device, a kind and a minute.
 fn timed(events: [(Str, Kind, Int)]) -> Timing {
@@ -98,7 +101,7 @@ fn agrees_with_model(actions: [Action]) -> Bool {
     _ = play.record(event, deadline: Moment.epoch(), now: Moment.epoch())
   }
 
-  model.Timed { finished_at, solving_ms, hints, is_complete } = model.timed(actions)
+  model.Timed { finished_at, solving_ms, hints, is_complete } = model.timed(actions, monday)
   play.finished_at?.ms() == finished_at and of(play) == Timing { solving_ms, hints, is_complete }
 }
 

@@ -63,6 +63,11 @@ proof fn order_is_unique(one: [Event], other: [Event]) {
   )
 }
 
+// Some event is dated before the puzzle's release, at 10:00 UTC on the day before its date.
+pub spec fn has_wrong_clock(play: Play, date: time.Date) -> Bool {
+  any event in play.events { event.at < date.start_of_day() - 14h }
+}
+
 // The span begins at one of these events, and is over by `end`.
 spec fn lies_within(span: Span, events: [Event], end: Int) -> Bool {
   span.end <= end and any event in events { event.at.ms() == span.start }
