@@ -1,10 +1,6 @@
 # Notes
 
 ## Open questions about the spec
-- **Can a device's clock be trusted?** It has to be, since a finish counts however late it arrives.
-  Someone who sets their clock back can therefore mend their own streak. And a finish from a device
-  whose clock says 1970 is the earliest, so it leaves that puzzle with no time. Finishes from before a
-  puzzle's release could be set aside, at the cost of an honest solver whose clock is slow.
 - **May editors see a figure that comes from one solver?** They do, without a name. An editor who knows
   who played can learn that solver's percentage. A minimum would hide small puzzles' difficulty.
 - **May the chief editor leave?** Yes, and their name is then free to any solver. Nobody can appoint
@@ -23,6 +19,8 @@
 8. No deadline takes back my longest streak, and a grace day that I'm shown covers my next miss.
    Only a puzzle that's published after I've solved the next day's can undo either.
 9. No change to the store alters more than 25 plays, since everyone else's writes wait for it.
+10. An event dated before a puzzle's release never costs me my streak, and never puts a false time
+    into my pace or a difficulty.
 
 ## Other rules
 - A puzzle is released when its date begins anywhere, at 10:00 UTC on the day before. Until then, or
@@ -43,10 +41,13 @@
   next one. A returned grace day goes at once to the next miss that had none.
 - Solves on both sides of a pending puzzle make one run only if a grace day would cover it. Otherwise
   the streak is the longer run until that puzzle is settled, and the later solves' grace waits too.
-- The earliest finish on any device ends the solve. Later time and hints aren't counted.
+- An event dated before its puzzle's release is accepted. Such a finish is on time, and such a hint
+  is a hint. But it neither starts nor ends a stretch or the solve, and the play's time is incomplete.
+- The earliest finish from the release on, on any device, ends the solve. Later time and hints aren't
+  counted. `finished_at` is that finish, or if there's none, the earliest from before the release.
 - A stretch that's missing its open adds no time, and one that's missing its pause counts only up to
   its last hint. `is_time_complete` is false until that event arrives. The streak isn't affected.
-- A pause or a hint after the earliest finish isn't taken as a sign of a missing open.
+- A pause or a hint after the end of the solve isn't taken as a sign of a missing open.
 - An open and a pause on one device in the same millisecond cancel out, though a stretch that's
   missing its pause counts up to them. Otherwise an open comes first among one millisecond's events.
   So if it ties with a finish, a stretch that was running has lost its pause, and is left out for good.

@@ -52,6 +52,11 @@ A puzzle is due at 12:00 UTC on the day after its date, when that date has ended
 seventh on-time solve in a streak earns a grace day, which is spent on the next miss. NOTES.md has
 the finer rules.
 
+An event dated before its puzzle's release, at 10:00 UTC on the day before its date, can't be right.
+It's accepted, and such a finish is on time, but it adds no time and leaves the play's time
+incomplete. **Any other clock is trusted.** One that's wrong but stays after the release can still give
+a false time or make a finish late, and a solver who sets theirs back can mend their own streak.
+
 ## What's proved
 
 The numbers are those of the rules in NOTES.md. Every proof about saved data trusts the store, and
@@ -64,8 +69,8 @@ are also checked on every write.
 - Only editors change puzzles, no withdrawal is undone, and a change touches only the plays of the
   solver it's made for (3, 6).
 - A puzzle is saved with the time at which it was really published, and that never changes.
-- A play is saved under a real puzzle and its weekday. It never loses an event, its finish never
-  moves later, and once it's on time it stays so (1, 2).
+- A play is saved under a real puzzle and its weekday. It never loses an event, neither its earliest
+  finish nor the end of its solve moves later, and once it's on time it stays so (1, 2).
 - A play that gains a finish which was made or arrived before its puzzle's deadline is saved as on
   time, and nothing else makes it so (1).
 - A play is deleted only after its solver has left. The job that deletes them checks that each time.
@@ -94,9 +99,12 @@ receipts are only tested.
 
 **Times** (src/spans.stet, src/timing.stet)
 
-- Adding up stretches of play counts each millisecond once, however they overlap, and a finished
-  solve never takes longer than passed between its first event and its finish (4). Turning events
-  into stretches, counting hints and deciding whether a time is complete are only tested.
+- Adding up stretches of play counts each millisecond once, however they overlap, and a solve that
+  has ended never takes longer than passed between its first event from the release on and its end
+  (4). Turning events into stretches and counting hints are only tested.
+- A solve ends at the earliest finish dated at or after the release. A play that holds an earlier
+  event, or is full, has an incomplete time, and so adds nothing to a pace or a difficulty (10). The
+  rest of deciding whether a time is complete is only tested.
 - Recording the same events in any order, with any repeats, gives the same finish and the same
   answer to whether it's on time, if they arrive at the same moment. Unless the play fills up, it
   gives the same time, hints and completeness too (5). That's about one play in memory. The same
@@ -124,8 +132,8 @@ receipts are only tested.
 Besides what's named above:
 
 - The server's replies are compared with a plain model (src/model.tests): streaks and histories with
-  gaps and puzzles published early or late, times with lost, tied, shuffled and repeated events,
-  and usual times and difficulty over twelve weeks.
+  gaps and puzzles published early or late, times with lost, tied, shuffled, repeated and
+  misdated events, and usual times and difficulty over twelve weeks.
 - Two runs that differ in one solver's play give another solver the same replies from every route.
   An editor gets the same replies whichever of two like solvers played, when, and on what device.
   The access test can't judge `/me/streak` and `/me/pace`, and says so. These two runs cover them.

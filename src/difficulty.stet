@@ -36,19 +36,19 @@ pub fn Tally.add(edit self, state: State, solver: Solver, play: Play) {
   claim @date == old @date
     and (old @percents).is_prefix_of(@percents)
     and @percents.size <= old @percents.size + 1
-  claim if play.finished_at is none {
+  claim if play.first_finish is none {
     @percents == old @percents
   } else {
-    pace.is_comparison(@percents.get(old @percents.size), timing.of(play), usual)
+    pace.is_comparison(@percents.get(old @percents.size), timing.of(play, old @date), usual)
   }
 
   // No wrong clock puts a time into the difficulty.
   claim if timing.has_wrong_clock(play, old @date) { @percents == old @percents }
 
   @started += 1
-  if play.finished_at is none { return }
+  if play.first_finish is none { return }
   @finished += 1
-  timed = timing.of(play)
+  timed = timing.of(play, @date)
   if timed.hints > 0 { @finished_with_hints += 1 }
   if pace.compare(timed, pace.usual_ms(state, solver, @date)) is some(percent) {
     @percents.push(percent)

@@ -35,11 +35,11 @@ fn comparable_ms(timed: Timing) -> Int? {
 
 // Claims call this and not `timing.of`, since a proof can use any function whose result is
 // optional.
-fn comparable_ms_of(play: Play) -> Int? {
-  spec timed = timing.of(play)
+fn comparable_ms_of(play: Play, date: time.Date) -> Int? {
+  spec timed = timing.of(play, date)
   claim result == if is_comparable(timed) { some(timed.solving_ms) } else { none }
 
-  comparable_ms(timing.of(play))
+  comparable_ms(timing.of(play, date))
 }
 
 // The solver's comparable times on this weekday, newest first, without those of withdrawn puzzles.
@@ -76,7 +76,7 @@ fn weekday_times(
 
     entry = state.puzzles.get(date) else panic("a puzzle is never removed")
     if entry.is_withdrawn { continue }
-    times.push(comparable_ms_of(solver.open(row.value())) else continue)
+    times.push(comparable_ms_of(solver.open(row.value()), date) else continue)
     if times.size == limit { break }
   }
 

@@ -57,7 +57,7 @@ spec fn is_clean(
     and state.puzzles.row(date) is some(entry)
     and not entry.is_withdrawn
     and state.plays.row(play_key(solver, date)) is not none
-    and comparable_ms_of(access.saved_play(state, solver, date)) is not none
+    and comparable_ms_of(access.saved_play(state, solver, date), date) is not none
 }
 
 // On one weekday this is `date < end`, but the prover doesn't know how the store bounds a walk by a
@@ -68,7 +68,7 @@ spec fn is_filed_before(solver: Str, date: time.Date, end: time.Date) -> Bool {
 }
 
 spec fn times_on(state: State, solver: Str, dates: [time.Date]) -> [Int] {
-  dates.map(date => comparable_ms_of(access.saved_play(state, solver, date)) else 0)
+  dates.map(date => comparable_ms_of(access.saved_play(state, solver, date), date) else 0)
 }
 
 // Half of the values or more are at or below it, and half or more are at or above it.
@@ -110,5 +110,9 @@ pub proof fn times_ignore_others(
     is_clean(one, solver, weekday, before, date) == is_clean(other, solver, weekday, before, date)
   }
 
-  prove clean_dates(one, solver, weekday, before) == clean_dates(other, solver, weekday, before)
+  same_members_sorted(
+    clean_dates(one, solver, weekday, before),
+    clean_dates(other, solver, weekday, before),
+    (a, b) => b < a,
+  )
 }

@@ -11,19 +11,57 @@ pub data Event { at: Moment, kind: Kind, device: Device }
 
 pub type Play {
   pub readonly events: List<Event> = [],
-  pub readonly finished_at: Moment? = none,  // The earliest finish on any device.
+  pub readonly first_finish: Moment? = none,  // The earliest on any device, however it's dated.
   pub readonly is_on_time: Bool = false,
+
+  // `ended_at`, for when a full play has no room for that finish. Older rows don't have it.
+  kept_end: Moment? = none,
 }
 
-pub Play is store.Row, Equal
+pub Play is store.Row { first_finish as "finished_at" }
+pub Play is Equal
 
 pub fn Play.new() -> Play { Play {} }
 
 pub fn Play.is_full(self) -> Bool { @events.size >= max_events }
 
+// The earliest finish that's dated at or after the puzzle's release, which ends the solve.
+pub fn Play.ended_at(self, release: Moment) -> Moment? {
+  claim if result is some(end) { release <= end and @has_finish(end) }
+  claim every at: Moment {
+    if release <= at and @has_finish(at) { result is some(end) and end <= at }
+  }
+
+  var found = earlier_end(earlier_end(none, @kept_end, release), @first_finish, release)
+  for event in @events {
+    if event.kind is :finish { found = earlier_end(found, event.at, release) }
+  }
+
+  found
+}
+
+// The finish that the solver is shown.
+pub fn Play.finished_at(self, release: Moment) -> Moment? { @ended_at(release) else @first_finish }
+
+fn earlier_end(end: Moment?, finish: Moment?, release: Moment) -> Moment? {
+  if finish is some(at) and at >= release { min(end else at, at) } else { end }
+}
+
+pub spec fn Play.has_finish(self, at: Moment) -> Bool {
+  @first_finish == at
+    or @kept_end == at
+    or any event in @events { event.kind is :finish and event.at == at }
+}
+
 // Adds an event that arrived at `now`. Returns false if there's no room for it, but a finish always
 // takes effect, so that the quota can't cost a streak.
-pub fn Play.record(edit self, event: Event, deadline: Moment, now: Moment) -> Bool {
+pub fn Play.record(
+  edit self,
+  event: Event,
+  release: Moment,
+  deadline: Moment,
+  now: Moment,
+) -> Bool {
   // A finish before the deadline counts whenever it arrives, and nothing that follows undoes that.
   claim if event.kind is :finish and event.at < deadline { result and @is_on_time }
   claim if old @is_on_time { @is_on_time }
@@ -33,8 +71,17 @@ pub fn Play.record(edit self, event: Event, deadline: Moment, now: Moment) -> Bo
     event.kind is :finish and (event.at < deadline or now < deadline)
   }
 
+  // Only a finish from the release on can move the end of the solve, and only to an earlier time.
+  claim @ended_at(release)
+    == if event.kind is :finish and release <= event.at {
+      some(min((old self).ended_at(release) else event.at, event.at))
+    } else {
+      (old self).ended_at(release)
+    }
+
   if event.kind is :finish {
-    @finished_at = min(@finished_at else event.at, event.at)
+    @kept_end = earlier_end(@ended_at(release), event.at, release)
+    @first_finish = min(@first_finish else event.at, event.at)
 
     // A finish that arrives before the deadline was on time, however fast the device's clock runs.
     if min(event.at, now) < deadline { @is_on_time = true }

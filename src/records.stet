@@ -13,6 +13,7 @@ import ./calendar { Day }
 import ./desk { PageSize }
 import ./pace { WeekdayPace }
 import ./play { Play }
+import ./puzzle
 import ./state { database, PlayKey, State }
 import ./timing
 
@@ -46,10 +47,10 @@ fn show_play(caller: SignedIn<Text>, request: Request, date: time.Date) -> PlayV
 fn play_view(state: State, solver: Solver, date: time.Date, now: Moment) -> PlayView? {
   if not state.is_released(date, now) { return none }
   play = solver.play(state, date)
-  (timed, usual_ms) = (timing.of(play), pace.usual_ms(state, solver, date))
+  (timed, usual_ms) = (timing.of(play, date), pace.usual_ms(state, solver, date))
   PlayView {
     date,
-    finished_at: play.finished_at,
+    finished_at: play.finished_at(puzzle.release(date)),
     is_on_time: play.is_on_time,
     solving_ms: timed.solving_ms,
     is_time_complete: timed.is_complete,

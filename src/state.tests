@@ -71,9 +71,9 @@ test "a play is filed under its puzzle's weekday" {
 fn event(kind: Kind, at: Moment) -> Event { Event { at, kind, device: "phone" } }
 
 // The play that a route would save if it took `deadline` for Monday's, and got these events late.
-fn played(events: [Event], deadline: Moment = due) -> Play {
+fn played(events: [Event], deadline: Moment = due, release: Moment = due - 50h) -> Play {
   var play = Play()
-  for sent in events { _ = play.record(sent, deadline, now: due + 1000h) }
+  for sent in events { _ = play.record(sent, release, deadline, now: due + 1000h) }
   play
 }
 
@@ -118,6 +118,13 @@ test "a play loses neither its events nor its place in a streak" {
   expect not may_save(solved, played([finish]))
   expect not may_save(solved, played([hint, finish]))
   expect not may_save(solved, played([open, finish], deadline: due - 1h))
+}
+
+test "a solve's end moves no later, even if only a full play's record of it is left" {
+  hints = List.filled_by(1000, i => event(:hint, due - 1s * i))
+  (early, timely) = (event(:finish, Moment.epoch()), event(:finish, due - 1ms))
+  expect may_save(played(hints + [timely]), played(hints + [timely, early]))
+  expect not may_save(played(hints + [timely]), played(hints + [timely, early], release: due))
 }
 
 test "a play is deleted only once its solver has left" {

@@ -3,25 +3,34 @@ part timing_rules
 
 import time
 import ./play { Event, Play }
+import ./puzzle
 import ./spans { Span }
 
 pub data Timing {
   solving_ms: Int,
   hints: Int,
-  is_complete: Bool,  // The puzzle is finished, and no open or pause that matters is missing.
+
+  // The puzzle is finished, no open or pause that matters is missing, and no event is dated before
+  // the release.
+  is_complete: Bool,
 }
 
-// Nothing after the first finish counts.
-pub fn of(play: Play) -> Timing {
-  // However many devices were in use, the time is no more than passed between the first event and
-  // the finish.
+// Nothing after the end of the solve counts, and nothing from before the release of the puzzle for
+// `date` starts or ends anything.
+pub fn of(play: Play, date: time.Date) -> Timing {
+  // However many devices were in use, and whatever is dated before the release, the time is no more
+  // than passed between the first of the other events and the end.
+  spec release = date.start_of_day() - 14h
   claim every first: Int {
-    if play.finished_at is some(end) and every event in play.events { first <= event.at.ms() } {
+    if play.ended_at(release) is some(end) and none_is_before(first, play.events, release.ms()) {
       result.solving_ms <= max(end.ms() - first, 0)
     }
   }
 
-  of_ordered(in_order(play.events), play.finished_at, play.is_full())
+  claim if has_wrong_clock(play, date) or play.is_full() { not result.is_complete }
+
+  released_at = puzzle.release(date)
+  of_ordered(in_order(play.events), released_at, play.ended_at(released_at), play.is_full())
 }
 
 // Different events never tie, so the order in which they were stored leaves no trace.
@@ -29,25 +38,28 @@ fn in_order(events: [Event]) -> List<Event> {
   events.sorted_by(event => (event.device[..], event.at, Int(event.kind)))
 }
 
-fn of_ordered(ordered: [Event], finished_at: Moment?, is_full: Bool) -> Timing {
+fn of_ordered(ordered: [Event], release: Moment, ended_at: Moment?, is_full: Bool) -> Timing {
   claim every first: Int {
-    if finished_at is some(end) and every event in ordered { first <= event.at.ms() } {
+    if ended_at is some(end) and none_is_before(first, ordered, release.ms()) {
       result.solving_ms <= max(end.ms() - first, 0)
     }
   }
 
-  end = finished_at?.ms() else Int.max_value()
-  var active = List<Span>(), is_complete = finished_at is not none and not is_full
-  for events in ordered.chunks_by(event => event.device[..]) {
-    invariant every span in active { lies_within(span, ordered, end) }
+  claim if is_full or any event in ordered { event.at < release } { not result.is_complete }
 
-    stretches = device_stretches(events, end)
+  end = ended_at?.ms() else Int.max_value()
+  var active = List<Span>()
+  var is_complete = ended_at is not none and not is_full and ordered.all(it => it.at >= release)
+  for events in ordered.chunks_by(event => event.device[..]) {
+    invariant every span in active { lies_within(span, ordered, release.ms(), end) }
+
+    stretches = device_stretches(events, release.ms(), end)
     active.extend(stretches.spans)
     if stretches.has_gap { is_complete = false }
   }
 
   prove every first: Int {
-    if every event in ordered { first <= event.at.ms() } {
+    if none_is_before(first, ordered, release.ms()) {
       spans.count_before(active, Int.max_value()) <= max(end - first, 0)
     }
   } by {
@@ -73,18 +85,20 @@ fn action_of(instant: [Event]) -> Action {
 
 data Stretches { spans: List<Span> = [], has_gap: Bool = false }
 
-// When one device was in use before `end`, given its events in order. A stretch that's missing its
-// open or its pause isn't guessed at, since a phone that died at breakfast wasn't in use all day.
-fn device_stretches(events: [Event], end: Int) -> Stretches {
-  claim every span in result.spans { lies_within(span, events, end) }
+// When one device was in use from `release` to `end`, given its events in order. A stretch that's
+// missing its open or its pause isn't guessed at, since a phone that died at breakfast wasn't in
+// use all day.
+fn device_stretches(events: [Event], release: Int, end: Int) -> Stretches {
+  claim every span in result.spans { lies_within(span, events, release, end) }
 
   var found = Stretches {}, running_since: Int? = none
   for instant in events.chunks_by(event => event.at.ms()) {
     invariant if running_since is some(since) {
-      any event in events { event.at.ms() == since }
+      release <= since and any event in events { event.at.ms() == since }
     }
 
     (at, action) = (instant[0].at.ms(), action_of(instant))
+    if at < release { continue }
     match (running_since, action) {
       (some(_), :start) => found.has_gap = true
       (some(start), :stop | :hint | :blink) => found.spans.push(Span { start, end: min(at, end) })

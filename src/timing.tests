@@ -3,17 +3,18 @@ import time
 import ./model { Action }
 import ./play { Kind }
 
-const monday = time.Date { year: 1969, month: 12, day: 29 }  // So every time near 0 is after it.
+const monday = time.Date { year: 1969, month: 12, day: 29 }
+const released = puzzle.release(monday)  // It's some days before time 0.
 
 // Each event is a device, a kind and a minute.
 fn timed(events: [(Str, Kind, Int)]) -> Timing {
   var play = Play()
   for (device, kind, minute) in events {
     event = Event { at: Moment.epoch() + 1m * minute, kind, device }
-    expect play.record(event, deadline: Moment.epoch(), now: Moment.epoch())
+    expect play.record(event, released, deadline: Moment.epoch(), now: Moment.epoch())
   }
 
-  of(play)
+  of(play, monday)
 }
 
 fn exactly(minutes: Int, hints: Int = 0) -> Timing {
@@ -49,6 +50,15 @@ test "a stretch with no open or no pause is left out, and marks the time as inco
   expect timed([("a", :open, 0), ("a", :pause, 2)]) == at_least(2)
   expect timed([("a", :open, 0), ("a", :open, 600), ("a", :finish, 603)]) == at_least(3)
   expect timed([("a", :open, 0), ("b", :open, 600), ("b", :finish, 603)]) == at_least(3)
+}
+
+test "an event from before the release starts and ends nothing, but a hint is still a hint" {
+  early = -10_000
+  solve: List<(Str, Kind, Int)> = [("a", :open, 5), ("a", :finish, 10)]
+  expect timed(solve + [(each("a", "b"), each(Kind.open, :pause, :finish), early)]) == at_least(5)
+  expect timed(solve + [("a", :hint, early)]) == at_least(5, hints: 1)
+  expect timed([("a", :finish, early), ("a", :open, 0), ("a", :hint, 1), ("a", :pause, 2)])
+    == at_least(2, hints: 1)
 }
 
 test "an open and a pause at the same instant cancel out" {
@@ -98,11 +108,12 @@ fn agrees_with_model(actions: [Action]) -> Bool {
   var play = Play()
   for action in actions {
     event = Event { at: Moment.from_ms(action.at), kind: action.kind, device: action.device }
-    _ = play.record(event, deadline: Moment.epoch(), now: Moment.epoch())
+    _ = play.record(event, released, deadline: Moment.epoch(), now: Moment.epoch())
   }
 
   model.Timed { finished_at, solving_ms, hints, is_complete } = model.timed(actions, monday)
-  play.finished_at?.ms() == finished_at and of(play) == Timing { solving_ms, hints, is_complete }
+  play.finished_at(released)?.ms() == finished_at
+    and of(play, monday) == Timing { solving_ms, hints, is_complete }
 }
 
 type Gadget = phone | tablet | laptop

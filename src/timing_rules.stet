@@ -6,6 +6,7 @@ part of timing
 pub fn order_and_repeats_make_no_difference(
   sent: [Event],
   resent: [Event],
+  date: time.Date,
   deadline: Moment,
   now: Moment,
 ) -> Bool {
@@ -13,18 +14,21 @@ pub fn order_and_repeats_make_no_difference(
 
   claim result
 
-  (one, other) = (recorded(sent, deadline, now), recorded(resent, deadline, now))
-  if one.finished_at != other.finished_at or one.is_on_time != other.is_on_time { return false }
+  release = puzzle.release(date)
+  (one, other) = (recorded(sent, release, deadline, now), recorded(resent, release, deadline, now))
+  if one.finished_at(release) != other.finished_at(release) { return false }
+  if one.is_on_time != other.is_on_time { return false }
   if one.is_full() or other.is_full() { return true }
   proof order_is_unique(one.events, other.events)
-  of(one) == of(other)
+  of(one, date) == of(other, date)
 }
 
-fn recorded(events: [Event], deadline: Moment, now: Moment) -> Play {
+fn recorded(events: [Event], release: Moment, deadline: Moment, now: Moment) -> Play {
   claim is_made_of(result, events, deadline, now)
+  claim is_end_of(result.ended_at(release), events, release)
 
   var play = Play()
-  for event in events { _ = play.record(event, deadline, now) }
+  for event in events { _ = play.record(event, release, deadline, now) }
 
   play
 }
@@ -34,14 +38,26 @@ spec fn is_made_of(play: Play, sent: [Event], deadline: Moment, now: Moment) -> 
     and every event in play.events { sent.has(event) }
     and (play.is_full() or every event in sent { play.events.has(event) })
     and every event in sent {
-      if event.kind is :finish { play.finished_at is some(first) and first <= event.at }
+      if event.kind is :finish { play.first_finish is some(first) and first <= event.at }
     }
-    and if play.finished_at is some(first) {
+    and if play.first_finish is some(first) {
       any event in sent { event.kind is :finish and event.at == first }
     } else {
       true
     }
-    and play.is_on_time == (play.finished_at is some(at) and min(at, now) < deadline)
+    and play.is_on_time == (play.first_finish is some(at) and min(at, now) < deadline)
+}
+
+// It's the earliest finish that was sent with a date at or after the release, if there's any.
+spec fn is_end_of(found: Moment?, sent: [Event], release: Moment) -> Bool {
+  every event in sent {
+    if event.kind is :finish and release <= event.at { found is some(end) and end <= event.at }
+  }
+    and if found is some(end) {
+      release <= end and any event in sent { event.kind is :finish and event.at == end }
+    } else {
+      true
+    }
 }
 
 spec fn has_no_repeats(events: [Event]) -> Bool {
@@ -68,7 +84,12 @@ pub spec fn has_wrong_clock(play: Play, date: time.Date) -> Bool {
   any event in play.events { event.at < date.start_of_day() - 14h }
 }
 
-// The span begins at one of these events, and is over by `end`.
-spec fn lies_within(span: Span, events: [Event], end: Int) -> Bool {
-  span.end <= end and any event in events { event.at.ms() == span.start }
+// No event from the release on is before `first`.
+spec fn none_is_before(first: Int, events: [Event], release: Int) -> Bool {
+  every event in events { event.at.ms() < release or first <= event.at.ms() }
+}
+
+// The span begins at one of these events, and lies between `release` and `end`.
+spec fn lies_within(span: Span, events: [Event], release: Int, end: Int) -> Bool {
+  release <= span.start and span.end <= end and any event in events { event.at.ms() == span.start }
 }

@@ -5,8 +5,9 @@ spec fn event_of(sent: SentEvent) -> Event {
   Event { at: sent.at, kind: sent.kind, device: sent.device }
 }
 
-// A finish ends the solve, and is on time if it was made or arrived before the deadline. Any event
-// is stored, unless the play is full and it's a finish, or the receipt says that there was no room.
+// A finish ends the solve unless it's dated before the release, and is on time if it was made or
+// arrived before the deadline. Any event is stored, unless the play is full and it's a finish, or
+// the receipt says that there was no room.
 spec fn is_taken(
   play: Play,
   events: [SentEvent],
@@ -20,10 +21,11 @@ spec fn is_taken(
     return is_stored or refused.has(Refusal { index, reason: :too_many_events })
   }
 
-  due = sent.puzzle.start_of_day() + 36h
+  (release, due) = (sent.puzzle.start_of_day() - 14h, sent.puzzle.start_of_day() + 36h)
   (is_stored or play.events.size >= 1000)
-    and play.finished_at is some(first)
+    and play.first_finish is some(first)
     and first <= sent.at
+    and (sent.at < release or (play.ended_at(release) is some(end) and end <= sent.at))
     and (play.is_on_time or (due <= sent.at and due <= now))
 }
 

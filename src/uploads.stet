@@ -210,7 +210,8 @@ fn save_events(
     }
 
     SentEvent { at, kind, device, .. } = events[index]
-    if not merged.record(Event { at, kind, device }, puzzle.deadline(date), tx.now) {
+    event = Event { at, kind, device }
+    if not merged.record(event, puzzle.release(date), puzzle.deadline(date), tx.now) {
       refused.push(Refusal { index, reason: :too_many_events })
     }
   }
