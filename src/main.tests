@@ -662,6 +662,27 @@ test "difficulty compares each solver with their own pace" with scenarios {
   })
 }
 
+// A new solver, whose usual Wednesday is ten minutes.
+fn wednesday_regular(name: Str) -> TestClient {
+  solver = sign_up(name)
+  _ = upload(solver, [-74, -67, -60].flat_map(number => solve(number, minutes: 10)))
+  solver
+}
+
+test "a difficulty has no figure until three solvers are compared" with scenarios {
+  with_server(() => {
+    (editor, path) = (log_in("chief"), "/puzzles/{wednesday}/difficulty")
+    for number in [-74, -67, -60, -53] { publish_days(editor, number, number) }
+    solvers = ["ann", "bo", "cy"].map(name => wednesday_regular(name))
+    for who, (minutes, figure) in [(15, "null"), (10, "null"), (8, "100")] {
+      _ = upload(solvers[who], solve(-53, minutes))
+      expect editor.get(path).int_at("compared") == who + 1
+      expect editor.get(path).json_at("percent_of_usual") == figure
+      expect solvers[0].get("/me/puzzles/{wednesday}").int_at("percent_of_usual") == 150
+    }
+  })
+}
+
 test "only the chief appoints and dismisses editors" with scenarios {
   with_server(() => {
     (chief, ann, _) = (log_in("chief"), sign_up("ann"), sign_up("bo"))
