@@ -8,8 +8,8 @@ import ./play { Play }
 import ./state { State }
 import ./timing
 
-// It names no solver.
-pub data Difficulty {
+// It names no solver, and has no figure that comes from just one or two.
+pub type Difficulty {
   date: time.Date,
   started: Int,
   finished: Int,
@@ -17,6 +17,7 @@ pub data Difficulty {
   compared: Int,           // Those with both a comparable solve and a usual time.
   percent_of_usual: Int?,  // The median among them.
 }
+  claim @percent_of_usual is none or @compared >= 3
 
 pub Difficulty is Json { writes_null = true }
 

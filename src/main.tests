@@ -1024,6 +1024,21 @@ test "an editor can't tell who solved a puzzle, when, or on what" with scenarios
   })
 }
 
+test "nothing that an editor is sent depends on how fast two solvers were" with scenarios {
+  set_time_limit(120s)
+  two_worlds.run(with_server, worlds => {
+    (editor, ann, bo) = set_up_mondays()
+    _ = upload(bo, solve(22))
+    _ = worlds.secretly_either(
+      owner: ann,
+      outsiders: [editor],
+      () => upload(ann, solve(22, minutes: 2)),
+      () => upload(ann, solve(22, minutes: 20)),
+    )
+    worlds.also_get(monday_paths)
+  })
+}
+
 test "someone who takes a leaver's name doesn't get their play" with scenarios {
   with_server(() => {
     publish_days(log_in("chief"), 1, 1)
