@@ -1,8 +1,6 @@
 # Notes
 
 ## Open questions about the spec
-- **May editors see a figure that comes from one solver?** They do, without a name. An editor who knows
-  who played can learn that solver's percentage. A minimum would hide small puzzles' difficulty.
 - **May the chief editor leave?** Yes, and their name is then free to any solver. Nobody can appoint
   editors until the server is started with a new `EDITOR_NAME`.
 
@@ -57,7 +55,7 @@
   puzzle in question. It takes at least three.
 - Withdrawn puzzles are left out of best and usual times, but editors still see their difficulty, and
   an on-time solve of one counts toward a streak.
-- Difficulty is null until one solver can be compared. With so few, `compared` says how far to trust it.
+- A difficulty's `percent_of_usual` is null until `compared` is at least three. Its counts always show.
 - A solver can store 1,000 events for a puzzle. Once they have, the time is marked incomplete, and
   more are refused as `too_many_events`, apart from a finish, which always takes effect.
 - A device's name has up to 64 bytes, a title 200 characters, and a page 400 entries.

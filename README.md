@@ -41,7 +41,7 @@ That account is the chief editor. It's made once, so a later `EDITOR_PASSWORD` c
 | Solver | `GET /me/pace` | The best and usual times for each weekday. Monday is 1 |
 | Editor | `PUT /puzzles/:date` | Publishes a puzzle with a `title`, or changes its title |
 | Editor | `POST /puzzles/:date/withdraw` | Withdraws it, for good |
-| Editor | `GET /puzzles/:date/difficulty` | Counts of solvers, and the median of their times as a percentage of their usual ones |
+| Editor | `GET /puzzles/:date/difficulty` | Counts of solvers, and the median of their times as a percentage of their usual ones, once three can be compared |
 | Chief | `PUT`, `DELETE /editors/:name` | Appoints or dismisses an editor |
 
 An app sends `open` whenever play starts or resumes, and ends each stretch with `pause` or `finish`.
@@ -116,7 +116,8 @@ receipts are only tested.
   withdrawn puzzles, and takes at least three (7). That the store then gives just the dates before
   the puzzle's is only tested, and so is which value is taken between the middle two.
 - A solver adds at most one figure to a difficulty: their comparable time as a percentage of their
-  own usual one. The difficulty is a median of those (7). Finding the puzzle's solvers and their
+  own usual one. The difficulty is a median of those if there are three, and has no figure until
+  then (6, 7). Finding the puzzle's solvers and their
   plays of it, and the counts of starts, finishes and hints, are only tested.
 
 **Privacy** (src/privacy.stet)
@@ -135,7 +136,8 @@ Besides what's named above:
   gaps and puzzles published early or late, times with lost, tied, shuffled, repeated and
   misdated events, and usual times and difficulty over twelve weeks.
 - Two runs that differ in one solver's play give another solver the same replies from every route.
-  An editor gets the same replies whichever of two like solvers played, when, and on what device.
+  An editor gets the same replies whichever of two like solvers played, when, and on what device,
+  and however fast they were while only two are compared.
   The access test can't judge `/me/streak` and `/me/pace`, and says so. These two runs cover them.
 - That a change alters at most 25 plays (9) isn't proved, but is checked on every write.
 - Sign-in and roles, uploads at the same time, and crashes or disk faults during an upload.

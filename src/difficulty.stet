@@ -8,6 +8,8 @@ import ./play { Play }
 import ./state { State }
 import ./timing
 
+const min_compared = 3
+
 // It names no solver, and has no figure that comes from just one or two.
 pub type Difficulty {
   date: time.Date,
@@ -57,7 +59,8 @@ pub fn Tally.add(edit self, state: State, solver: Solver, play: Play) {
 }
 
 pub fn Tally.difficulty(self) -> Difficulty {
-  claim result.compared == @percents.size and pace.is_median(result.percent_of_usual, @percents)
+  claim result.compared == @percents.size
+  claim if @percents.size >= 3 { pace.is_median(result.percent_of_usual, @percents) }
 
   Difficulty {
     date: @date,
@@ -65,6 +68,6 @@ pub fn Tally.difficulty(self) -> Difficulty {
     finished: @finished,
     finished_with_hints: @finished_with_hints,
     compared: @percents.size,
-    percent_of_usual: pace.median(@percents),
+    percent_of_usual: if @percents.size >= min_compared { pace.median(@percents) } else { none },
   }
 }

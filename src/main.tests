@@ -643,6 +643,7 @@ test "difficulty compares each solver with their own pace" with scenarios {
     solve_mondays(sign_up("expert"), [2, 2, 2, 4])
     solve_mondays(sign_up("regular"), [10, 9, 50, 15])
     solve_mondays(sign_up("beginner"), [60, 60, 60, 54])
+    solve_mondays(sign_up("steady"), [7, 7, 7, 7])
     solve_mondays(sign_up("quitter"), [1, 1, 1])
     _ = upload(log_in("quitter"), solve(22)[..1])
     _ = upload(sign_up("newcomer"), solve(22, minutes: 300))
@@ -650,12 +651,12 @@ test "difficulty compares each solver with their own pace" with scenarios {
     solve_mondays(helped, [30, 30, 30, 2])
     _ = upload(helped, [event("2027-03-22", "hint", "2027-03-22T08:01:00Z")])
     expect editor.get(path).body
-      == `{"date":"2027-03-22","started":6,"finished":5,"finished_with_hints":1,`
-        + `"compared":3,"percent_of_usual":150}`
+      == `{"date":"2027-03-22","started":7,"finished":6,"finished_with_hints":1,`
+        + `"compared":4,"percent_of_usual":125}`
 
     // A solver who leaves takes their plays with them.
     expect log_in("beginner").delete("/me").status() == 204
-    expect becomes_true(1m, () => editor.get(path).int_at("percent_of_usual") == 175)
+    expect becomes_true(1m, () => editor.get(path).int_at("percent_of_usual") == 150)
 
     expect helped.get(path).status() == 403
     expect editor.get("/puzzles/2027-03-23/difficulty").status() == 404
@@ -942,10 +943,10 @@ test "usual times and difficulty agree with the model" (
   set_time_limit(120s)
   with_server(() => {
     move_clock(day * 90)
-    var pair = Pair(["ann", "bo", "cy"]), rng = random.new(seed)
+    var pair = Pair(["ann", "bo", "cy", "di"]), rng = random.new(seed)
     for cell in 0..24 { pair.publish(day_in(cell)) }
     for cell in withdrawn.first_items(4) { pair.withdraw(day_in(cell)) }
-    for who, slowest in [9, 1000, 600_000] {
+    for who, slowest in [9, 1000, 600_000, 50] {
       var batch = List<(Int, Action)>()
       for cell in 0..24 {
         how = odd.first_where(it => it.0 == who and it.1 == cell)?.2 else Attempt.clean
@@ -1013,6 +1014,10 @@ test "an editor can't tell who solved a puzzle, when, or on what" with scenarios
   set_time_limit(120s)
   two_worlds.run(with_server, worlds => {
     (editor, ann, bo) = set_up_mondays()
+    for (name, minutes) in [("cy", 1), ("di", 9)] {  // So that the difficulty has a figure.
+      solve_mondays(sign_up(name), [4, 5, 6, minutes])
+    }
+
     by_bo = solve(22).map(sent => sent.replace("phone", "tablet").replace("T08", "T07"))
     _ = worlds.secretly_either(
       owner: ann,

@@ -250,6 +250,6 @@ pub fn Model.difficulty(self, date: time.Date) -> Difficulty {
     finished: finishes.size,
     finished_with_hints: finishes.count(it => it.hints > 0),
     compared: percents.size,
-    percent_of_usual: median(percents),
+    percent_of_usual: if percents.size < 3 { none } else { median(percents) },
   }
 }

@@ -109,6 +109,9 @@ fn main() {
 
   if upload(ann, solves) != solves.size { panic("a solve was refused") }
 
+  // Two others do the same for the last four weeks, so that today's difficulty has a figure.
+  for name in ["eve", "flo"] { _ = upload(signed_in(url, "/join", name), solves[..2 * 28]) }
+
   // Bo's app sends more than one play can hold, and then the finish.
   flood = List.filled_by(1500, i => event(today, if i % 2 == 0 { "open" } else { "pause" }, i))
   if upload(bo, flood + [event(today, "finish", 2000)]) != 1001 { panic("the quota is wrong") }
@@ -125,7 +128,7 @@ fn main() {
   }
 
   difficulty = editor.get_json<Difficulty>("/puzzles/{today}/difficulty")
-  if difficulty != (Difficulty { compared: 1, percent_of_usual: 200 }) {
+  if difficulty != (Difficulty { compared: 3, percent_of_usual: 200 }) {
     panic("the difficulty is wrong")
   }
 
