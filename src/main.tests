@@ -698,6 +698,42 @@ test "only the chief appoints and dismisses editors" with scenarios {
   })
 }
 
+fn ask_to_leave(member: TestClient) -> Reply {
+  member.call("DELETE", "/me", json.object().put("password", "{member.name} password").finish())
+}
+
+// Restarts the server with a new chief's name and password.
+fn add_chief(name: Str) -> TestClient {
+  start(["EDITOR_NAME={name}", "EDITOR_PASSWORD={name} password"])
+  log_in(name)
+}
+
+test "a chief can leave only while there's another" with scenarios {
+  with_server(() => {
+    (first, ann) = (log_in("chief"), sign_up("ann"))
+    expect ask_to_leave(first).status() == 403
+    expect first.put("/editors/ann", "").status() == 204
+    expect ask_to_leave(first).status() == 403  // An editor is no chief.
+
+    second = add_chief("deputy")
+    expect ask_to_leave(first).status() == 204 and first.get("/puzzles").status() == 401
+    expect ask_to_leave(second).status() == 403
+    expect ask_to_leave(ann).status() == 204
+  })
+}
+
+test "if two chiefs ask to leave at once, exactly one does" with scenarios {
+  set_time_limit(120s)
+  with_server(() => {
+    (chiefs, _) = ([log_in("chief"), add_chief("deputy")], sign_up("ann"))
+    statuses = simulate(only: [], () => tasks.map_index(2, i => ask_to_leave(chiefs[i]).status()))
+    expect statuses.sorted() == [204, 403]
+    for i, chief in chiefs {
+      expect chief.put("/editors/ann", "").status() == if statuses[i] == 403 { 204 } else { 401 }
+    }
+  })
+}
+
 type DayNumber = Int where 7 <= it <= 12
 type Who = Int where 0 <= it <= 1
 type Step = finish(Who, DayNumber) | finish_late(Who, DayNumber) | withdraw(DayNumber) | pass_a_day
