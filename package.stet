@@ -8,3 +8,7 @@ limits src/main.stet
   may edit ($DATA or data) including $MORE_DATA
   // So that no change gets past the proofs of State.rules.
   nobody may use saved_state.Tx.skip_proof
+  // So that nobody but a chief can remove, disable or demote that chief.
+  nobody may use members.allowed_by_app
+  // It removes a member without running State.rules, even if that's the last chief.
+  nobody may use members.delete_account

@@ -1,5 +1,6 @@
 // The stored data, and the rules that every change to it has to pass.
 import time
+import server/members
 import server/private_rows { Private }
 import server/saved_state { Tx }
 import server/store
@@ -61,6 +62,14 @@ pub fn State.remove_member(edit self, edit tx: Tx, _member_id: Str) -> Bool {
   not @plays.remove_range(:under(tx.user_id), limit: max_plays_per_change).is_empty()
 }
 
+// This goes through all of the members only if the change's own author isn't a chief any more.
+pub fn has_chief(tx: Tx) -> Bool {
+  (tx.members.get(tx.user_id) is some(author) and is_chief(author))
+    or tx.members.list().items.any(member => is_chief(member))
+}
+
+fn is_chief(member: members.Member) -> Bool { member.role >= chief_role and not member.disabled }
+
 pub State is saved_state.Stored {
   keeps_members = true
 
@@ -118,5 +127,9 @@ pub State is saved_state.Stored {
     })
 
     tx.guard_rule("a change alters only a few plays", changed_plays <= max_plays_per_change)
+
+    // Only a chief's own change can cost the desk a chief, as package.stet lets no code override
+    // the library's ranks.
+    tx.guard_rule("the desk keeps a chief", tx.role < chief_role or has_chief(tx))
   }
 }

@@ -157,6 +157,21 @@ test "a change alters only a few plays" {
   expect (tx.broken_rule is none) == (count == 25)
 }
 
+test "a chief's change has to leave the desk a chief" {
+  var desk = saved_state.fake_tx("", due)
+  (role, is_disabled) = (each(solver_role, editor_role, chief_role), each(false, true))
+  other = members.add_account(edit desk, "bo", members.no_password(), database).id
+  members.set_role(edit desk, other, role, members.allowed_by_app(), database)
+  if is_disabled {
+    members.disable(edit desk, other, members.allowed_by_app(), database)
+  }
+
+  var as_leaver = saved_state.fake_tx("ann", due, chief_role)
+  as_leaver.members = desk.members
+  saved_state.run_rules(State {}, State {}, edit as_leaver)
+  expect (as_leaver.broken_rule is none) == (role == chief_role and not is_disabled)
+}
+
 test "a removed member's plays are deleted, and nobody else's are" {
   var state = State {}, tx = saved_state.fake_tx("ann", Moment.epoch())
   for solver in ["ann", "bo"] { add_play(edit state, solver, owner: solver) }
