@@ -1,8 +1,7 @@
 # Notes
 
 ## Open questions about the spec
-- **May the chief editor leave?** Yes, and their name is then free to any solver. Nobody can appoint
-  editors until the server is started with a new `EDITOR_NAME`.
+None.
 
 ## Rules that must always hold
 1. A puzzle that I finished on time counts, however late it is uploaded. If the finish is well
@@ -19,6 +18,7 @@
 9. No change to the store alters more than 25 plays, since everyone else's writes wait for it.
 10. An event dated before a puzzle's release never costs me my streak, and never puts a false time
     into my pace or a difficulty.
+11. The desk always has a chief, once it has had one.
 
 ## Other rules
 - A puzzle is released when its date begins anywhere, at 10:00 UTC on the day before. Until then, or

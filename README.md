@@ -9,8 +9,9 @@ hard each puzzle was against its solvers' own usual times.
     stet build
     EDITOR_NAME=chief EDITOR_PASSWORD='a long password' tmp/main
 
-That account is the chief editor. It's made once, so a later `EDITOR_PASSWORD` changes nothing.
-`HOST`, `PORT` and `DATA` default to 127.0.0.1, 8080 and data/. In another shell:
+That account is the chief editor. It's made once, so a later `EDITOR_PASSWORD` changes nothing. To
+add another chief, restart with a new `EDITOR_NAME`. While there's no other, a chief's `DELETE /me`
+gets 403. `HOST`, `PORT` and `DATA` default to 127.0.0.1, 8080 and data/. In another shell:
 
     api=127.0.0.1:8080 today=$(date -u +%F)
     token() { curl -s $api/$1 --json '{"name":"'$2'","password":"a long password"}' | sed 's/.*"token":"\([^"]*\)".*/\1/'; }
@@ -139,7 +140,8 @@ Besides what's named above:
   An editor gets the same replies whichever of two like solvers played, when, and on what device,
   and however fast they were while only two are compared.
   The access test can't judge `/me/streak` and `/me/pace`, and says so. These two runs cover them.
-- That a change alters at most 25 plays (9) isn't proved, but is checked on every write.
+- That a change alters at most 25 plays (9), and that a chief's change leaves the desk a chief (11),
+  aren't proved, but are checked on every write.
 - Sign-in and roles, uploads at the same time, and crashes or disk faults during an upload.
 
 test/run.stet runs the built server on ten years of puzzles, and checks that a finish doesn't wait

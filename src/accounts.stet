@@ -4,7 +4,7 @@ import server/account
 import server/http { Anyone, NoLimit, Request, Response, SignedIn, Staff }
 import server/members
 import server/verbs { Verbs }
-import ./state { chief_role, database, editor_role, solver_role, State }
+import ./state { chief_role, database, editor_role, has_chief, solver_role, State }
 
 pub fn add_routes(edit router: http.Router<Text>) {
   router.write("POST /logout", log_out)
@@ -38,8 +38,16 @@ fn log_out(caller: SignedIn<Text>, request: Request) -> Response {
 
 // Ten minutes after logging in, a member has to send their password to do this.
 fn leave(caller: SignedIn<Text>, request: Request) -> Response {
-  password = account.password_if_sent(request)
-  members.delete_account(request, caller, password, database, password_grace: 600s)
+  members.confirm_caller(request, caller, account.password_if_sent(request), database, grace: 600s)
+  database.write(request, caller, (_, tx) => {
+    tx.allow_when_full()
+    members.remove_account(edit tx, caller.id, members.as_self(), database)
+    if tx.role >= chief_role and not has_chief(tx) {
+      fail error.forbidden("The desk's only chief can't leave.")
+    }
+
+    http.empty(204)
+  })
 }
 
 fn appoint(chief: Staff<Text>, request: Request, name: Str) -> Response {
