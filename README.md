@@ -84,6 +84,8 @@ receipts are only tested.
   that a full play has no room for still takes effect. A play gains no event that wasn't sent for it.
 - An event is refused only if its puzzle is unknown or unreleased, or if it isn't a finish and its
   play is full.
+- The route gives no receipt but the one that saving its batch returned. So an upload that never
+  gets its turn is never told that it was accepted. That it gets 429 after 20 s is only tested.
 
 **Streaks** (src/calendar.stet, src/streak_rules.stet, src/promises.stet)
 

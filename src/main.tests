@@ -7,7 +7,8 @@ import time
 import server/access_test { Customer }
 import server/request_search
 import server/scenarios {
-  Reply, TestClient, anonymous, as_user, becomes_true, day, kill, move_clock, start, wait,
+  Reply, TestClient, anonymous, as_user, becomes_true, day, kill, move_clock, set_disk_fault, start,
+  wait,
 }
 import server/two_worlds
 import ./model { Action, Model }
@@ -400,6 +401,28 @@ test "all of a solver's devices can upload large batches at once" with scenarios
     })
 
     expect accepted == List.filled(20, 500) and standing(devices[0]) == (20, 20, 2)
+  })
+}
+
+// The disk is slow, so each of the others holds the solver's turn for some seconds.
+test "an upload that waits too long for its turn gets 429, and can be sent again" with scenarios {
+  with_server(() => {
+    _ = log_in("chief").put("/puzzles/{wednesday}", titled)
+    (ann, finish) = (sign_up("ann"), on_wednesday("finish", "08:05"))
+    set_disk_fault(:slow(3s))
+    (_, reply) = tasks.all(
+      () => tasks.map_index(9, i => upload(ann, [on_wednesday("hint", "07:0{i}")])),
+      () => {
+        wait(10ms)
+        sent = Clock.monotonic()
+        (upload(ann, [finish]), Clock.monotonic() - sent)
+      },
+    )
+
+    set_disk_fault(:ok)
+    expect reply.0.status() == 429 and 20s <= reply.1 < 25s
+    expect ann.get("/me/puzzles/{wednesday}").json_at("finished_at") == "null"
+    expect upload(ann, [finish]).int_at("accepted") == 1 and wednesday_outcome(ann) == "solved"
   })
 }
 

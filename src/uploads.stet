@@ -35,6 +35,11 @@ data Receipt is Json { accepted: Int, refused: List<Refusal> }
 
 // A solver's uploads take turns, so that each solver has one place in the store's queue.
 fn upload(caller: SignedIn<Text>, body: http.Body, strict: http.Later<WellFormed>) -> Receipt {
+  // An app stops sending what a receipt accepts, so the only receipt is that of a save.
+  claim if succeeds {
+    any save_batch(_, _) returned receipt { receipt == result }
+  }
+
   batch = read_batch(body.bytes) catch e {
     _ = strict.read()  // It fails too, and words the 400 as every other route's is.
     fail e
