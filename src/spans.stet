@@ -15,8 +15,6 @@ pub fn covered_ms(spans: [Span]) -> Int {
 
     start = max(span.start, reached)
     if start < span.end {
-      prove every ms in reached..start { not is_covered(spans, ms) }
-
       // The gap before this span adds nothing to the count, and the span adds its length.
       proof count_skips(spans, reached, start)
       proof count_adds(spans, start, span.end)

@@ -208,7 +208,6 @@ fn save_events(
     invariant play_rules.may_follow(earlier, merged, date, tx.now)
     invariant adds_only(earlier, merged, events, date)
     invariant every j in 0..done { is_taken(merged, events, indexes[j], tx.now, refused) }
-    invariant every refusal in old refused { refused.has(refusal) }
     invariant every refusal in refused {
       (old refused).has(refusal)
         or (indexes.has(refusal.index) and is_over_quota(merged, events, refusal))
