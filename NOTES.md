@@ -43,6 +43,7 @@ None.
   is a hint. But it neither starts nor ends a stretch or the solve, and the play's time is incomplete.
 - The earliest finish from the release on, on any device, ends the solve. Later time and hints aren't
   counted. `finished_at` is that finish, or if there's none, the earliest from before the release.
+  Of the finishes that a full play had no room for, one saved in the first layout kept only the earliest.
 - A stretch that's missing its open adds no time, and one that's missing its pause counts only up to
   its last hint. `is_time_complete` is false until that event arrives. The streak isn't affected.
 - A pause or a hint after the end of the solve isn't taken as a sign of a missing open.

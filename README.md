@@ -11,7 +11,9 @@ hard each puzzle was against its solvers' own usual times.
 
 That account is the chief editor. It's made once, so a later `EDITOR_PASSWORD` changes nothing. To
 add another chief, restart with a new `EDITOR_NAME`. While there's no other, a chief's `DELETE /me`
-gets 403. `HOST`, `PORT` and `DATA` default to 127.0.0.1, 8080 and data/. In another shell:
+gets 403.
+
+`HOST`, `PORT` and `DATA` default to 127.0.0.1, 8080 and data/. In another shell:
 
     api=127.0.0.1:8080 today=$(date -u +%F)
     token() { curl -s $api/$1 --json '{"name":"'$2'","password":"a long password"}' | sed 's/.*"token":"\([^"]*\)".*/\1/'; }
@@ -57,6 +59,9 @@ An event dated before its puzzle's release, at 10:00 UTC on the day before its d
 It's accepted, and such a finish is on time, but it adds no time and leaves the play's time
 incomplete. **Any other clock is trusted.** One that's wrong but stays after the release can still give
 a false time or make a finish late, and a solver who sets theirs back can mend their own streak.
+
+A difficulty has no figure until three solvers are compared. It's a median, so it can still equal one
+solver's percentage, without saying whose.
 
 ## What's proved
 
@@ -144,7 +149,8 @@ Besides what's named above:
   The access test can't judge `/me/streak` and `/me/pace`, and says so. These two runs cover them.
 - That a change alters at most 25 plays (9), and that a chief's change leaves the desk a chief (11),
   aren't proved, but are checked on every write.
-- Sign-in and roles, uploads at the same time, and crashes or disk faults during an upload.
+- Sign-in and roles, uploads at the same time, two chiefs leaving at once, and crashes or disk faults
+  during an upload.
 
 test/run.stet runs the built server on ten years of puzzles, and checks that a finish doesn't wait
 for another solver's heaviest uploads. Measured by hand, a ten-year streak takes 3 ms, and the
