@@ -43,7 +43,8 @@ None.
   is a hint. But it neither starts nor ends a stretch or the solve, and the play's time is incomplete.
 - The earliest finish from the release on, on any device, ends the solve. Later time and hints aren't
   counted. `finished_at` is that finish, or if there's none, the earliest from before the release.
-  Of the finishes that a full play had no room for, one saved in the first layout kept only the earliest.
+  A play that filled up under an earlier version kept only the earliest of the finishes that came
+  after, so if that one is misdated, the app has to send the right one again.
 - A stretch that's missing its open adds no time, and one that's missing its pause counts only up to
   its last hint. `is_time_complete` is false until that event arrives. The streak isn't affected.
 - A pause or a hint after the end of the solve isn't taken as a sign of a missing open.
