@@ -11,7 +11,8 @@ None.
 4. Time that I spend on two devices at once is counted once.
 5. My times are the same whatever order my devices upload in, and however often they repeat it,
    within the quota of events below.
-6. Only I can see or change my play. Editors see totals, and only they change puzzles.
+6. Only I can change my play. Editors see nothing of it beyond totals and my open appeal's entry in
+   their queue, and only they change puzzles. Other solvers see nothing of my play or my appeals.
 7. A puzzle's difficulty compares each solver with their own usual time for that weekday.
 8. No deadline takes back my longest streak, and a grace day that I'm shown covers my next miss.
    Only a puzzle that's published after I've solved the next day's can undo either.
@@ -19,6 +20,9 @@ None.
 10. An event dated before a puzzle's release never costs me my streak, and never puts a false time
     into my pace or a difficulty.
 11. The desk always has a chief, once it has had one.
+12. A day of mine is pardoned only if I appealed it and an editor other than me granted that. A pardon
+    is never taken back, and a decision is final, even if its editor is dismissed or leaves.
+13. No appeal or decision ever lowers my streak, my longest streak or my grace days.
 
 ## Other rules
 - A puzzle is released when its date begins anywhere, at 10:00 UTC on the day before. Until then, or
@@ -58,9 +62,24 @@ None.
 - Withdrawn puzzles are left out of best and usual times, but editors still see their difficulty, and
   an on-time solve of one counts toward a streak.
 - A difficulty's `percent_of_usual` is null until `compared` is at least three. Its counts always show.
+- An appeal names 1 to 14 days, and covers those that are `missed` at that moment, even if they cost a
+  grace day. Its dates never change. A solver has one open appeal at most, and may appeal a declined
+  day again. The refusals are 400, then 409 `appeal_open`, then 409 `nothing_missed`.
+- An open appeal is `moot`, for good, as soon as each of its days is solved or withdrawn. Setting the
+  server's clock back neither settles an appeal nor undoes a pardon.
+- A grant pardons each covered day that's still missed. A pardoned day counts as an excused one does,
+  and its grace day comes back. It shows as `solved` after an on-time finish, or else as `excused`
+  after a withdrawal. It changes no play, pace or difficulty, and nobody else's streak.
+- A decision's refusals are 403 for a solver, 400 for its answer, 404, 403 for the editor's own
+  appeal, and then 409 `not_open`. An editor's own appeal is in their queue, but waits for another.
+- The reply to a decision has all of the appeal's dates, including any that have left its entry.
+- A leaver's appeals are unknown at once, even to a decision that's repeated under its
+  `idempotency-key`. They and the pardons are deleted with the plays. The reply that was kept for such
+  a repeat expires within a day.
 - A solver can store 1,000 events for a puzzle. Once they have, the time is marked incomplete, and
   more are refused as `too_many_events`, apart from a finish, which always takes effect.
-- A device's name has up to 64 bytes, a title 200 characters, and a page 400 entries.
+- A device's name has up to 64 bytes, a title 200 characters, a note or an answer 500, and a page
+  400 entries.
 - Anyone may join, at 600 accounts an hour from one address. Each can store about 80 KB for each
   puzzle, and has one vote in its difficulty. No password can be changed or reset.
 - A session lasts 30 days. An app that was offline for longer logs in again before it uploads.
