@@ -1,14 +1,15 @@
-// Who may look inside a stored play. Handlers read plays only through this module.
+// Who may look inside a stored play or appeal. Handlers read them only through this module.
 import time
 import server/http
 import server/private_rows { Private, Reader }
 import server/saved_state { Tx }
+import ./appeal { Appeal }
 import ./difficulty { Difficulty, Tally }
 import ./play { Play }
 import ./play_rules
 import ./state { PlayKey, State, date_in, play_key }
 
-// The right to read one solver's plays.
+// The right to read one solver's plays and appeals.
 pub check Solver { reader: Reader }
 
 pub fn solver_for(caller: http.SignedIn<Text>) -> Solver {
@@ -47,6 +48,15 @@ pub fn Solver.play(self, state: State, date: time.Date) -> Play {
   claim identical(result, saved_play(state, @id(), date))
 
   @open(state.plays.get(play_key(@id(), date)) else return Play())
+}
+
+// The row has to come from under this solver's id.
+pub fn Solver.open_appeal(self, stored: Private<Appeal>) -> Appeal {
+  stored.read(@reader) else panic("an appeal is stored under its owner's id")
+}
+
+pub fn Solver.appeal(self, state: State, id: Str) -> Appeal? {
+  @open_appeal(try state.appeals.get((@id(), id)))
 }
 
 // For `State.rules`: whether the solver may save this row in place of that one.

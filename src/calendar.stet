@@ -32,3 +32,9 @@ pub fn of(state: State, solver: Solver, now: Moment) -> Calendar {
   prove outcomes == due_outcomes(state, solver.id(), now)
   Calendar { streak: replay.streak, days }
 }
+
+// Whether the solver's history has this day as missed. It reads only that day's play.
+pub fn is_missed(state: State, solver: Solver, date: time.Date, now: Moment) -> Bool {
+  entry = state.puzzles.get(date) else return false
+  streak.outcome(date, entry, solver.play(state, date).is_on_time, now) is :missed
+}

@@ -41,13 +41,13 @@ fn view(date: time.Date, entry: Puzzle) -> PuzzleView {
 }
 
 pub type PageSize = Int where 1 <= it <= 400
-data Wanted is http.Query { from: Text = "", limit: PageSize = 50 }
+pub data Paging is http.Query { from: Text = "", limit: PageSize = 50 }
 
 data PuzzlePage { puzzles: List<PuzzleView>, next: Text? }
 PuzzlePage is Json { writes_null = true }
 
 // Newest first. Only editors see the puzzles that aren't released yet.
-fn list(caller: MaybeStaff<Text>, request: Request, wanted: Wanted) -> PuzzlePage {
+fn list(caller: MaybeStaff<Text>, request: Request, wanted: Paging) -> PuzzlePage {
   (is_editor, latest) = (caller.staff is not none, puzzle.latest_released(Clock.now()))
   database.read(request, state => {
     rows = if is_editor { state.puzzles.all() } else { state.puzzles.all().through(latest) }

@@ -11,13 +11,14 @@ import server/saved_state
 import server/saved_state_disk
 import ./access
 import ./accounts
+import ./appeals
 import ./desk
 import ./promises
 import ./records
 import ./state { chief_role, database, editor_role }
 import ./uploads
 
-// These are the only ways to look inside a stored play.
+// These are the only ways to look inside a stored play or appeal.
 claim never uses private_rows.read_as except [
   access.solver_for,
   access.writer_for,
@@ -28,6 +29,7 @@ fn add_routes(edit router: http.Router<Text>) {
   accounts.add_routes(edit router)
   desk.add_routes(edit router)
   uploads.add_routes(edit router)
+  appeals.add_routes(edit router)
   records.add_routes(edit router)
   router.health("/healthz", () => true)
 }

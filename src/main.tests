@@ -757,6 +757,129 @@ test "if two chiefs ask to leave at once, exactly one does" with scenarios {
   })
 }
 
+// Days 1 to 13 have puzzles. It's then 13:00 on day 13, when day 12 is overdue. Returns the chief.
+fn set_up_march() -> TestClient {
+  editor = log_in("chief")
+  publish_days(editor, 1, 13)
+  move_clock(day * 12 + 4h)
+  editor
+}
+
+// A new solver, who has solved days 1 to 12 on time apart from these.
+fn missing(name: Str, missed: [Int]) -> TestClient {
+  solver = sign_up(name)
+  upload_solves(solver, List.filled_by(12, i => i + 1).filter(number => not missed.has(number)))
+  solver
+}
+
+fn appeal_days(
+  solver: TestClient,
+  first: Int,
+  last: Int,
+  note: Str = "I was in hospital.",
+) -> Reply {
+  body = json.object().put("first", "{date_of(first)}").put("last", "{date_of(last)}")
+  solver.post("/me/appeals", body.put("note", note).finish())
+}
+
+fn is_conflict(reply: Reply, code: Str) -> Bool {
+  reply.status() == 409 and reply.text_at("error") == code
+}
+
+// This field of each appeal on a page.
+fn listed(page: Reply, field: Str) -> List<Text> {
+  List.filled_by(page.int_at("appeals.size"), i => page.text_at("appeals.{i}.{field}"))
+}
+
+fn withdraw_day(editor: TestClient, number: Int) {
+  expect editor.post("/puzzles/{date_of(number)}/withdraw", "").status() == 200
+}
+
+test "an appeal covers the missed days in its range, and outlasts a restart" with scenarios {
+  with_server(() => {
+    withdraw_day(set_up_march(), 11)
+    ann = missing("ann", [8, 10, 11, 12])  // Day 8 cost a grace day.
+    sent_at = Clock.now()
+    made = appeal_days(ann, 1, 14)
+    expect made.status() == 201
+    expect made.body
+      == `{"id":"ID","status":"open","dates":["2027-03-08","2027-03-10","2027-03-12"],`.replace(
+        "ID",
+        made.text_at("id"),
+      )
+        + `"note":"I was in hospital.","made_at":`
+        + made.json_at("made_at")
+        + `,"answer":null,"decided_at":null}`
+    expect time.parse(made.text_at("made_at")) is some(at) and sent_at - 1ms <= at <= Clock.now()
+
+    kill()
+    start([])
+    move_clock(day)  // Day 13 is missed too, but it wasn't at the time.
+    expect ann.get("/me/appeals").body == `{"appeals":[` + made.body + `],"next":null}`
+    expect sign_up("bo").get("/me/appeals").body == `{"appeals":[],"next":null}`
+  })
+}
+
+test "an appeal needs 1 to 14 days, a note, and a missed day" with scenarios {
+  with_server(() => {
+    _ = set_up_march()
+    eve = missing("eve", [5])
+    for (first, last) in [(1, 15), (6, 5)] { expect appeal_days(eve, first, last).status() == 400 }
+    for note in ["", "é".repeat(501)] { expect appeal_days(eve, 5, 5, note).status() == 400 }
+    for body in [
+      `{"first":"0000-01-01","last":"9999-12-31","note":"x"}`,
+      `{"first":"2027-02-30","last":"2027-03-05","note":"x"}`,
+      `{"first":"2027-03-05","note":"x"}`,
+      `{"first":"2027-03-05","last":"2027-03-05"}`,
+    ] {
+      expect eve.post("/me/appeals", body).status() == 400
+    }
+
+    expect is_conflict(appeal_days(eve, 12, 14), "nothing_missed")
+    for date in ["0000-01-01", "9999-12-31"] {
+      body = `{"first":"DATE","last":"DATE","note":"x"}`.replace("DATE", date)
+      expect is_conflict(eve.post("/me/appeals", body), "nothing_missed")
+    }
+
+    expect appeal_days(eve, 5, 5, "é".repeat(500)).status() == 201
+    expect appeal_days(eve, 6, 5).status() == 400
+    expect is_conflict(appeal_days(eve, 12, 14), "appeal_open")
+  })
+}
+
+test "an appeal is moot once none of its days is missed, and another may follow" with scenarios {
+  with_server(() => {
+    (editor, dan) = (set_up_march(), missing("dan", [4, 5, 9]))
+    expect appeal_days(dan, 4, 5).status() == 201
+    upload_solves(dan, [4])
+    expect is_conflict(appeal_days(dan, 9, 9), "appeal_open")
+    withdraw_day(editor, 5)
+    expect listed(dan.get("/me/appeals"), "status") == ["moot"]
+    expect is_conflict(appeal_days(dan, 4, 5), "nothing_missed")
+    expect appeal_days(dan, 4, 9).json_at("dates") == `["2027-03-09"]`
+
+    newest = dan.get("/me/appeals?limit=1")
+    oldest = dan.get("/me/appeals?from={newest.text_at("next")}")
+    expect listed(newest, "status") == ["open"] and listed(oldest, "status") == ["moot"]
+    expect oldest.json_at("appeals.0.dates") == `["2027-03-04","2027-03-05"]`
+    for field in ["appeals.0.answer", "appeals.0.decided_at", "next"] {
+      expect oldest.json_at(field) == "null"
+    }
+  })
+}
+
+test "of two appeals that a solver sends at once, one is taken" with scenarios {
+  with_server(() => {
+    _ = set_up_march()
+    devices = [missing("ann", [4, 5]), log_in("ann")]
+    replies =
+      simulate(only: [], () => tasks.map_index(2, i => appeal_days(devices[i], 4 + i, 4 + i)))
+    expect replies.count(reply => reply.status() == 201) == 1
+    expect replies.count(reply => is_conflict(reply, "appeal_open")) == 1
+    expect listed(devices[0].get("/me/appeals"), "status") == ["open"]
+  })
+}
+
 type DayNumber = Int where 7 <= it <= 12
 type Who = Int where 0 <= it <= 1
 type Step = finish(Who, DayNumber) | finish_late(Who, DayNumber) | withdraw(DayNumber) | pass_a_day
@@ -1114,11 +1237,21 @@ test "someone who takes a leaver's name doesn't get their play" with scenarios {
   })
 }
 
+// Day 2 is overdue before anyone joins, so that there's a day to appeal while sessions are fresh.
+fn with_missed_day(scenario: fn()) {
+  with_server(() => {
+    publish_days(log_in("chief"), 2, 2)
+    move_clock(day * 3)
+    scenario()
+  })
+}
+
 // The tests below find each route by themselves. If one can't make a request work, send it here.
 fn set_up_customer(name: Str) -> Customer {
   (solver, spare, editor) = (sign_up(name), log_in(name), log_in("chief"))
   _ = editor.put("/puzzles/2027-03-01", titled)
   _ = upload(solver, [event("2027-03-01", "finish", "2027-03-01T08:00:00Z", device: name)])
+  _ = appeal_days(solver, 1, 2, note: "{name} was ill.")
   Customer {
     people: [solver],
     staff: [editor],
@@ -1134,9 +1267,9 @@ fn set_up_customer(name: Str) -> Customer {
 
 test "each route keeps solvers apart" with scenarios {
   set_time_limit(5m)
-  access_test.run(with_server, set_up_customer, [:shared("GET /puzzles")])
+  access_test.run(with_missed_day, set_up_customer, [:shared("GET /puzzles")])
 }
 
 test "no sequence of requests breaks a rule" (seed: request_search.Seed) with scenarios {
-  request_search.run(with_server, seed, set_up_customer)
+  request_search.run(with_missed_day, seed, set_up_customer)
 }

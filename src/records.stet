@@ -9,8 +9,10 @@ import server/http { Request, SignedIn }
 import server/private_rows { Private }
 import server/verbs { Verbs }
 import ./access { Solver }
+import ./appeal { AppealView }
+import ./appeals
 import ./calendar { Day }
-import ./desk { PageSize }
+import ./desk { PageSize, Paging }
 import ./pace { WeekdayPace }
 import ./play { Play }
 import ./puzzle
@@ -22,6 +24,7 @@ pub fn add_routes(edit router: http.Router<Text>) {
   router.read("GET /me/streak", show_streak)
   router.read("GET /me/history", show_history)
   router.read("GET /me/pace", show_pace)
+  router.read("GET /me/appeals", show_appeals)
 }
 
 data PlayView {
@@ -111,4 +114,22 @@ fn pace_view(state: State, solver: Solver) -> Pace {
   for i in 0..7 { weekdays.push(pace.on_weekday(state, solver, i + 1)) }
 
   Pace { weekdays }
+}
+
+data AppealPage { appeals: List<AppealView>, next: Text? }
+AppealPage is Json { writes_null = true }
+
+// Newest first.
+fn show_appeals(caller: SignedIn<Text>, request: Request, wanted: Paging) -> AppealPage {
+  database.read(request, state => appeals_view(state, access.solver_for(caller), wanted))
+}
+
+fn appeals_view(state: State, solver: Solver, wanted: Paging) -> AppealPage {
+  rows = state.appeals.all().under(solver.id()).reversed()
+  page = rows.page(wanted.from, wanted.limit, ((_, id), stored) => {
+    found = solver.open_appeal(stored)
+    found.view(id, appeals.status_of(state, solver, found))
+  })
+
+  AppealPage { appeals: page.items, next: page.next }
 }

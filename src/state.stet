@@ -5,6 +5,7 @@ import server/private_rows { Private }
 import server/saved_state { Tx }
 import server/store
 import ./access
+import ./appeal { Appeal }
 import ./play { Play }
 import ./puzzle { Puzzle }
 
@@ -33,9 +34,23 @@ pub PlayIndexes is store.Indexes<PlayKey, Private<Play>> {
   fn add_keys(edit self, key: PlayKey, _play: Private<Play>) { @date.add(key.2) }
 }
 
+// The solver and the appeal's id. Later ids sort after earlier ones.
+pub type AppealKey = (Text, Text)
+
+pub data AppealIndexes {
+  open_for: store.Index<Text>,  // The solver, of whose appeals only one can be saved as open.
+}
+
+pub AppealIndexes is store.Indexes<AppealKey, Private<Appeal>> {
+  fn add_keys(edit self, key: AppealKey, stored: Private<Appeal>) {
+    if stored.read_for_index(@open_for).saved_status is :open { @open_for.add_unique(key.0) }
+  }
+}
+
 pub type State {
   pub puzzles: store.Table<time.Date, Puzzle> = store.Table(),
   pub plays: store.Table<PlayKey, Private<Play>, store.OnDisk, PlayIndexes> = store.Table(),
+  pub appeals: store.Table<AppealKey, Private<Appeal>, store.OnDisk, AppealIndexes> = store.Table(),
 }
 
 pub State is store.Tables
@@ -54,12 +69,14 @@ pub spec fn State.lists(self, date: time.Date, now: Moment) -> Bool {
   @puzzles.row(date) is not none and date.start_of_day() - 14h <= now
 }
 
-// Deletes some of a removed member's plays, since years of them may not fit in one change. The
+// Deletes some of a removed member's rows, since years of them may not fit in one change. The
 // library calls it as that member, for as long as it returns true.
 pub fn State.remove_member(edit self, edit tx: Tx, _member_id: Str) -> Bool {
-  State { puzzles: _, plays: _ } = self  // A new table won't compile until it's listed here.
-  if tx.members.get(tx.user_id) is not none { panic("only a removed member's plays are deleted") }
-  not @plays.remove_range(:under(tx.user_id), limit: max_plays_per_change).is_empty()
+  // A new table won't compile until it's listed here.
+  State { puzzles: _, plays: _, appeals: _ } = self
+  if tx.members.get(tx.user_id) is not none { panic("only a removed member's rows are deleted") }
+  not @appeals.remove_range(:under(tx.user_id), limit: 1000).is_empty()
+    or not @plays.remove_range(:under(tx.user_id), limit: max_plays_per_change).is_empty()
 }
 
 // This goes through all of the members only if the change's own author isn't a chief any more.
@@ -74,7 +91,8 @@ pub State is saved_state.Stored {
   keeps_members = true
 
   fn rules(before: State, after: State, edit tx: Tx) {
-    State { puzzles, plays } = after  // A new table won't compile until it's listed here.
+    // A new table won't compile until it's listed here.
+    State { puzzles, plays, appeals: _ } = after
 
     by_editor = puzzles.all_changes(before.puzzles, (_, _, _) => tx.role >= editor_role)
     kept_by_editor = tx.keeps_rule("only an editor changes a puzzle", by_editor)

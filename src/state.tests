@@ -172,9 +172,15 @@ test "a chief's change has to leave the desk a chief" {
   expect (as_leaver.broken_rule is none) == (role == chief_role and not is_disabled)
 }
 
-test "a removed member's plays are deleted, and nobody else's are" {
+const filed = Appeal { dates: [monday], note: "I was ill.", made_at: due }
+
+test "a removed member's rows are deleted, and nobody else's are" {
   var state = State {}, tx = saved_state.fake_tx("ann", Moment.epoch())
-  for solver in ["ann", "bo"] { add_play(edit state, solver, owner: solver) }
+  for solver in ["ann", "bo"] {
+    add_play(edit state, solver, owner: solver)
+    state.appeals.put((solver, "id"), Private(solver, filed))
+  }
+
   for days in 1..250 {
     date = monday.plus_days(days) else panic("it's in 2027")
     state.plays.put(play_key("ann", date), Private("ann", Play()))
@@ -182,4 +188,5 @@ test "a removed member's plays are deleted, and nobody else's are" {
 
   while state.remove_member(edit tx, "ann") {}
   expect state.plays.size() == 1 and state.plays.has(play_key("bo", monday))
+  expect state.appeals.all().keys() == [("bo", "id")]
 }
