@@ -3,11 +3,12 @@ import time
 import server/http
 import server/private_rows { Private, Reader }
 import server/saved_state { Tx }
-import ./appeal { Appeal }
+import ./appeal { Appeal, AppealView, Message, Verdict }
+import ./appeals
 import ./difficulty { Difficulty, Tally }
 import ./play { Play }
 import ./play_rules
-import ./state { PlayKey, State, date_in, play_key }
+import ./state { AppealKey, PlayKey, State, date_in, play_key }
 
 // The right to read one solver's plays and appeals.
 pub check Solver { reader: Reader }
@@ -93,7 +94,7 @@ pub fn Solver.on_time_dates(self, state: State) -> Set<time.Date> {
   dates
 }
 
-// An editor's only way into solvers' plays, from which nothing but totals comes out.
+// An editor's way into all of a puzzle's plays, from which nothing but totals comes out.
 pub fn difficulty_for(_: http.Staff<Text>, state: State, date: time.Date) -> Difficulty {
   var tally = Tally(date)
   for row in state.plays.all_with_key(it => it.date, date) {
@@ -103,4 +104,17 @@ pub fn difficulty_for(_: http.Staff<Text>, state: State, date: time.Date) -> Dif
   }
 
   tally.difficulty()
+}
+
+// An editor's way to answer an appeal. Unless it was open, nothing but a refusal comes out.
+pub fn decision_for(
+  _: http.Staff<Text>,
+  edit state: State,
+  tx: Tx,
+  key: AppealKey,
+  verdict: Verdict,
+  answer: Message,
+) -> AppealView {
+  solver = Solver { reader: private_rows.read_as(key.0) }
+  appeals.decide(edit state, tx, solver, key.1, verdict, answer)
 }

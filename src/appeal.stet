@@ -4,6 +4,7 @@ import time
 
 pub type Message = Text where 1 <= it.char_count() <= 500
 pub type Status = open | moot | granted | declined
+pub type Verdict = grant | decline
 
 pub data Appeal {
   dates: List<time.Date>,  // Those that were missed when it was made, ascending.

@@ -2,18 +2,23 @@
 import error
 import json { Json }
 import time
-import server/http { Request, Response, SignedIn }
+import server/http { Request, Response, SignedIn, Staff }
+import server/members { Members }
 import server/private_rows { Private }
 import server/saved_state { Tx }
 import server/verbs { Verbs }
 import ./access { Solver }
-import ./appeal { Appeal, AppealView, Message, Status }
+import ./appeal { Appeal, AppealView, Message, Status, Verdict }
 import ./calendar
-import ./state { database, State }
+import ./state { AppealKey, database, State }
 
 const max_days = 14
 
-pub fn add_routes(edit router: http.Router<Text>) { router.write("POST /me/appeals", send) }
+pub fn add_routes(edit router: http.Router<Text>) {
+  router.write("POST /me/appeals", send)
+  router.write("POST /appeals/:id/grant", grant)
+  router.write("POST /appeals/:id/decline", decline)
+}
 
 // This goes by the time of the appeal, so that setting the clock back can't settle one.
 pub fn still_missed(state: State, solver: Solver, appeal: Appeal) -> List<time.Date> {
@@ -69,4 +74,64 @@ fn close_if_moot(edit state: State, tx: Tx) {
       saved_status: :moot,
     }))
   }
+}
+
+data Answer is Json { answer: Message }
+
+fn grant(editor: Staff<Text>, request: Request, id: Str, sent: Answer) -> Response {
+  respond(editor, request, id, :grant, sent.answer)
+}
+
+fn decline(editor: Staff<Text>, request: Request, id: Str, sent: Answer) -> Response {
+  respond(editor, request, id, :decline, sent.answer)
+}
+
+fn respond(
+  editor: Staff<Text>,
+  request: Request,
+  id: Str,
+  verdict: Verdict,
+  answer: Message,
+) -> Response {
+  // A repeated idempotency key skips the change, and mustn't show the appeal of someone who's left.
+  everyone = database.members()
+  _ = database.read(request, state => key_of(state, everyone, id))
+  database.write(request, editor, (state, tx) => {
+    key = key_of(state, tx.members, id)
+    http.json_of(200, access.decision_for(editor, edit state, tx, key, verdict, answer))
+  })
+}
+
+// A leaver's appeals are unknown at once, though it may take a while to delete them.
+fn key_of(state: State, everyone: Members, id: Str) -> AppealKey {
+  (key, _) = error.found(state.appeals.find(it => it.id, id))
+  if everyone.get(key.0) is none { fail error.not_found() }
+  key
+}
+
+pub fn decide(
+  edit state: State,
+  tx: Tx,
+  solver: Solver,
+  id: Str,
+  verdict: Verdict,
+  answer: Message,
+) -> AppealView {
+  found = error.found(solver.appeal(state, id))
+  if solver.id() == tx.user_id {
+    fail error.forbidden("Another editor has to decide your appeal.")
+  }
+
+  if status_of(state, solver, found) is not :open {
+    fail error.conflict("That appeal isn't open.", code: "not_open")
+  }
+
+  if verdict is :grant {
+    for date in still_missed(state, solver, found) { state.pardons.put((solver.id(), date), id) }
+  }
+
+  status: Status = if verdict is :grant { :granted } else { :declined }
+  decided = Appeal { ..found, saved_status: status, answer, decided_at: tx.now }
+  state.appeals.put((solver.id(), id), Private(solver.id(), decided))
+  decided.view(id, status)
 }

@@ -1,4 +1,4 @@
-// One solver's way through the calendar, from the saved puzzles and plays.
+// One solver's way through the calendar, from the saved puzzles, plays and pardons.
 part calendar_rules
 
 import json { Json }
@@ -20,10 +20,13 @@ pub fn of(state: State, solver: Solver, now: Moment) -> Calendar {
   claim is_replay_of(result, due_outcomes(state, solver.id(), now))
 
   on_time = solver.on_time_dates(state)
+  pardoned = Set.of(state.pardons.all().under(solver.id()).keys().map(key => key.1))
   var released = state.puzzles.all().to_list()
   released.retain(((date, _)) => puzzle.release(date) <= now)
   prove released.map(((date, _)) => date) == released_dates(state, now)
-  outcomes = released.map(((date, entry)) => streak.outcome(date, entry, on_time.has(date), now))
+  outcomes = released.map(
+    ((date, entry)) => streak.outcome(date, entry, on_time.has(date), pardoned.has(date), now)
+  )
   replay = streak.replay(outcomes)
   days = List.filled_by(released.size, i => {
     Day { date: released[i].0, outcome: outcomes[i], spent_grace_day: replay.spent_grace[i] }
@@ -36,5 +39,6 @@ pub fn of(state: State, solver: Solver, now: Moment) -> Calendar {
 // Whether the solver's history has this day as missed. It reads only that day's play.
 pub fn is_missed(state: State, solver: Solver, date: time.Date, now: Moment) -> Bool {
   entry = state.puzzles.get(date) else return false
-  streak.outcome(date, entry, solver.play(state, date).is_on_time, now) is :missed
+  has_pardon = state.pardons.has((solver.id(), date))
+  streak.outcome(date, entry, solver.play(state, date).is_on_time, has_pardon, now) is :missed
 }

@@ -10,6 +10,7 @@ spec fn due_outcome(state: State, solver: Str, date: time.Date, now: Moment) -> 
   if access.saved_play(state, solver, date).is_on_time { return :solved }
   entry = state.puzzles.row(date) else return :excused
   if entry.is_withdrawn or entry.published_at >= date.start_of_day() + 24h { return :excused }
+  if state.pardons.row((solver, date)) is not none { return :pardoned }
   if now < date.start_of_day() + 36h { :pending } else { :missed }
 }
 

@@ -23,6 +23,7 @@ claim never uses private_rows.read_as except [
   access.solver_for,
   access.writer_for,
   access.difficulty_for,
+  access.decision_for,
 ]
 
 fn add_routes(edit router: http.Router<Text>) {

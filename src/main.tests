@@ -880,6 +880,123 @@ test "of two appeals that a solver sends at once, one is taken" with scenarios {
   })
 }
 
+const answered = `{"answer":"Get well soon."}`
+
+// Makes an appeal that has to be taken, and returns its id.
+fn appealed(solver: TestClient, first: Int, last: Int) -> Text {
+  appeal_days(solver, first, last).text_at("id")
+}
+
+fn decide(editor: TestClient, id: Str, verdict: Str) -> Reply {
+  editor.post("/appeals/{id}/{verdict}", answered)
+}
+
+fn new_editor(chief: TestClient, take member: TestClient) -> TestClient {
+  expect chief.put("/editors/{member.name}", "").status() == 204
+  member
+}
+
+// A day's outcome in the solver's history, and whether it cost a grace day.
+fn day_of(solver: TestClient, number: Int) -> (Text, Bool) {
+  history = solver.get("/me/history?before={date_of(number + 1)}&limit=1")
+  (history.text_at("days.0.outcome"), history.json_at("days.0.spent_grace_day") == "true")
+}
+
+test "a pardon mends one solver's streak, until a finish or a withdrawal replaces it"
+    with scenarios {
+  with_server(() => {
+    (editor, cat, dan) = (set_up_march(), missing("cat", [4, 5]), missing("dan", [4, 5]))
+    id = appealed(cat, 4, 5)
+    wait(1m)
+    granted = decide(editor, id, "grant")
+    expect granted.status() == 200 and granted.text_at("status") == "granted"
+    expect granted.text_at("answer") == "Get well soon."
+    expect granted.text_at("decided_at").starts_with("2027-03-13T13:01:")
+    expect standing(cat).0 == 10 and standing(dan).0 == 7
+    expect day_of(cat, 4) == ("pardoned", false) and day_of(dan, 4) == ("missed", false)
+
+    upload_solves(cat, [4])
+    expect day_of(cat, 4).0 == "solved" and standing(cat).0 == 11
+    withdraw_day(editor, 5)
+    expect day_of(cat, 5).0 == "excused" and standing(cat).0 == 11
+    expect cat.get("/me/appeals").json_at("appeals.0") == granted.body
+    expect granted.json_at("dates") == `["2027-03-04","2027-03-05"]`
+  })
+}
+
+test "a decision needs an answer and is final, but a declined day may be appealed again"
+    with scenarios {
+  with_server(() => {
+    (editor, eve) = (set_up_march(), missing("eve", [5]))
+    id = appealed(eve, 5, 5)
+    for verdict in ["grant", "decline"] {
+      for body in [`{}`, `{"answer":""}`, json.object().put("answer", "é".repeat(501)).finish()] {
+        expect editor.post("/appeals/{id}/{verdict}", body).status() == 400
+      }
+
+      for unknown in ["0", "f".repeat(32), "f".repeat(4000)] {  // A path has 4,096 bytes at most.
+        expect decide(editor, unknown, verdict).status() == 404
+      }
+    }
+
+    longest = json.object().put("answer", "é".repeat(500)).finish()
+    expect editor.post("/appeals/{id}/decline", longest).text_at("status") == "declined"
+    for verdict in ["grant", "decline"] {
+      expect is_conflict(decide(editor, id, verdict), "not_open")
+    }
+
+    expect standing(eve).0 == 7
+    expect appeal_days(eve, 5, 5).status() == 201
+    expect listed(eve.get("/me/appeals"), "status") == ["open", "declined"]
+  })
+}
+
+test "only another editor decides an appeal, and of two who try at once, one does" with scenarios {
+  set_time_limit(120s)
+  with_server(() => {
+    chief = set_up_march()
+    (fay, gil) = (new_editor(chief, missing("fay", [5])), sign_up("gil"))
+    (id, chiefs_own, verdicts) = (appealed(fay, 5, 5), appealed(chief, 5, 5), ["grant", "decline"])
+    for verdict in verdicts {
+      expect decide(fay, id, verdict).status() == 403 and decide(gil, id, verdict).status() == 403
+      expect decide(chief, chiefs_own, verdict).status() == 403
+    }
+
+    expect listed(gil.get("/me/appeals"), "id").is_empty()
+    editors = [chief, new_editor(chief, gil)]
+    replies = simulate(only: [], () => tasks.map_index(2, i => decide(editors[i], id, verdicts[i])))
+    winner = if replies[0].status() == 200 { 0 } else { 1 }
+    expect replies[winner].status() == 200 and is_conflict(replies[1 - winner], "not_open")
+    expect day_of(fay, 5).0 == ["pardoned", "missed"][winner]
+    expect decide(fay, id, "grant").status() == 403  // It's still her own.
+  })
+}
+
+test "whatever fails, a grant and its pardons are saved together" with scenarios {
+  set_time_limit(120s)
+  with_server(() => {
+    (editor, ann) = (set_up_march(), missing("ann", [4, 5]))
+    id = appealed(ann, 4, 5)
+    reply = simulate(() => decide(editor, id, "grant"))
+    is_granted = listed(ann.get("/me/appeals"), "status") == ["granted"]
+    if reply.end is :status(200) { expect is_granted }
+    expect standing(ann).0 == if is_granted { 10 } else { 7 }
+    expect decide(editor, id, "grant").status() == if is_granted { 409 } else { 200 }
+    expect standing(ann).0 == 10
+  })
+}
+
+test "a repeated decision gets its first reply, unless the solver has left" with scenarios {
+  with_server(() => {
+    (editor, ann) = (set_up_march().with_header("idempotency-key", "k"), missing("ann", [5]))
+    id = appealed(ann, 5, 5)
+    first = decide(editor, id, "grant")
+    expect first.status() == 200 and decide(editor, id, "grant").body == first.body
+    expect ann.delete("/me").status() == 204
+    expect decide(editor, id, "grant").status() == 404
+  })
+}
+
 type DayNumber = Int where 7 <= it <= 12
 type Who = Int where 0 <= it <= 1
 type Step = finish(Who, DayNumber) | finish_late(Who, DayNumber) | withdraw(DayNumber) | pass_a_day
@@ -1259,6 +1376,7 @@ fn set_up_customer(name: Str) -> Customer {
       "PUT /puzzles/:date",
       "POST /puzzles/:date/withdraw",
       "GET /puzzles/:date/difficulty",
+      "/appeals/*",
       "/editors/*",
     ],
     leavers: [(spare, spare.new_request("POST", "/logout", ""))],

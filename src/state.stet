@@ -38,11 +38,13 @@ pub PlayIndexes is store.Indexes<PlayKey, Private<Play>> {
 pub type AppealKey = (Text, Text)
 
 pub data AppealIndexes {
+  id: store.Index<Text>,
   open_for: store.Index<Text>,  // The solver, of whose appeals only one can be saved as open.
 }
 
 pub AppealIndexes is store.Indexes<AppealKey, Private<Appeal>> {
   fn add_keys(edit self, key: AppealKey, stored: Private<Appeal>) {
+    @id.add_unique(key.1)
     if stored.read_for_index(@open_for).saved_status is :open { @open_for.add_unique(key.0) }
   }
 }
@@ -51,6 +53,9 @@ pub type State {
   pub puzzles: store.Table<time.Date, Puzzle> = store.Table(),
   pub plays: store.Table<PlayKey, Private<Play>, store.OnDisk, PlayIndexes> = store.Table(),
   pub appeals: store.Table<AppealKey, Private<Appeal>, store.OnDisk, AppealIndexes> = store.Table(),
+
+  // By solver and date, the id of the appeal that won the pardon.
+  pub pardons: store.Table<(Text, time.Date), Text> = store.Table(),
 }
 
 pub State is store.Tables
@@ -73,9 +78,10 @@ pub spec fn State.lists(self, date: time.Date, now: Moment) -> Bool {
 // library calls it as that member, for as long as it returns true.
 pub fn State.remove_member(edit self, edit tx: Tx, _member_id: Str) -> Bool {
   // A new table won't compile until it's listed here.
-  State { puzzles: _, plays: _, appeals: _ } = self
+  State { puzzles: _, plays: _, appeals: _, pardons: _ } = self
   if tx.members.get(tx.user_id) is not none { panic("only a removed member's rows are deleted") }
   not @appeals.remove_range(:under(tx.user_id), limit: 1000).is_empty()
+    or not @pardons.remove_range(:under(tx.user_id), limit: 1000).is_empty()
     or not @plays.remove_range(:under(tx.user_id), limit: max_plays_per_change).is_empty()
 }
 
@@ -92,7 +98,7 @@ pub State is saved_state.Stored {
 
   fn rules(before: State, after: State, edit tx: Tx) {
     // A new table won't compile until it's listed here.
-    State { puzzles, plays, appeals: _ } = after
+    State { puzzles, plays, appeals: _, pardons: _ } = after
 
     by_editor = puzzles.all_changes(before.puzzles, (_, _, _) => tx.role >= editor_role)
     kept_by_editor = tx.keeps_rule("only an editor changes a puzzle", by_editor)

@@ -179,6 +179,7 @@ test "a removed member's rows are deleted, and nobody else's are" {
   for solver in ["ann", "bo"] {
     add_play(edit state, solver, owner: solver)
     state.appeals.put((solver, "id"), Private(solver, filed))
+    state.pardons.put((solver, monday), "id")
   }
 
   for days in 1..250 {
@@ -189,4 +190,5 @@ test "a removed member's rows are deleted, and nobody else's are" {
   while state.remove_member(edit tx, "ann") {}
   expect state.plays.size() == 1 and state.plays.has(play_key("bo", monday))
   expect state.appeals.all().keys() == [("bo", "id")]
+  expect state.pardons.all().keys() == [("bo", monday)]
 }

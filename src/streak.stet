@@ -8,16 +8,25 @@ import ./puzzle { Puzzle }
 const solves_per_grace_day = 7
 
 // What a puzzle means for one solver's streak. `solved` is always on time.
-pub type Outcome = solved | missed | pending | excused
+pub type Outcome = solved | missed | pending | excused | pardoned
 
 // A solve still counts if its puzzle is withdrawn. Otherwise the withdrawal could take away a grace
 // day that it had earned, and so break the streak on a later day.
-pub fn outcome(date: time.Date, entry: Puzzle, is_on_time: Bool, now: Moment) -> Outcome {
+pub fn outcome(
+  date: time.Date,
+  entry: Puzzle,
+  is_on_time: Bool,
+  has_pardon: Bool,
+  now: Moment,
+) -> Outcome {
   claim (result is :solved) == is_on_time
-  claim if entry.is_withdrawn or now < date.start_of_day() + 36h { result is not :missed }
+  claim if entry.is_withdrawn or has_pardon or now < date.start_of_day() + 36h {
+    result is not :missed
+  }
 
   if is_on_time { return :solved }
   if not entry.can_break_streak(date) { return :excused }
+  if has_pardon { return :pardoned }
   if now < puzzle.deadline(date) { :pending } else { :missed }
 }
 
@@ -38,7 +47,7 @@ fn Streak.add(edit self, next: Outcome) {
     }
     :missed if @spends_grace(next) => @grace_days -= 1
     :missed => self = Streak { longest: @longest }
-    :pending | :excused => {}
+    :pending | :excused | :pardoned => {}
   }
 }
 

@@ -10,7 +10,7 @@ spec fn sure_credit(days: [Outcome]) -> Int {
   earlier = sure_credit(days[..days.size - 1])
   if last is :solved {
     earlier + 1
-  } else if last is :excused {
+  } else if last is :excused | :pardoned {
     earlier
   } else {
     max(earlier - 7, 0)
@@ -87,7 +87,7 @@ spec fn is_on_course(streak: Streak, sure: Streak, days: [Outcome]) -> Bool {
 }
 
 pub spec fn is_no_worse(before: Outcome, after: Outcome) -> Bool {
-  after == before or after is :solved or (after is :excused and before is not :solved)
+  after == before or after is :solved or (after is :excused | :pardoned and before is not :solved)
 }
 
 pub spec fn has_no_worse_day(before: [Outcome], after: [Outcome]) -> Bool {
@@ -105,12 +105,16 @@ pub proof fn uploads_and_withdrawals_only_help(
   date: time.Date,
   entry: Puzzle,
   is_on_time: Bool,
+  has_pardon: Bool,
   now: Moment,
 ) {
-  claim is_no_worse(outcome(date, entry, is_on_time, now), outcome(date, entry, true, now))
   claim is_no_worse(
-    outcome(date, entry, is_on_time, now),
-    outcome(date, Puzzle { ..entry, is_withdrawn: true }, is_on_time, now),
+    outcome(date, entry, is_on_time, has_pardon, now),
+    outcome(date, entry, true, has_pardon, now),
+  )
+  claim is_no_worse(
+    outcome(date, entry, is_on_time, has_pardon, now),
+    outcome(date, Puzzle { ..entry, is_withdrawn: true }, is_on_time, has_pardon, now),
   )
 }
 
