@@ -8,6 +8,7 @@ import ./appeals
 import ./difficulty { Difficulty, Tally }
 import ./play { Play }
 import ./play_rules
+import ./queue { Entry }
 import ./state { AppealKey, PlayKey, State, date_in, play_key }
 
 // The right to read one solver's plays and appeals.
@@ -104,6 +105,17 @@ pub fn difficulty_for(_: http.Staff<Text>, state: State, date: time.Date) -> Dif
   }
 
   tally.difficulty()
+}
+
+// An editor's way into one solver's plays, from which nothing but an open appeal's entry comes out.
+pub fn entry_for(
+  _: http.Staff<Text>,
+  state: State,
+  key: AppealKey,
+  name: Str,
+  now: Moment,
+) -> Entry? {
+  queue.entry(state, Solver { reader: private_rows.read_as(key.0) }, key.1, name, now)
 }
 
 // An editor's way to answer an appeal. Unless it was open, nothing but a refusal comes out.

@@ -14,6 +14,7 @@ import ./accounts
 import ./appeals
 import ./desk
 import ./promises
+import ./queue
 import ./records
 import ./state { chief_role, database, editor_role }
 import ./uploads
@@ -23,6 +24,7 @@ claim never uses private_rows.read_as except [
   access.solver_for,
   access.writer_for,
   access.difficulty_for,
+  access.entry_for,
   access.decision_for,
 ]
 
@@ -31,6 +33,7 @@ fn add_routes(edit router: http.Router<Text>) {
   desk.add_routes(edit router)
   uploads.add_routes(edit router)
   appeals.add_routes(edit router)
+  queue.add_routes(edit router)
   records.add_routes(edit router)
   router.health("/healthz", () => true)
 }

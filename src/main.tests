@@ -816,7 +816,7 @@ test "an appeal covers the missed days in its range, and outlasts a restart" wit
     start([])
     move_clock(day)  // Day 13 is missed too, but it wasn't at the time.
     expect ann.get("/me/appeals").body == `{"appeals":[` + made.body + `],"next":null}`
-    expect sign_up("bo").get("/me/appeals").body == `{"appeals":[],"next":null}`
+    expect sign_up("bo").get("/me/appeals").body == no_appeals
   })
 }
 
@@ -962,6 +962,8 @@ test "only another editor decides an appeal, and of two who try at once, one doe
       expect decide(chief, chiefs_own, verdict).status() == 403
     }
 
+    expect gil.get("/appeals").status() == 403
+    expect listed(fay.get("/appeals"), "solver") == ["fay", "chief"]
     expect listed(gil.get("/me/appeals"), "id").is_empty()
     editors = [chief, new_editor(chief, gil)]
     replies = simulate(only: [], () => tasks.map_index(2, i => decide(editors[i], id, verdicts[i])))
@@ -994,6 +996,147 @@ test "a repeated decision gets its first reply, unless the solver has left" with
     expect first.status() == 200 and decide(editor, id, "grant").body == first.body
     expect ann.delete("/me").status() == 204
     expect decide(editor, id, "grant").status() == 404
+  })
+}
+
+const no_appeals = `{"appeals":[],"next":null}`
+
+// The first entry's streak, its streak if granted, and its days pardoned.
+fn stakes(editor: TestClient) -> (Int, Int, Int) {
+  page = editor.get("/appeals")
+  (
+    page.int_at("appeals.0.streak"),
+    page.int_at("appeals.0.streak_if_granted"),
+    page.int_at("appeals.0.days_pardoned"),
+  )
+}
+
+test "an editor sees a late finish and pardons it, which changes no play" with scenarios {
+  with_server(() => {
+    (editor, ann) = (set_up_march(), missing("ann", [5]))
+    _ = upload(ann, [solve(5)[0], event("2027-03-05", "finish", "2027-03-06T12:20:00Z")])
+    reads = [
+      (ann, "/me/puzzles/2027-03-05"),
+      (ann, "/me/pace"),
+      (editor, "/puzzles/2027-03-05/difficulty"),
+    ]
+    before = reads.map(((client, path)) => client.get(path).body)
+    made = appeal_days(ann, 1, 14)
+    expect made.status() == 201 and made.json_at("dates") == `["2027-03-05"]`
+    expect editor.get("/appeals").json_at("appeals")
+      == `[{"id":`
+        + made.json_at("id")
+        + `,"solver":"ann","note":"I was in hospital.","made_at":`
+        + made.json_at("made_at")
+        + `,"days":[{"date":"2027-03-05","was_started":true,`
+        + `"finished_at":"2027-03-06T12:20:00.000Z"}],`
+        + `"streak":7,"streak_if_granted":11,"days_pardoned":0}]`
+
+    expect decide(editor, made.text_at("id"), "grant").status() == 200
+    expect day_of(ann, 5).0 == "pardoned" and standing(ann) == (11, 11, 1)
+    expect ann.get("/me/streak").int_at("solves_until_grace_day") == 3
+    expect listed(ann.get("/me/appeals"), "answer") == ["Get well soon."]
+    expect editor.get("/appeals").body == no_appeals
+    expect ann.get("/me/puzzles/2027-03-05").json_at("is_on_time") == "false"
+    expect reads.map(((client, path)) => client.get(path).body) == before
+  })
+}
+
+test "a pardon returns its day's grace day, which goes to the next miss" with scenarios {
+  with_server(() => {
+    (editor, bob) = (set_up_march(), missing("bob", [8, 9]))
+    expect day_of(bob, 8) == ("missed", true) and standing(bob).0 == 3
+    id = appealed(bob, 8, 8)
+    expect editor.get("/appeals").json_at("appeals.0.days")
+      == `[{"date":"2027-03-08","was_started":false,"finished_at":null}]`
+    expect stakes(editor) == (3, 10, 0)
+    _ = decide(editor, id, "grant")
+    expect day_of(bob, 8) == ("pardoned", false) and day_of(bob, 9) == ("missed", true)
+    expect standing(bob) == (10, 10, 0)
+
+    again = appeal_days(bob, 8, 9)
+    expect again.json_at("dates") == `["2027-03-09"]` and stakes(editor) == (10, 10, 1)
+    _ = decide(editor, again.text_at("id"), "grant")
+    expect standing(bob) == (10, 10, 1)
+  })
+}
+
+test "an entry has only the days that are still missed, and goes with the last" with scenarios {
+  with_server(() => {
+    (editor, dan) = (set_up_march(), missing("dan", [4, 5]))
+    id = appealed(dan, 4, 5)
+    expect is_conflict(appeal_days(dan, 4, 5), "appeal_open")
+    upload_solves(dan, [4])
+    _ = upload(dan, solve(5)[..1])
+    expect editor.get("/appeals").json_at("appeals.0.days")
+      == `[{"date":"2027-03-05","was_started":true,"finished_at":null}]`
+    expect stakes(editor) == (7, 11, 0)
+
+    withdraw_day(editor, 5)
+    expect listed(dan.get("/me/appeals"), "status") == ["moot"] and standing(dan).0 == 11
+    expect editor.get("/appeals").body == no_appeals
+    expect is_conflict(decide(editor, id, "grant"), "not_open")
+    expect is_conflict(appeal_days(dan, 4, 5), "nothing_missed")
+  })
+}
+
+test "the queue's pages skip nobody, and a decision outlasts its editor" with scenarios {
+  with_server(() => {
+    chief = set_up_march()
+    editor = new_editor(chief, sign_up("ed"))
+    solvers = ["cat", "bob", "ann"].map(name => missing(name, [5])).reversed()
+    ids = solvers.map(solver => appealed(solver, 5, 5))
+    first = editor.get("/appeals?limit=2")
+    expect listed(first, "solver") == ["ann", "bob"]
+    expect decide(editor, ids[0], "grant").status() == 200
+    rest = editor.get("/appeals?limit=2&from={first.text_at("next")}")
+    expect listed(rest, "solver") == ["cat"] and rest.json_at("next") == "null"
+
+    if each(false, true) { expect chief.delete("/editors/ed").status() == 204 }
+    expect editor.delete("/me").status() == 204
+    wait(1m)
+    kill()
+    start([])
+    expect day_of(solvers[0], 5).0 == "pardoned"
+    expect listed(chief.get("/appeals"), "solver") == ["bob", "cat"]
+    for limit in [0, 401] { expect chief.get("/appeals?limit={limit}").status() == 400 }
+  })
+}
+
+test "a moot appeal takes no place on a page of the queue" with scenarios {
+  with_server(() => {
+    editor = set_up_march()
+    for (name, missed) in [("ann", 4), ("bob", 5), ("cat", 4), ("dan", 5), ("eve", 4)] {
+      _ = appealed(missing(name, [missed]), 4, 5)
+    }
+
+    withdraw_day(editor, 4)
+    page = editor.get("/appeals?limit=2")
+    expect listed(page, "solver") == ["bob", "dan"] and page.json_at("next") == "null"
+  })
+}
+
+test "a leaver's appeals are gone at once, and nobody inherits them" with scenarios {
+  with_server(() => {
+    (editor, gus) = (set_up_march(), missing("gus", [4, 5]))
+    granted = decide(editor, appealed(gus, 4, 4), "grant").text_at("id")
+    ids = [granted, appealed(gus, 5, 5)]
+    expect gus.delete("/me").status() == 204
+    expect editor.get("/appeals").body == no_appeals
+    for id in ids { expect decide(editor, id, "grant").status() == 404 }
+    namesake = sign_up("gus")
+    expect namesake.get("/me/appeals").body == no_appeals
+    expect not namesake.get("/me/history").contains("pardoned")
+  })
+}
+
+test "setting the clock back neither settles an appeal nor undoes a pardon" with scenarios {
+  with_server(() => {
+    (editor, ann) = (set_up_march(), missing("ann", [12]))
+    id = appealed(ann, 12, 12)
+    move_clock(-2h)
+    expect day_of(ann, 12).0 == "pending" and listed(editor.get("/appeals"), "id") == [id]
+    expect decide(editor, id, "grant").status() == 200 and day_of(ann, 12).0 == "pardoned"
   })
 }
 

@@ -40,12 +40,16 @@ pub type AppealKey = (Text, Text)
 pub data AppealIndexes {
   id: store.Index<Text>,
   open_for: store.Index<Text>,  // The solver, of whose appeals only one can be saved as open.
+  queue: store.Index<Text>,     // The id, if it's saved as open.
 }
 
 pub AppealIndexes is store.Indexes<AppealKey, Private<Appeal>> {
   fn add_keys(edit self, key: AppealKey, stored: Private<Appeal>) {
     @id.add_unique(key.1)
-    if stored.read_for_index(@open_for).saved_status is :open { @open_for.add_unique(key.0) }
+    if stored.read_for_index(@open_for).saved_status is :open {
+      @open_for.add_unique(key.0)
+      @queue.add(key.1)
+    }
   }
 }
 
