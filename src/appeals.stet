@@ -63,8 +63,9 @@ pub fn file(edit state: State, edit tx: Tx, new: NewAppeal) -> AppealView {
   made.view(id, :open)
 }
 
-// Saves the solver's open appeal as moot, if that's what it has become.
-fn close_if_moot(edit state: State, tx: Tx) {
+// Saves the solver's open appeal as moot, if that's what it has become, so that the queue needn't
+// pass over it any more.
+pub fn close_if_moot(edit state: State, tx: Tx) {
   ((_, id), _) = state.appeals.find(it => it.open_for, tx.user_id) else return
   solver = access.writer_for(tx)
   found = solver.appeal(state, id) else panic("an appeal is indexed under its own solver")

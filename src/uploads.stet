@@ -10,6 +10,7 @@ import server/saved_state { Tx }
 import server/slots
 import server/verbs { Verbs }
 import ./access
+import ./appeals
 import ./play { Device, Event, Kind, Play }
 import ./play_rules
 import ./puzzle
@@ -147,6 +148,7 @@ pub fn merge(edit state: State, tx: Tx, events: [SentEvent]) -> List<Refusal> {
     save_events(edit state, tx, date, events, indexes, edit refused)
   }
 
+  appeals.close_if_moot(edit state, tx)
   refused
 }
 

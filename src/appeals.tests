@@ -1,0 +1,29 @@
+import server/saved_state
+import ./desk
+import ./puzzle { Puzzle }
+import ./uploads { SentEvent }
+
+const monday = time.Date { year: 2027, month: 3, day: 1 }
+const tuesday = time.Date { ..monday, day: 2 }
+
+fn finish_of(date: time.Date) -> SentEvent {
+  SentEvent { puzzle: date, device: "phone", kind: :finish, at: date.start_of_day() }
+}
+
+// No reply shows this, but the queue would get slower with every appeal that settled itself.
+test "a solver's next upload takes their moot appeal out of the queue's index" {
+  var state = State {}, tx = saved_state.fake_tx("ann", monday.start_of_day() + 100h)
+  for date in [monday, tuesday] {
+    state.puzzles.put(date, Puzzle { title: "Crossword", published_at: Moment.epoch() })
+  }
+
+  id = file(edit state, edit tx, NewAppeal { first: monday, last: tuesday, note: "I was ill." }).id
+  _ = uploads.merge(edit state, tx, [finish_of(monday)])
+  expect state.appeals.all_by(it => it.queue).count() == 1
+
+  is_withdrawn = each(false, true)
+  if is_withdrawn { _ = desk.mark_withdrawn(edit state, tuesday) }
+  _ = uploads.merge(edit state, tx, [finish_of(if is_withdrawn { monday } else { tuesday })])
+  expect state.appeals.all_by(it => it.queue).count() == 0
+  expect access.writer_for(tx).appeal(state, id)?.saved_status == :moot
+}
