@@ -26,6 +26,7 @@ claim never uses private_rows.read_as except [
   access.difficulty_for,
   access.entry_for,
   access.decision_for,
+  state.State.rules,
 ]
 
 fn add_routes(edit router: http.Router<Text>) {

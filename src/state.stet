@@ -1,11 +1,12 @@
 // The stored data, and the rules that every change to it has to pass.
 import time
 import server/members
-import server/private_rows { Private }
+import server/private_rows { Private, Reader }
 import server/saved_state { Tx }
 import server/store
 import ./access
 import ./appeal { Appeal }
+import ./appeal_rules
 import ./play { Play }
 import ./puzzle { Puzzle }
 
@@ -97,12 +98,14 @@ pub fn has_chief(tx: Tx) -> Bool {
 
 fn is_chief(member: members.Member) -> Bool { member.role >= chief_role and not member.disabled }
 
+fn opened(row: Private<Appeal>?, reader: Reader) -> Appeal? { (try row).read(reader) }
+
 pub State is saved_state.Stored {
   keeps_members = true
 
   fn rules(before: State, after: State, edit tx: Tx) {
     // A new table won't compile until it's listed here.
-    State { puzzles, plays, appeals: _, pardons: _ } = after
+    State { puzzles, plays, appeals, pardons } = after
 
     by_editor = puzzles.all_changes(before.puzzles, (_, _, _) => tx.role >= editor_role)
     kept_by_editor = tx.keeps_rule("only an editor changes a puzzle", by_editor)
@@ -147,6 +150,31 @@ pub State is saved_state.Stored {
 
     kept_plays_follow = tx.keeps_rule("a play follows from its events", plays_follow)
     proved require kept_plays_follow
+
+    // Only its solver makes an appeal, only another editor decides it, and a decision is final.
+    appeals_follow = appeals.all_changes(before.appeals, ((solver, _), old_row, new_row) => {
+      reader = private_rows.read_as(solver)
+      (new_row is none or new_row?.owner == solver)
+        and appeal_rules.may_follow(opened(old_row, reader), opened(new_row, reader), solver, tx)
+    })
+
+    kept_appeals_follow =
+      tx.keeps_rule("an appeal is decided once, by another editor", appeals_follow)
+    proved require kept_appeals_follow
+
+    pardons_follow = pardons.all_changes(before.pardons, ((solver, date), _, new_pardon) => {
+      id = new_pardon else return appeal_rules.has_left(solver, tx)
+      key: AppealKey = (solver, id)
+      reader = private_rows.read_as(solver)
+      appeal_rules.grants(
+        opened(before.appeals.get(key), reader),
+        opened(appeals.get(key), reader),
+        date,
+      )
+    })
+
+    kept_pardons_follow = tx.keeps_rule("a pardon comes from a grant, and stays", pardons_follow)
+    proved require kept_pardons_follow
 
     var changed_plays = 0
     _ = plays.all_changes(before.plays, (_, _, _) => {

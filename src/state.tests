@@ -1,6 +1,7 @@
 // These tests break each rule in `State.rules` on purpose. The routes never do, so nothing else
 // would notice if a rule were weakened or removed.
 import server/members
+import ./appeal { Status }
 import ./play { Event, Kind }
 
 const monday = time.Date { year: 2027, month: 3, day: 1 }
@@ -173,6 +174,86 @@ test "a chief's change has to leave the desk a chief" {
 }
 
 const filed = Appeal { dates: [monday], note: "I was ill.", made_at: due }
+
+fn with_status(status: Status) -> Appeal {
+  if status is :open | :moot { return Appeal { ..filed, saved_status: status } }
+  Appeal { ..filed, saved_status: status, answer: "Sorry.", decided_at: due }
+}
+
+// Returns whether the rules let this member replace Ann's appeal, and pardon these days by it.
+fn may_appeal(
+  user_id: Str,
+  role: Int,
+  earlier: Appeal?,
+  later: Appeal,
+  pardons: [(Text, time.Date)] = [],
+) -> Bool {
+  var before = State {}, tx = saved_state.fake_tx(user_id, due, role)
+  if earlier is some(row) { before.appeals.put(("ann", "id"), Private("ann", row)) }
+  var after = copy before
+  after.appeals.put(("ann", "id"), Private("ann", later))
+  for key in pardons { after.pardons.put(key, "id") }
+  saved_state.run_rules(before, after, edit tx)
+  tx.broken_rule is none
+}
+
+test "only its solver makes an appeal, which starts out open and isn't backdated" {
+  status = each(Status.all)
+  expect may_appeal("ann", editor_role, none, with_status(status)) == (status is :open)
+  expect not may_appeal("ed", chief_role, none, with_status(status))
+  expect not may_appeal("ann", solver_role, none, Appeal { ..filed, made_at: due - 1ms })
+}
+
+test "only another editor decides an appeal, and that's all that they change" {
+  decided = with_status(each(:granted, :declined))
+  expect may_appeal("ed", editor_role, filed, decided)
+  expect not may_appeal("bo", solver_role, filed, decided)
+  expect not may_appeal("ann", chief_role, filed, decided)
+  for later in [
+    with_status(:moot),
+    Appeal { ..filed, answer: "Wait." },
+    Appeal { ..decided, dates: [] },
+    Appeal { ..decided, note: "I forgot." },
+    Appeal { ..decided, decided_at: due - 1ms },
+  ] {
+    expect not may_appeal("ed", editor_role, filed, later)
+  }
+}
+
+test "an appeal that's closed stays as it is" {
+  (earlier, later) = (each(Status.all[1..]), each(Status.all))
+  if earlier == later { return }
+  expect not may_appeal(each("ann", "ed"), chief_role, with_status(earlier), with_status(later))
+}
+
+test "a day is pardoned only by the grant of its own solver's appeal of it" {
+  (granted, tuesday) = (with_status(:granted), time.Date { ..monday, day: 2 })
+  expect may_appeal("ed", editor_role, filed, granted, [("ann", monday)])
+  expect not may_appeal("ed", editor_role, filed, granted, [("ann", tuesday)])
+  expect not may_appeal("ed", editor_role, filed, granted, [("bo", monday)])
+  expect not may_appeal("ed", editor_role, filed, with_status(:declined), [("ann", monday)])
+  for unchanged in [filed, granted] {
+    expect not may_appeal("ed", editor_role, unchanged, unchanged, [("ann", monday)])
+  }
+}
+
+test "an appeal or a pardon is deleted only once its solver has left" {
+  var before = State {}, tx = saved_state.fake_tx("", due)
+  ann = members.add_account(edit tx, "ann", members.no_password(), database).id
+  before.appeals.put((ann, "id"), Private(ann, with_status(:granted)))
+  before.pardons.put((ann, monday), "id")
+  (author, has_left) = (each(ann, "ed"), each(true, false))
+  var after = copy before, change = saved_state.fake_tx(author, due, editor_role)
+  if each(true, false) {
+    after.appeals.remove((ann, "id"))
+  } else {
+    after.pardons.remove((ann, monday))
+  }
+
+  if not has_left { change.members = tx.members }
+  saved_state.run_rules(before, after, edit change)
+  expect (change.broken_rule is none) == (has_left and author == ann)
+}
 
 test "a removed member's rows are deleted, and nobody else's are" {
   var state = State {}, tx = saved_state.fake_tx("ann", Moment.epoch())
