@@ -1001,13 +1001,13 @@ test "a repeated decision gets its first reply, unless the solver has left" with
 
 const no_appeals = `{"appeals":[],"next":null}`
 
-// The first entry's streak, its streak if granted, and its days pardoned.
-fn stakes(editor: TestClient) -> (Int, Int, Int) {
+// An entry's streak, its streak if granted, and its days pardoned.
+fn stakes(editor: TestClient, place: Int = 0) -> (Int, Int, Int) {
   page = editor.get("/appeals")
   (
-    page.int_at("appeals.0.streak"),
-    page.int_at("appeals.0.streak_if_granted"),
-    page.int_at("appeals.0.days_pardoned"),
+    page.int_at("appeals.{place}.streak"),
+    page.int_at("appeals.{place}.streak_if_granted"),
+    page.int_at("appeals.{place}.days_pardoned"),
   )
 }
 
@@ -1202,7 +1202,12 @@ test "two solvers' streaks agree with a plain model" (steps: List<Step>) with sc
 }
 
 // The server and the model, which are told the same things.
-type Pair { editor: TestClient, solvers: List<TestClient>, model: Model = Model {} }
+type Pair {
+  editor: TestClient,
+  solvers: List<TestClient>,
+  model: Model = Model {},
+  appeal_ids: List<Text> = [],
+}
 
 fn Pair.new(names: [Str]) -> Pair {
   Pair { editor: log_in("chief"), solvers: names.map(name => sign_up(name)) }
@@ -1275,6 +1280,93 @@ test "streaks and histories agree with the model, however puzzles are published"
         expect solver.get("/me/history").json_at("days") == json.encode(days)
         expect solver.get("/me/history?before={date_of(10)}&limit=3").json_at("days")
           == json.encode(days.filter(it => it.date < date_of(10)).first_items(3))
+      }
+    }
+  })
+}
+
+fn Pair.appeal(edit self, who: Int, first: Int, last: Int) {
+  reply = appeal_days(@solvers[who], first, last)
+  expect reply.status() == @model.appeal(who, date_of(first), date_of(last), Clock.now().ms())
+  if reply.status() == 201 { @appeal_ids.push(reply.text_at("id")) }
+}
+
+// The chief or else Ann decides this solver's latest appeal, if there is one.
+fn Pair.decide(edit self, who: Int, is_by_ann: Bool, is_grant: Bool) {
+  index = @model.appeals.find_last_where(it => it.solver == who) else return
+  (verdict, status) = if is_grant { ("grant", "granted") } else { ("decline", "declined") }
+  reply = decide(if is_by_ann { @solvers[0] } else { @editor }, @appeal_ids[index], verdict)
+  expect reply.status()
+    == @model.decide(if is_by_ann { 0 } else { none }, index, status, Clock.now().ms())
+}
+
+fn Pair.check_appeals(self) {
+  now = Clock.now().ms()
+  for who, solver in @solvers {
+    (streak, days) = @model.streak(who, now)
+    expect solver.get("/me/streak").body == json.encode(streak)
+    expect solver.get("/me/history").json_at("days") == json.encode(days)
+    (page, own) =
+      (solver.get("/me/appeals"), @model.appeals.filter(it => it.solver == who).reversed())
+    expect listed(page, "status") == own.map(it => @model.status(it, now))
+    for i, made in own {
+      expect page.json_at("appeals.{i}.dates") == json.encode(made.dates)
+    }
+  }
+
+  page = @editor.get("/appeals")
+  open = List
+    .filled_by(@appeal_ids.size, i => i)
+    .filter(i => @model.status(@model.appeals[i], now) == "open")
+  expect listed(page, "id") == open.map(i => @appeal_ids[i])
+  for place, index in open {
+    (days, figures) = @model.entry(index, now)
+    expect page.json_at("appeals.{place}.days") == json.encode(days)
+    expect stakes(@editor, place) == figures
+  }
+}
+
+type Appealable = Int where 7 <= it <= 13
+type Extent = Int where -1 <= it <= 14
+
+type AppealStep =
+  | appeal(Who, Appealable, Extent)
+  | decide(Who, Bool, Bool)
+  | finish(Who, Appealable, Bool)
+  | withdraw(Appealable)
+  | pass(Hours)
+
+// It's 09:30 on day 12 at first, when days 11 and 12 are pending. Ann, who is an editor, has a
+// grace day and Bo hasn't. Each begins with an open appeal.
+test "appeals, the queue and streaks agree with the model" (steps: List<AppealStep>)
+    with scenarios {
+  set_time_limit(120s)
+  with_server(() => {
+    var pair = Pair(["ann", "bo"])
+    _ = new_editor(pair.editor, pair.solvers[0])
+    for number in 1..=13 { pair.publish(number) }
+    move_clock(day * 11 + 30m)
+    for who, solved in [[1, 2, 3, 4, 5, 6, 7, 10], [1, 2, 3, 4, 5, 6, 9, 12]] {
+      pair.send(who, solved.map(number => finish_after_due(number, -1)))
+      pair.appeal(who, 7, 8)
+    }
+
+    for step in steps.first_items(14) {
+      before = pair.solvers.map(solver => standing(solver))
+      match step {
+        :appeal(who, first, extent) => pair.appeal(who, first, Int(first) + extent)
+        :decide(who, is_by_ann, is_grant) => pair.decide(who, is_by_ann, is_grant)
+        :finish(who, number, is_late) =>
+          pair.send(who, [finish_after_due(number, if is_late { 0 } else { -1 })])
+        :withdraw(number) => pair.withdraw(number)
+        :pass(hours) => move_clock(1h * hours)
+      }
+
+      pair.check_appeals()
+      if step is :pass(_) { continue }
+      for who, (current, longest, grace_days) in before {
+        after = standing(pair.solvers[who])
+        expect after.0 >= current and after.1 >= longest and after.2 >= grace_days
       }
     }
   })

@@ -9,7 +9,13 @@ const hour = 3_600_000
 pub data Published { at: Int, is_withdrawn: Bool = false }
 pub data Action { device: Text, kind: Kind, at: Int }
 pub data Received { solver: Int, date: time.Date, action: Action, arrived: Int }
-pub data Model { puzzles: Map<time.Date, Published> = Map(), received: List<Received> = [] }
+pub data Appealed { solver: Int, dates: List<time.Date>, verdict: Text? = none }
+
+pub data Model {
+  puzzles: Map<time.Date, Published> = Map(),
+  received: List<Received> = [],
+  appeals: List<Appealed> = [],  // Oldest first.
+}
 
 fn midnight(date: time.Date) -> Int { date.start_of_day().ms() }
 
@@ -54,6 +60,10 @@ pub fn Model.streak(self, solver: Int, now: Int) -> (Streak, List<Day>) {
       "solved"
     } else if @puzzles[date].is_withdrawn or @puzzles[date].at >= midnight(date) + 24 * hour {
       "excused"
+    } else if @appeals.any(
+      it => it.solver == solver and it.verdict == "granted" and it.dates.has(date)
+    ) {
+      "pardoned"
     } else if now < midnight(date) + 36 * hour {
       "pending"
     } else {
@@ -78,7 +88,7 @@ fn once_due(outcomes: [Text]) -> Run {
   for outcome in outcomes {
     if outcome == "solved" {
       length += 1
-    } else if outcome != "excused" {
+    } else if outcome == "missed" or outcome == "pending" {
       spent += 1
       if spent > length / 7 {
         length = 0
@@ -111,6 +121,57 @@ pub fn streak_of(outcomes: [Text]) -> Streak {
     grace_days: grace_days else panic("the loop reaches the end"),
     solves_until_grace_day: 7 - current % 7,
   }
+}
+
+// Ascending.
+fn Model.days_that_are(self, outcome: Str, solver: Int, now: Int) -> List<time.Date> {
+  @streak(solver, now).1.filter(it => it.outcome == outcome).map(it => it.date).sorted()
+}
+
+fn Model.still_missed(self, appeal: Appealed, now: Int) -> List<time.Date> {
+  @days_that_are("missed", appeal.solver, now).filter(date => appeal.dates.has(date))
+}
+
+pub fn Model.status(self, appeal: Appealed, now: Int) -> Text {
+  appeal.verdict else if @still_missed(appeal, now).is_empty() { "moot" } else { "open" }
+}
+
+// Returns the reply's status.
+pub fn Model.appeal(edit self, solver: Int, first: time.Date, last: time.Date, now: Int) -> Int {
+  if last < first or midnight(last) - midnight(first) > 13 * 24 * hour { return 400 }
+  dates = @days_that_are("missed", solver, now).filter(date => first <= date <= last)
+  if dates.is_empty() or @appeals.any(it => it.solver == solver and @status(it, now) == "open") {
+    return 409
+  }
+
+  @appeals.push(Appealed { solver, dates })
+  201
+}
+
+// Returns the reply's status. The editor is a solver too, or none for one who isn't.
+pub fn Model.decide(edit self, editor: Int?, index: Int, verdict: Str, now: Int) -> Int {
+  if editor == @appeals[index].solver { return 403 }
+  if @status(@appeals[index], now) != "open" { return 409 }
+  @appeals[index].verdict = verdict
+  200
+}
+
+pub data MissedDay { date: time.Date, was_started: Bool, finished_at: Moment? }
+pub MissedDay is Json { writes_null = true }
+
+// An entry's days, its streak, its streak if granted, and its days pardoned.
+pub fn Model.entry(self, index: Int, now: Int) -> (List<MissedDay>, (Int, Int, Int)) {
+  solver = @appeals[index].solver
+  days = @still_missed(@appeals[index], now).map(date => MissedDay {
+    date,
+    was_started: not @actions(solver, date).is_empty(),
+    finished_at: timed(@actions(solver, date), date).finished_at.map(ms => Moment.from_ms(ms)),
+  })
+
+  var granted = copy self
+  _ = granted.decide(none, index, "granted", now)
+  (streak, if_granted) = (@streak(solver, now).0, granted.streak(solver, now).0)
+  (days, (streak.current, if_granted.current, @days_that_are("pardoned", solver, now).size))
 }
 
 pub fn Model.actions(self, solver: Int, date: time.Date) -> List<Action> {
