@@ -1540,6 +1540,7 @@ test "nothing that Bo is sent depends on Ann's play" with scenarios {
       () => upload(ann, solve(22, minutes: 1) + [hint]),
     )
     _ = upload(bo, solve(22, minutes: 1)[..1] + [hint])
+    _ = appeal_days(bo, 15, 22)
     worlds.also_get(monday_paths)
   })
 }
@@ -1559,6 +1560,7 @@ test "an editor can't tell who solved a puzzle, when, or on what" with scenarios
       () => upload(ann, solve(22)),
       () => upload(bo, by_bo),
     )
+    _ = appeal_days(editor, 15, 22)
     worlds.also_get(monday_paths)
   })
 }
@@ -1574,7 +1576,66 @@ test "nothing that an editor is sent depends on how fast two solvers were" with 
       () => upload(ann, solve(22, minutes: 2)),
       () => upload(ann, solve(22, minutes: 20)),
     )
+    _ = appeal_days(editor, 15, 22)
     worlds.also_get(monday_paths)
+  })
+}
+
+// Days 5 and 9 are overdue. There are no others, since `two_worlds` tries each date on each route.
+fn set_up_two_misses() -> (TestClient, TestClient) {
+  editor = log_in("chief")
+  for number in [5, 9] { publish_days(editor, number, number) }
+  move_clock(day * 12)
+  (editor, sign_up("ann"))
+}
+
+test "nothing that Bo is sent depends on Ann's appeals or pardons" with scenarios {
+  set_time_limit(120s)
+  two_worlds.run(with_server, worlds => {
+    ((editor, ann), bo) = (set_up_two_misses(), sign_up("bo"))
+    secret = worlds.secretly(owner: ann, outsiders: [bo, anonymous()], () => {
+      _ = decide(editor, appealed(ann, 9, 9), "grant")
+      appeal_days(ann, 5, 5)
+    })
+
+    _ = (appeal_days(bo, 5, 9), decide(bo, secret.text_at("id"), "grant"))
+    worlds.also_get(["/me/appeals?limit=1"])
+  })
+}
+
+test "an open appeal shows an editor no solving time, device or other finish" with scenarios {
+  set_time_limit(120s)
+  two_worlds.run(with_server, worlds => {
+    (editor, ann) = set_up_two_misses()
+    _ = appealed(ann, 5, 5)
+    late = event("2027-03-05", "finish", "2027-03-06T12:20:00Z")
+    otherwise = (solve(5)[..1] + solve(9, minutes: 40)).map(sent => sent.replace("phone", "tablet"))
+    _ = worlds.secretly_either(
+      owner: ann,
+      outsiders: [editor],
+      () => upload(ann, [late] + solve(9)),
+      () => upload(ann, [late] + otherwise),
+    )
+    _ = appeal_days(editor, 5, 5)
+    worlds.also_get(["/puzzles/2027-03-05/difficulty", "/puzzles/2027-03-09/difficulty"])
+  })
+}
+
+// The totals are the same either way, since they count a late finish too.
+test "a closed appeal shows an editor nothing more" with scenarios {
+  set_time_limit(120s)
+  is_moot = each(false, true)
+  two_worlds.run(with_server, worlds => {
+    (editor, ann) = set_up_two_misses()
+    id = appealed(ann, 5, 5)
+    if is_moot { withdraw_day(editor, 5) } else { _ = decide(editor, id, "decline") }
+    _ = worlds.secretly_either(
+      owner: ann,
+      outsiders: [editor],
+      () => upload(ann, [5, 9].map(number => solve(number)[1])),
+      () => upload(ann, [5, 9].map(number => solve(number, minutes: 2000)[1])),
+    )
+    _ = (decide(editor, id, "grant"), decide(editor, id, "decline"), appeal_days(editor, 5, 5))
   })
 }
 
