@@ -1103,6 +1103,24 @@ test "the queue's pages skip nobody, and a decision outlasts its editor" with sc
   })
 }
 
+// The built server can't be given a missed day without a wait of hours, so no script tries these.
+test "a page has all 400 entries, however long their notes and answers" with scenarios {
+  set_time_limit(120s)
+  with_server(() => {
+    (editor, ann, longest) = (set_up_march(), sign_up("ann"), "🧩".repeat(500))
+    answer = json.object().put("answer", longest).finish()
+    for i in 0..400 {
+      id = appeal_days(ann, 1, 14, longest).text_at("id")
+      expect editor.post("/appeals/{id}/decline", answer).status() == 200
+      expect appeal_days(sign_up("solver{i}"), 1, 14, longest).status() == 201
+    }
+
+    for page in [ann.get("/me/appeals?limit=400"), editor.get("/appeals?limit=400")] {
+      expect page.int_at("appeals.size") == 400 and page.json_at("next") == "null"
+    }
+  })
+}
+
 test "a moot appeal takes no place on a page of the queue" with scenarios {
   with_server(() => {
     editor = set_up_march()

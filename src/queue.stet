@@ -1,5 +1,6 @@
 // The editors' queue of open appeals, and what an appeal lets them see of its solver's play.
 import json { Json }
+import system
 import time
 import server/http { Request, Staff }
 import server/verbs { Verbs }
@@ -37,7 +38,8 @@ QueuePage is Json { writes_null = true }
 fn list(editor: Staff<Text>, request: Request, wanted: Paging) -> QueuePage {
   (everyone, now) = (database.members(), Clock.now())
   database.read(request, state => {
-    page = state.appeals.all_by(it => it.queue).page(wanted.from, wanted.limit, (key, _) => {
+    rows = state.appeals.all_by(it => it.queue)
+    page = rows.page(wanted.from, wanted.limit, max_bytes: system.no_limit, (key, _) => {
       member = try everyone.get(key.0)
       access.entry_for(editor, state, key, member.name, now)
     })

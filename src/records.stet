@@ -4,6 +4,7 @@ part privacy
 
 import error
 import json { Json }
+import system
 import time
 import server/http { Request, SignedIn }
 import server/private_rows { Private }
@@ -126,7 +127,7 @@ fn show_appeals(caller: SignedIn<Text>, request: Request, wanted: Paging) -> App
 
 fn appeals_view(state: State, solver: Solver, wanted: Paging) -> AppealPage {
   rows = state.appeals.all().under(solver.id()).reversed()
-  page = rows.page(wanted.from, wanted.limit, ((_, id), stored) => {
+  page = rows.page(wanted.from, wanted.limit, max_bytes: system.no_limit, ((_, id), stored) => {
     found = solver.open_appeal(stored)
     found.view(id, appeals.status_of(state, solver, found))
   })
