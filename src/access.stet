@@ -35,9 +35,13 @@ pub spec fn saved_play(state: State, solver: Str, date: time.Date) -> Play {
 }
 
 pub spec fn differ_only_in_others(one: State, other: State, solver: Str) -> Bool {
-  identical(one.puzzles, other.puzzles) and every key: PlayKey {
-    key.0 != solver or identical(one.plays.row(key), other.plays.row(key))
-  }
+  identical(one.puzzles, other.puzzles)
+    and every key: PlayKey {
+      key.0 != solver or identical(one.plays.row(key), other.plays.row(key))
+    }
+    and every date: time.Date {
+      one.pardons.row((solver, date)) == other.pardons.row((solver, date))
+    }
 }
 
 // The row has to come from under this solver's id.

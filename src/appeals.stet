@@ -20,8 +20,19 @@ pub fn add_routes(edit router: http.Router<Text>) {
   router.write("POST /appeals/:id/decline", decline)
 }
 
+pub spec fn missed_among(
+  state: State,
+  solver: Str,
+  dates: [time.Date],
+  now: Moment,
+) -> [time.Date] {
+  dates.filter(date => calendar.due_outcome(state, solver, date, now) is :missed)
+}
+
 // This goes by the time of the appeal, so that setting the clock back can't settle one.
 pub fn still_missed(state: State, solver: Solver, appeal: Appeal) -> List<time.Date> {
+  claim result == missed_among(state, solver.id(), appeal.dates, appeal.made_at)
+
   appeal.dates.filter(date => calendar.is_missed(state, solver, date, appeal.made_at))
 }
 
@@ -128,11 +139,25 @@ pub fn decide(
   }
 
   if verdict is :grant {
-    for date in still_missed(state, solver, found) { state.pardons.put((solver.id(), date), id) }
+    pardon(edit state, solver.id(), still_missed(state, solver, found), id)
   }
 
   status: Status = if verdict is :grant { :granted } else { :declined }
   decided = Appeal { ..found, saved_status: status, answer, decided_at: tx.now }
   state.appeals.put((solver.id(), id), Private(solver.id(), decided))
   decided.view(id, status)
+}
+
+fn pardon(edit state: State, solver: Str, dates: [time.Date], id: Str) {
+  for done, date in dates {
+    invariant every key: (Text, time.Date) {
+      if key.0 == solver and dates[..done].has(key.1) {
+        state.pardons.row(key) is some(by_appeal) and by_appeal == id
+      } else {
+        state.pardons.row(key) == (old state).pardons.row(key)
+      }
+    }
+
+    state.pardons.put((solver, date), id)
+  }
 }

@@ -20,7 +20,7 @@ pub fn of(state: State, solver: Solver, now: Moment) -> Calendar {
   claim is_replay_of(result, due_outcomes(state, solver.id(), now))
 
   on_time = solver.on_time_dates(state)
-  pardoned = Set.of(state.pardons.all().under(solver.id()).keys().map(key => key.1))
+  pardoned = pardoned_dates(state, solver)
   var released = state.puzzles.all().to_list()
   released.retain(((date, _)) => puzzle.release(date) <= now)
   prove released.map(((date, _)) => date) == released_dates(state, now)
@@ -36,9 +36,28 @@ pub fn of(state: State, solver: Solver, now: Moment) -> Calendar {
   Calendar { streak: replay.streak, days }
 }
 
+fn pardoned_dates(state: State, solver: Solver) -> Set<time.Date> {
+  claim every date: time.Date { result.has(date) == has_pardon(state, solver.id(), date) }
+
+  var dates = Set<time.Date>()
+  for row in state.pardons.all().under(solver.id()) {
+    invariant every day: time.Date {
+      dates.has(day)
+        == (has_pardon(state, solver.id(), day)
+          and _rest.rows_left().get((solver.id(), day)) is none)
+    }
+
+    dates.add(row.key().1)
+  }
+
+  dates
+}
+
 // Whether the solver's history has this day as missed. It reads only that day's play.
 pub fn is_missed(state: State, solver: Solver, date: time.Date, now: Moment) -> Bool {
+  claim result == (due_outcome(state, solver.id(), date, now) is :missed)
+
   entry = state.puzzles.get(date) else return false
-  has_pardon = state.pardons.has((solver.id(), date))
-  streak.outcome(date, entry, solver.play(state, date).is_on_time, has_pardon, now) is :missed
+  is_pardoned = state.pardons.has((solver.id(), date))
+  streak.outcome(date, entry, solver.play(state, date).is_on_time, is_pardoned, now) is :missed
 }

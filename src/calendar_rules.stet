@@ -6,11 +6,15 @@ spec fn released_dates(state: State, now: Moment) -> [time.Date] {
   state.puzzles.entries().map(((date, _)) => date).filter(date => date.start_of_day() - 14h <= now)
 }
 
-spec fn due_outcome(state: State, solver: Str, date: time.Date, now: Moment) -> Outcome {
+pub spec fn has_pardon(state: State, solver: Str, date: time.Date) -> Bool {
+  state.pardons.row((solver, date)) is not none
+}
+
+pub spec fn due_outcome(state: State, solver: Str, date: time.Date, now: Moment) -> Outcome {
   if access.saved_play(state, solver, date).is_on_time { return :solved }
   entry = state.puzzles.row(date) else return :excused
   if entry.is_withdrawn or entry.published_at >= date.start_of_day() + 24h { return :excused }
-  if state.pardons.row((solver, date)) is not none { return :pardoned }
+  if has_pardon(state, solver, date) { return :pardoned }
   if now < date.start_of_day() + 36h { :pending } else { :missed }
 }
 
