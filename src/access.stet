@@ -34,6 +34,10 @@ pub spec fn saved_play(state: State, solver: Str, date: time.Date) -> Play {
   stored.read(private_rows.read_as(solver)) else Play()
 }
 
+pub spec fn saved_appeal(state: State, solver: Str, id: Str) -> Appeal? {
+  (try state.appeals.row((solver, id))).read(private_rows.read_as(solver))
+}
+
 pub spec fn differ_only_in_others(one: State, other: State, solver: Str) -> Bool {
   identical(one.puzzles, other.puzzles)
     and every key: PlayKey {

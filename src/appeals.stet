@@ -29,6 +29,12 @@ pub spec fn missed_among(
   dates.filter(date => calendar.due_outcome(state, solver, date, now) is :missed)
 }
 
+// It's undecided, and one of its days is still missed.
+pub spec fn is_open(state: State, solver: Str, appeal: Appeal) -> Bool {
+  appeal.saved_status is :open
+    and missed_among(state, solver, appeal.dates, appeal.made_at).size > 0
+}
+
 // This goes by the time of the appeal, so that setting the clock back can't settle one.
 pub fn still_missed(state: State, solver: Solver, appeal: Appeal) -> List<time.Date> {
   claim result == missed_among(state, solver.id(), appeal.dates, appeal.made_at)
@@ -39,6 +45,9 @@ pub fn still_missed(state: State, solver: Solver, appeal: Appeal) -> List<time.D
 // Being moot is worked out on each request, as a streak is, since one withdrawal may settle more
 // appeals than a change could rewrite.
 pub fn status_of(state: State, solver: Solver, appeal: Appeal) -> Status {
+  claim (result is :open) == is_open(state, solver.id(), appeal)
+  claim result == appeal.saved_status or (result is :moot and appeal.saved_status is :open)
+
   if appeal.saved_status is :open and still_missed(state, solver, appeal).is_empty() {
     :moot
   } else {
@@ -53,6 +62,13 @@ fn send(caller: SignedIn<Text>, request: Request, new: NewAppeal) -> Response {
 }
 
 pub fn file(edit state: State, edit tx: Tx, new: NewAppeal) -> AppealView {
+  // What's saved and shown covers just the days of the range that are missed.
+  claim if succeeds {
+    result.dates == missed_among(old state, tx.user_id, new.first.through(new.last), tx.now)
+      and 1 <= result.dates.size <= 14
+      and access.saved_appeal(state, tx.user_id, result.id)?.dates == result.dates
+  }
+
   if not (0 <= Int(new.last.day_number()) - new.first.day_number() < max_days) {
     fail error.bad_request("The range from first to last must span 1 to 14 days.")
   }
@@ -65,6 +81,13 @@ pub fn file(edit state: State, edit tx: Tx, new: NewAppeal) -> AppealView {
   solver = access.writer_for(tx)
   dates =
     new.first.through(new.last).filter(date => calendar.is_missed(state, solver, date, tx.now))
+  prove dates == missed_among(state, tx.user_id, new.first.through(new.last), tx.now)
+  prove every date: time.Date {
+    calendar.due_outcome(state, tx.user_id, date, tx.now)
+      == calendar.due_outcome(old state, tx.user_id, date, tx.now)
+  }
+
+  prove dates == missed_among(old state, tx.user_id, new.first.through(new.last), tx.now)
   if dates.is_empty() {
     fail error.conflict("You missed none of those days.", code: "nothing_missed")
   }
@@ -77,6 +100,14 @@ pub fn file(edit state: State, edit tx: Tx, new: NewAppeal) -> AppealView {
 // Saves the solver's open appeal as moot, if that's what it has become, so that the queue needn't
 // pass over it any more.
 pub fn close_if_moot(edit state: State, tx: Tx) {
+  claim identical(state, State { ..old state, appeals: state.appeals })
+  claim every solver: Text, id: Text {
+    if access.saved_appeal(old state, solver, id) is some(earlier)
+        and is_open(old state, solver, earlier) {
+      access.saved_appeal(state, solver, id) == earlier
+    }
+  }
+
   ((_, id), _) = state.appeals.find(it => it.open_for, tx.user_id) else return
   solver = access.writer_for(tx)
   found = solver.appeal(state, id) else panic("an appeal is indexed under its own solver")
@@ -129,6 +160,26 @@ pub fn decide(
   verdict: Verdict,
   answer: Message,
 ) -> AppealView {
+  // It's refused just if the appeal is unknown, is the editor's own, or isn't open.
+  claim succeeds
+    == (solver.id() != tx.user_id
+      and access.saved_appeal(old state, solver.id(), id) is some(found)
+      and is_open(old state, solver.id(), found))
+
+  // It changes no play or puzzle, and so no pace or difficulty.
+  claim identical(state.plays, old state.plays) and identical(state.puzzles, old state.puzzles)
+
+  // A grant pardons each covered day that's still missed, and nothing else is pardoned.
+  claim every who: Text, date: time.Date {
+    calendar.has_pardon(state, who, date)
+      == (calendar.has_pardon(old state, who, date)
+        or (succeeds
+          and verdict is :grant
+          and who == solver.id()
+          and access.saved_appeal(old state, who, id) is some(found)
+          and missed_among(old state, who, found.dates, found.made_at).has(date)))
+  }
+
   found = error.found(solver.appeal(state, id))
   if solver.id() == tx.user_id {
     fail error.forbidden("Another editor has to decide your appeal.")

@@ -22,6 +22,17 @@ pub spec fn due_outcomes(state: State, solver: Str, now: Moment) -> [Outcome] {
   released_dates(state, now).map(date => due_outcome(state, solver, date, now))
 }
 
+// What they would be if these dates were pardoned.
+pub spec fn outcomes_with_pardons(
+  state: State,
+  solver: Str,
+  dates: [time.Date],
+  now: Moment,
+) -> [Outcome] {
+  released_dates(state, now)
+    .map(date => if dates.has(date) { :pardoned } else { due_outcome(state, solver, date, now) })
+}
+
 spec fn is_replay_of(found: Calendar, outcomes: [Outcome]) -> Bool {
   streak.agrees_with(found.streak, outcomes)
     and found.days.size == outcomes.size

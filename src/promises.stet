@@ -1,11 +1,14 @@
-// Rules 1 to 3 of NOTES.md, from end to end. Each function here makes a route's change to any saved
-// data, and compares what a solver's streak and history say before and after it. Nothing calls
-// them: `stet prove` shows that they always return true.
+// Rules 1 to 3 and 13 of NOTES.md, from end to end. Each function here makes a route's change to
+// any saved data, and compares what a solver's streak and history say before and after it. Nothing
+// calls them: `stet prove` shows that they always return true.
 import time
 import server/saved_state { Tx }
 import ./access { Solver }
+import ./appeal { Message, Verdict }
+import ./appeals { NewAppeal }
 import ./calendar { Calendar }
 import ./desk
+import ./queue
 import ./state { State }
 import ./streak
 import ./uploads { SentEvent }
@@ -81,6 +84,69 @@ pub fn no_withdrawal_hurts(edit state: State, date: time.Date, solver: Solver, n
     and after.days.all(
       day => day.date != date or (day.outcome is not :missed and not day.spent_grace_day)
     )
+}
+
+// Nobody's streak suffers, whoever appeals and whether or not it's refused.
+pub fn no_appeal_hurts(
+  edit state: State,
+  edit tx: Tx,
+  new: NewAppeal,
+  solver: Solver,
+  now: Moment,
+) -> Bool fails nothing {
+  claim result
+
+  before = calendar.of(state, solver, now)
+  _ = appeals.file(edit state, edit tx, new) catch _ {}
+  after = calendar.of(state, solver, now)
+  proof calendar.better_state_never_hurts(old state, state, solver.id(), now)
+  is_no_worse(before, after)
+}
+
+// Nobody's streak suffers, and nobody's but the appellant's changes at all.
+pub fn no_decision_hurts(
+  edit state: State,
+  tx: Tx,
+  appellant: Solver,
+  id: Str,
+  verdict: Verdict,
+  answer: Message,
+  solver: Solver,
+  now: Moment,
+) -> Bool fails nothing {
+  claim result
+
+  before = calendar.of(state, solver, now)
+  _ = appeals.decide(edit state, tx, appellant, id, verdict, answer) catch _ {}
+  after = calendar.of(state, solver, now)
+  proof calendar.better_state_never_hurts(old state, state, solver.id(), now)
+  is_no_worse(before, after) and (solver.id() == appellant.id() or after.streak == before.streak)
+}
+
+// Another editor can grant any appeal in the queue, and its solver then has the streak it foretold.
+pub fn grant_does_as_foretold(
+  edit state: State,
+  tx: Tx,
+  solver: Solver,
+  id: Str,
+  answer: Message,
+  now: Moment,
+) -> Bool fails nothing {
+  claim result
+
+  entry = queue.entry(state, solver, id, "", now) else return true
+  _ = appeals.decide(edit state, tx, solver, id, :grant, answer) catch _ {
+    return solver.id() == tx.user_id
+  }
+
+  prove access.saved_appeal(old state, solver.id(), id) is some(made)
+    and calendar.due_outcomes(state, solver.id(), now) == calendar.outcomes_with_pardons(
+      old state,
+      solver.id(),
+      appeals.missed_among(old state, solver.id(), made.dates, made.made_at),
+      now,
+    )
+  calendar.of(state, solver, now).streak.current == entry.streak_if_granted
 }
 
 fn is_no_worse(before: Calendar, after: Calendar) -> Bool {

@@ -5,6 +5,7 @@ import time
 import server/http { Request, Staff }
 import server/verbs { Verbs }
 import ./access { Solver }
+import ./appeal { Appeal }
 import ./appeals
 import ./calendar
 import ./desk { Paging }
@@ -48,13 +49,21 @@ fn list(editor: Staff<Text>, request: Request, wanted: Paging) -> QueuePage {
   })
 }
 
-// Only an open appeal has an entry.
 pub fn entry(state: State, solver: Solver, id: Str, name: Str, now: Moment) -> Entry? {
+  // Only an open appeal has an entry.
+  claim if access.saved_appeal(state, solver.id(), id) is some(made)
+      and appeals.is_open(state, solver.id(), made) {
+    result is some(shown) and is_entry_of(shown, state, solver.id(), made, now)
+  } else {
+    result is none
+  }
+
   found = try solver.appeal(state, id)
   if appeals.status_of(state, solver, found) is not :open { return none }
   missed = appeals.still_missed(state, solver, found)
   history = calendar.of(state, solver, now)
   if_granted = history.days.map(day => if missed.has(day.date) { :pardoned } else { day.outcome })
+  prove if_granted == calendar.outcomes_with_pardons(state, solver.id(), missed, now)
   Entry {
     id,
     solver: name,
@@ -68,10 +77,21 @@ pub fn entry(state: State, solver: Solver, id: Str, name: Str, now: Moment) -> E
 }
 
 fn missed_day(state: State, solver: Solver, date: time.Date) -> MissedDay {
+  claim result.date == date
+
   play = solver.play(state, date)
   MissedDay {
     date,
     was_started: not play.events.is_empty(),
     finished_at: play.finished_at(puzzle.release(date)),
   }
+}
+
+// It shows no day but those of the appeal that are still missed, and its streaks are the solver's.
+spec fn is_entry_of(shown: Entry, state: State, solver: Str, made: Appeal, now: Moment) -> Bool {
+  missed = appeals.missed_among(state, solver, made.dates, made.made_at)
+  shown.days.map(day => day.date) == missed
+    and shown.streak == streak.length(calendar.due_outcomes(state, solver, now))
+    and shown.streak_if_granted
+      == streak.length(calendar.outcomes_with_pardons(state, solver, missed, now))
 }

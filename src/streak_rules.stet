@@ -55,7 +55,7 @@ pub spec fn is_bridged(days: [Outcome], i: Int) -> Bool {
 
 // The solves since the last miss that no grace day bridged. A pending puzzle that's a risk divides
 // them, and then it's the longest of those runs.
-spec fn length(days: [Outcome]) -> Int {
+pub spec fn length(days: [Outcome]) -> Int {
   claim result >= 0
 
   last = days.last() else return 0
