@@ -60,13 +60,11 @@ pub fn Solver.play(self, state: State, date: time.Date) -> Play {
   @open(state.plays.get(play_key(@id(), date)) else return Play())
 }
 
-// The row has to come from under this solver's id.
-pub fn Solver.open_appeal(self, stored: Private<Appeal>) -> Appeal {
-  stored.read(@reader) else panic("an appeal is stored under its owner's id")
-}
-
 pub fn Solver.appeal(self, state: State, id: Str) -> Appeal? {
-  @open_appeal(try state.appeals.get((@id(), id)))
+  claim identical(result, saved_appeal(state, @id(), id))
+
+  stored = try state.appeals.get((@id(), id))
+  stored.read(@reader) else panic("an appeal is stored under its owner's id")
 }
 
 // For `State.rules`: whether the solver may save this row in place of that one.

@@ -9,6 +9,7 @@ import server/saved_state { Tx }
 import server/verbs { Verbs }
 import ./access { Solver }
 import ./appeal { Appeal, AppealView, Message, Status, Verdict }
+import ./appeal_rules
 import ./calendar
 import ./state { AppealKey, database, State }
 
@@ -69,6 +70,12 @@ pub fn file(edit state: State, edit tx: Tx, new: NewAppeal) -> AppealView {
       and access.saved_appeal(state, tx.user_id, result.id)?.dates == result.dates
   }
 
+  claim every key: AppealKey {
+    identical(state.appeals.row(key), (old state).appeals.row(key))
+      or (access.saved_appeal(state, key.0, key.1) is some(saved)
+        and appeal_rules.may_follow(access.saved_appeal(old state, key.0, key.1), saved, key.0, tx))
+  }
+
   if not (0 <= Int(new.last.day_number()) - new.first.day_number() < max_days) {
     fail error.bad_request("The range from first to last must span 1 to 14 days.")
   }
@@ -101,11 +108,13 @@ pub fn file(edit state: State, edit tx: Tx, new: NewAppeal) -> AppealView {
 // pass over it any more.
 pub fn close_if_moot(edit state: State, tx: Tx) {
   claim identical(state, State { ..old state, appeals: state.appeals })
-  claim every solver: Text, id: Text {
-    if access.saved_appeal(old state, solver, id) is some(earlier)
-        and is_open(old state, solver, earlier) {
-      access.saved_appeal(state, solver, id) == earlier
-    }
+  claim every key: AppealKey {
+    identical(state.appeals.row(key), (old state).appeals.row(key))
+      or (key.0 == tx.user_id
+        and access.saved_appeal(old state, key.0, key.1) is some(earlier)
+        and earlier.saved_status is :open
+        and not is_open(old state, key.0, earlier)
+        and access.saved_appeal(state, key.0, key.1) == Appeal { ..earlier, saved_status: :moot })
   }
 
   ((_, id), _) = state.appeals.find(it => it.open_for, tx.user_id) else return

@@ -10,14 +10,14 @@ import server/http { Request, SignedIn }
 import server/private_rows { Private }
 import server/verbs { Verbs }
 import ./access { Solver }
-import ./appeal { AppealView }
+import ./appeal { Appeal, AppealView }
 import ./appeals
 import ./calendar { Day }
 import ./desk { PageSize, Paging }
 import ./pace { WeekdayPace }
 import ./play { Play }
 import ./puzzle
-import ./state { database, PlayKey, State }
+import ./state { AppealKey, database, PlayKey, State }
 import ./timing
 
 pub fn add_routes(edit router: http.Router<Text>) {
@@ -127,10 +127,14 @@ fn show_appeals(caller: SignedIn<Text>, request: Request, wanted: Paging) -> App
 
 fn appeals_view(state: State, solver: Solver, wanted: Paging) -> AppealPage {
   rows = state.appeals.all().under(solver.id()).reversed()
-  page = rows.page(wanted.from, wanted.limit, max_bytes: system.no_limit, ((_, id), stored) => {
-    found = solver.open_appeal(stored)
-    found.view(id, appeals.status_of(state, solver, found))
+  page = rows.page(wanted.from, wanted.limit, max_bytes: system.no_limit, ((_, id), _) => {
+    appeal_view(state, solver, id)
   })
 
   AppealPage { appeals: page.items, next: page.next }
+}
+
+fn appeal_view(state: State, solver: Solver, id: Str) -> AppealView? {
+  found = try solver.appeal(state, id)
+  found.view(id, appeals.status_of(state, solver, found))
 }
