@@ -88,12 +88,6 @@ pub fn file(edit state: State, edit tx: Tx, new: NewAppeal) -> AppealView {
   solver = access.writer_for(tx)
   dates =
     new.first.through(new.last).filter(date => calendar.is_missed(state, solver, date, tx.now))
-  prove dates == missed_among(state, tx.user_id, new.first.through(new.last), tx.now)
-  prove every date: time.Date {
-    calendar.due_outcome(state, tx.user_id, date, tx.now)
-      == calendar.due_outcome(old state, tx.user_id, date, tx.now)
-  }
-
   prove dates == missed_among(old state, tx.user_id, new.first.through(new.last), tx.now)
   if dates.is_empty() {
     fail error.conflict("You missed none of those days.", code: "nothing_missed")

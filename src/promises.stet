@@ -99,7 +99,6 @@ pub fn no_appeal_hurts(
   before = calendar.of(state, solver, now)
   _ = appeals.file(edit state, edit tx, new) catch _ {}
   after = calendar.of(state, solver, now)
-  proof calendar.better_state_never_hurts(old state, state, solver.id(), now)
   is_no_worse(before, after)
 }
 

@@ -64,12 +64,14 @@ pub fn entry(state: State, solver: Solver, id: Str, name: Str, now: Moment) -> E
   history = calendar.of(state, solver, now)
   if_granted = history.days.map(day => if missed.has(day.date) { :pardoned } else { day.outcome })
   prove if_granted == calendar.outcomes_with_pardons(state, solver.id(), missed, now)
+  days = missed.map(date => missed_day(state, solver, date))
+  prove days.map(day => day.date) == missed
   Entry {
     id,
     solver: name,
     note: found.note,
     made_at: found.made_at,
-    days: missed.map(date => missed_day(state, solver, date)),
+    days,
     streak: history.streak.current,
     streak_if_granted: streak.replay(if_granted).streak.current,
     days_pardoned: history.days.count(day => day.outcome is :pardoned),
