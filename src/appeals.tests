@@ -27,3 +27,16 @@ test "a solver's next upload takes their moot appeal out of the queue's index" {
   expect state.appeals.all_by(it => it.queue).count() == 0
   expect access.writer_for(tx).appeal(state, id)?.saved_status == :moot
 }
+
+// In a scene, the rows are deleted before a decision can arrive.
+test "a leaver's appeal is unknown while its row is still there" {
+  var state = State {}, tx = saved_state.fake_tx("", Moment.epoch())
+  ann = members.add_account(edit tx, "ann", members.no_password(), database).id
+  made = Appeal { dates: [monday], note: "I was ill.", made_at: tx.now }
+  for (solver, id) in [(ann, "kept"), ("leaver", "left")] {
+    state.appeals.put((solver, id), Private(solver, made))
+  }
+
+  expect key_of(state, tx.members, "kept") == (ann, "kept")
+  expect key_of(state, tx.members, "left") fails error.Error { status: 404, .. }
+}
