@@ -2,7 +2,8 @@
 
 An HTTP service for a newspaper's puzzle desk. Apps post opens, pauses, hints and finishes from any
 device, however late. The service merges them into solving times and streaks, and shows editors how
-hard each puzzle was against its solvers' own usual times.
+hard each puzzle was against its solvers' own usual times. A solver can appeal a missed day, and
+an editor can pardon it.
 
 ## Run it
 
@@ -35,16 +36,20 @@ gets 403.
 |-|-|-|
 | Anyone | `POST /join`, `POST /login` | Takes `name` and `password`, and returns a bearer `token` |
 | Anyone | `GET /healthz` | Says whether the server is ready |
-| Solver | `POST /logout`, `DELETE /me` | Ends the session, or deletes the account and its plays (send `password`) |
+| Solver | `POST /logout`, `DELETE /me` | Ends the session, or deletes the account with its plays and appeals (send `password`) |
 | Solver | `GET /puzzles?from=&limit=` | Released puzzles, newest first. Pass `next` as `from`. Editors also see future ones |
 | Solver | `POST /events` | Merges up to 500 events. Returns the number `accepted`, and the index and reason of each one `refused` |
 | Solver | `GET /me/streak` | The current and longest streaks, and the grace days in hand |
-| Solver | `GET /me/history?before=&limit=` | Each puzzle as `solved`, `missed`, `pending` or `excused`, and where grace days went |
+| Solver | `GET /me/history?before=&limit=` | Each puzzle as `solved`, `missed`, `pending`, `excused` or `pardoned`, and where grace days went |
 | Solver | `GET /me/puzzles/:date` | The solving time, hints, and the time as a percentage of the usual one |
 | Solver | `GET /me/pace` | The best and usual times for each weekday. Monday is 1 |
+| Solver | `POST /me/appeals` | Appeals the missed days from `first` to `last`, a range of 1 to 14 days, with a `note` |
+| Solver | `GET /me/appeals?from=&limit=` | Their appeals, newest first, each `open`, `granted`, `declined` or `moot` |
 | Editor | `PUT /puzzles/:date` | Publishes a puzzle with a `title`, or changes its title |
 | Editor | `POST /puzzles/:date/withdraw` | Withdraws it, for good |
 | Editor | `GET /puzzles/:date/difficulty` | Counts of solvers, and the median of their times as a percentage of their usual ones, once three can be compared |
+| Editor | `GET /appeals?from=&limit=` | The open appeals, oldest first, each with its days that are still missed, the solver's streak with and without a grant, and their days pardoned |
+| Editor | `POST /appeals/:id/grant`, `POST /appeals/:id/decline` | Decides someone else's appeal, for good, with an `answer` |
 | Chief | `PUT`, `DELETE /editors/:name` | Appoints or dismisses an editor |
 
 An app sends `open` whenever play starts or resumes, and ends each stretch with `pause` or `finish`.
@@ -63,14 +68,19 @@ a false time or make a finish late, and a solver who sets theirs back can mend t
 A difficulty has no figure until three solvers are compared. It's a median, so it can still equal one
 solver's percentage, without saying whose.
 
+A solver has one open appeal at a time. Granting it pardons its days that are still missed, which then
+keep the streak alive as excused days do. If finishes or withdrawals leave none of its days missed, it
+becomes `moot` by itself. An editor can't decide their own, but the service can't tell if two accounts
+are one person.
+
 ## What's proved
 
 The numbers are those of the rules in NOTES.md. Every proof about saved data trusts the store, and
 none says anything of a call that panics. They stop short of HTTP: signing in, reading a request,
 passing it to the proved function, and writing the reply are only tested.
 
-**Every change to the saved data**, by any route or job (src/state.stet, src/play_rules.stet). These
-are also checked on every write.
+**Every change to the saved data**, by any route or job (src/state.stet, src/play_rules.stet,
+src/appeal_rules.stet). These are also checked on every write.
 
 - Only editors change puzzles, no withdrawal is undone, and a change touches only the plays of the
   solver it's made for (3, 6).
@@ -80,6 +90,10 @@ are also checked on every write.
 - A play that gains a finish which was made or arrived before its puzzle's deadline is saved as on
   time, and nothing else makes it so (1).
 - A play is deleted only after its solver has left. The job that deletes them checks that each time.
+- Only its solver makes an appeal, and its dates and note never change. Only an editor who isn't its
+  solver decides it, and once it's saved as decided or moot it stays as it is (12).
+- A day is pardoned only in the change that grants its solver's appeal of that day. An appeal or a
+  pardon is deleted only after its solver has left (12).
 
 **Uploads** (src/uploads.stet). These are about the well-formed events in one piece of a batch.
 Setting malformed ones aside, cutting a batch for more than 25 puzzles into pieces, and joining their
@@ -94,8 +108,9 @@ receipts are only tested.
 
 **Streaks** (src/calendar.stet, src/streak_rules.stet, src/promises.stet)
 
-- A solver's calendar has each released puzzle in order, with the outcome that the saved puzzle and
-  play call for, and their streak and grace days follow from it. Cutting it into pages is only tested.
+- A solver's calendar has each released puzzle in order, with the outcome that the saved puzzle,
+  play and pardon call for, and their streak and grace days follow from it. Cutting it into pages is
+  only tested.
 - After the upload of a finish from before the deadline, however late, that day is solved and costs
   no grace day. If it had cost one, and the streak hasn't broken since, the solver has at least one
   more in hand (1, 2).
@@ -104,6 +119,19 @@ receipts are only tested.
 - When the oldest pending puzzle becomes a miss, the longest streak stands. If the solver had a grace
   day, just that one is spent and the streak is unchanged (8). That's about a list of outcomes. That
   the clock turns them into misses one by one, oldest first, is only tested.
+
+**Appeals** (src/appeals.stet, src/queue.stet, src/promises.stet)
+
+- An appeal that's taken covers just the days of its range that are missed. Which appeals are refused
+  is only tested, and the store checks on every write that a solver has only one open.
+- An undecided appeal is open just while one of its days is still missed, and is otherwise moot.
+- Another editor can decide any open appeal, and no other. A grant pardons just its days that are
+  still missed, and a decline pardons none. Neither changes a play, a puzzle or anyone else's streak.
+  Finding an appeal by its id, and treating a leaver's as unknown, are only tested.
+- No appeal and no decision lowers anyone's streak, longest streak or grace days in hand (13).
+- Only an open appeal has an entry in the queue, which lists just its days that are still missed (6).
+  Its `streak` is the solver's, and `streak_if_granted` is the one that a grant then gives them. The
+  entry's other fields, and the queue's order and pages, are only tested.
 
 **Times** (src/spans.stet, src/timing.stet)
 
@@ -130,11 +158,13 @@ receipts are only tested.
 
 **Privacy** (src/privacy.stet)
 
-- Adding, changing or deleting another solver's play makes no difference to what the four `GET /me`
-  routes work out for a solver, including whether there's a 404 (6). That trusts each handler to
+- Adding, changing or deleting another solver's play, appeal or pardon makes no difference to a
+  solver's play, streak, history or pace, including whether there's a 404, or to how any one of their
+  appeals is shown (6). Listing those appeals in pages is only tested. That trusts each handler to
   pass the real caller, and says nothing of how long a reply takes.
-- The compiler checks that a stored play can be opened in only three ways: for its signed-in owner,
-  in a change made for its owner, and for an editor's difficulty report.
+- The compiler checks that a stored play or appeal can be opened only for its signed-in owner, in a
+  change made for its owner, by the store's rules, and for an editor's difficulty report, queue entry
+  or decision. That doesn't cover pardons, which any module can read.
 
 ## What's only tested
 
@@ -142,16 +172,21 @@ Besides what's named above:
 
 - The server's replies are compared with a plain model (src/model.tests): streaks and histories with
   gaps and puzzles published early or late, times with lost, tied, shuffled, repeated and
-  misdated events, and usual times and difficulty over twelve weeks.
-- Two runs that differ in one solver's play give another solver the same replies from every route.
+  misdated events, usual times and difficulty over twelve weeks, and appeals and the queue among
+  finishes, withdrawals and decisions.
+- Two runs that differ in one solver's play, or in their appeals and pardons, give another solver the
+  same replies from every route.
   An editor gets the same replies whichever of two like solvers played, when, and on what device,
-  and however fast they were while only two are compared.
+  and however fast they were while only two are compared. An open appeal shows an editor no
+  solving time, device or other day's finish, and a declined or moot one shows nothing of later play.
   The access test can't judge `/me/streak` and `/me/pace`, and says so. These two runs cover them.
 - That a change alters at most 25 plays (9), and that a chief's change leaves the desk a chief (11),
   aren't proved, but are checked on every write.
-- Sign-in and roles, uploads at the same time, two chiefs leaving at once, and crashes or disk faults
-  during an upload.
+- Sign-in and roles, uploads, appeals or decisions at the same time, two chiefs leaving at once, and
+  crashes or disk faults during an upload or a grant.
 
 test/run.stet runs the built server on ten years of puzzles, and checks that a finish doesn't wait
 for another solver's heaviest uploads. Measured by hand, a ten-year streak takes 3 ms, and the
-difficulty of a puzzle with 20,000 solvers takes half a second.
+difficulty of a puzzle with 20,000 solvers takes half a second. Each entry in the queue costs as
+much as its solver's streak, so a page of 400 ten-year solvers takes about a second. A real clock gives
+a new server no missed day, so the largest pages of appeals are tested on the simulated one.

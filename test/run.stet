@@ -136,6 +136,8 @@ fn main() {
   _ = ann.request("/me/pace", web.Request {})
   _ = ann.request("/me/history?limit=400", web.Request {})
   _ = ann.request("/puzzles?limit=400", web.Request {})
+  _ = ann.request("/me/appeals?limit=400", web.Request {})
+  _ = editor.request("/appeals?limit=400", web.Request {})
   check_crowding(signed_in(url, "/join", "cy"), signed_in(url, "/join", "di"), today)
   if exec.stop(server, :term, 10s) is not :exited(0) { panic("the server didn't stop cleanly") }
 }
