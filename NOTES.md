@@ -1,18 +1,24 @@
 # Notes
 
 ## Open questions about the spec
-None.
+- **Should a restored puzzle ever break a streak?** Restoring makes it "an ordinary puzzle again", but
+  SPEC.md and rule 3 say that a withdrawn puzzle never breaks one, and solvers may have skipped it
+  because their app showed it as withdrawn. So rule 3 is kept: the day stays excused. The price is a
+  free day for everyone, even if they missed it before the withdrawal, or if it was restored before
+  its release. That last case could be made ordinary without hurting a solver, if rule 3 allowed it.
 
 ## Rules that must always hold
 1. A puzzle that I finished on time counts, however late it is uploaded. If the finish is well
    formed, it makes no difference what other events share its batch.
 2. A grace day that was spent on such a puzzle comes back, and no upload ever shortens my streak.
-3. A puzzle that the editors withdraw never breaks my streak, or costs me a grace day.
+3. A puzzle that the editors withdraw never breaks my streak, or costs me a grace day, even once it's
+   restored.
 4. Time that I spend on two devices at once is counted once.
 5. My times are the same whatever order my devices upload in, and however often they repeat it,
    within the quota of events below.
 6. Only I can change my play. Editors see nothing of it beyond totals and my open appeal's entry in
-   their queue, and only they change puzzles. Other solvers see nothing of my play or my appeals.
+   their queue, and only they change or restore puzzles. Other solvers see nothing of my play or my
+   appeals.
 7. A puzzle's difficulty compares each solver with their own usual time for that weekday.
 8. No deadline takes back my longest streak, and a grace day that I'm shown covers my next miss.
    Only a puzzle that's published after I've solved the next day's can undo either.
@@ -23,6 +29,9 @@ None.
 12. A day of mine is pardoned only if I appealed it and an editor other than me granted that. A pardon
     is never taken back, and a decision is final, even if its editor is dismissed or leaves.
 13. No appeal or decision ever lowers my streak, my longest streak or my grace days.
+14. Once a puzzle is restored, my best and usual times are just what they'd be if it had never been
+    withdrawn.
+15. Restoring a puzzle changes none of my solving times, hints or finishes.
 
 ## Other rules
 - A puzzle is released when its date begins anywhere, at 10:00 UTC on the day before. Until then, or
@@ -61,6 +70,11 @@ None.
   puzzle in question. It takes at least three.
 - Withdrawn puzzles are left out of best and usual times, but editors still see their difficulty, and
   an on-time solve of one counts toward a streak.
+- Any editor may restore a withdrawn puzzle at any time, and it may then be withdrawn again. Its solves
+  count again, including those uploaded meanwhile. Restoring one that isn't withdrawn changes nothing,
+  and a new title restores nothing.
+- A restored puzzle's `can_break_streak` stays false. Unless it's solved on time or was pardoned, its
+  day is `excused`, even before its deadline, so it can't be appealed and reopens no moot appeal.
 - A difficulty's `percent_of_usual` is null until `compared` is at least three. Its counts always show.
 - An appeal names 1 to 14 days, and covers those that are `missed` at that moment, even if they cost a
   grace day. Its dates never change. A solver has one open appeal at most, and may appeal a declined
@@ -69,7 +83,7 @@ None.
   server's clock back neither settles an appeal nor undoes a pardon.
 - A grant pardons each covered day that's still missed. A pardoned day counts as an excused one does,
   and its grace day comes back. It shows as `solved` after an on-time finish, or else as `excused`
-  after a withdrawal. It changes no play, pace or difficulty, and nobody else's streak.
+  while its puzzle is withdrawn. It changes no play, pace or difficulty, and nobody else's streak.
 - A decision's refusals are 403 for a solver, 400 for its answer, 404, 403 for the editor's own
   appeal, and then 409 `not_open`. An editor's own appeal is in their queue, but waits for another.
 - The reply to a decision has all of the appeal's dates, including any that have left its entry.
