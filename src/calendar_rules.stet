@@ -14,6 +14,7 @@ pub spec fn due_outcome(state: State, solver: Str, date: time.Date, now: Moment)
   if access.saved_play(state, solver, date).is_on_time { return :solved }
   entry = state.puzzles.row(date) else return :excused
   if entry.is_withdrawn or entry.published_at >= date.start_of_day() + 24h { return :excused }
+  if entry.was_restored { return :excused }
   if has_pardon(state, solver, date) { return :pardoned }
   if now < date.start_of_day() + 36h { :pending } else { :missed }
 }

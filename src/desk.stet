@@ -13,6 +13,7 @@ pub fn add_routes(edit router: http.Router<Text>) {
   router.read("GET /puzzles", list)
   router.write("PUT /puzzles/:date", publish)
   router.write("POST /puzzles/:date/withdraw", withdraw)
+  router.write("POST /puzzles/:date/restore", restore)
 
   // This reads several plays for each of the puzzle's solvers.
   router.with(http.Options { cpu: 60s, time_limit: 60s }, group => {
@@ -80,6 +81,21 @@ fn withdraw(editor: Staff<Text>, request: Request, date: PuzzleDate) -> Response
 
 pub fn mark_withdrawn(edit state: State, date: time.Date) -> Puzzle {
   entry = Puzzle { ..error.found(state.puzzles.get(date)), is_withdrawn: true }
+  state.puzzles.put(date, entry)
+  entry
+}
+
+fn restore(editor: Staff<Text>, request: Request, date: PuzzleDate) -> Response {
+  database.write(request, editor, (state, _) => {
+    http.json_of(200, view(date, mark_restored(edit state, date)))
+  })
+}
+
+// Its solves count again, but its day stays excused, since solvers may have skipped it.
+pub fn mark_restored(edit state: State, date: time.Date) -> Puzzle {
+  found = error.found(state.puzzles.get(date))
+  if not found.is_withdrawn { return found }
+  entry = Puzzle { ..found, is_withdrawn: false, was_restored: true }
   state.puzzles.put(date, entry)
   entry
 }

@@ -1158,6 +1158,180 @@ test "setting the clock back neither settles an appeal nor undoes a pardon" with
   })
 }
 
+// Returns the puzzle.
+fn restore_day(editor: TestClient, number: Int) -> Reply {
+  reply = editor.post("/puzzles/{date_of(number)}/restore", "")
+  expect reply.status() == 200 and reply.json_at("is_withdrawn") == "false"
+  reply
+}
+
+// It's 13:00 on day 23, and Ann, Bob and Cat have solved four Mondays. Returns the chief and Ann.
+fn set_up_solved_mondays() -> (TestClient, TestClient) {
+  editor = log_in("chief")
+  for number in [1, 8, 15, 22] { publish_days(editor, number, number) }
+  move_clock(day * 22 + 4h)
+  ann = sign_up("ann")
+  solve_mondays(ann, [10, 6, 14, 12])
+  solve_mondays(sign_up("bob"), [20, 20, 20, 30])
+  solve_mondays(sign_up("cat"), [10, 30, 20, 10])
+  (editor, ann)
+}
+
+// The number of timed solves, the best time and the usual one.
+fn monday_pace(solver: TestClient) -> (Int, Int, Int) {
+  pace = solver.get("/me/pace")
+  (
+    pace.int_at("weekdays.0.timed_solves"),
+    pace.int_at("weekdays.0.best_ms"),
+    pace.int_at("weekdays.0.usual_ms"),
+  )
+}
+
+test "a restored puzzle's solves count toward a pace again, and its plays are unchanged"
+    with scenarios {
+  with_server(() => {
+    (editor, ann) = set_up_solved_mondays()
+    play = ann.get("/me/puzzles/2027-03-08")
+    expect play.int_at("solving_ms") == 360_000 and play.json_at("is_on_time") == "true"
+    expect standing(ann).0 == 4
+
+    withdraw_day(editor, 8)
+    expect monday_pace(ann) == (3, 600_000, 720_000)
+    expect ann.get("/me/puzzles/2027-03-08").body == play.body and standing(ann).0 == 4
+
+    expect restore_day(new_editor(editor, sign_up("ed")), 8).body
+      == `{"date":"2027-03-08","title":"Crossword","released_at":"2027-03-07T10:00:00.000Z",`
+        + `"due_at":"2027-03-09T12:00:00.000Z","is_withdrawn":false,"can_break_streak":false}`
+    expect monday_pace(ann) == (4, 360_000, 660_000)
+    expect ann.get("/me/puzzles/2027-03-08").body == play.body and standing(ann).0 == 4
+  })
+}
+
+test "a restored puzzle counts toward later percentages and difficulty" with scenarios {
+  with_server(() => {
+    (editor, ann) = set_up_solved_mondays()
+    (play, difficulty) = ("/me/puzzles/2027-03-22", "/puzzles/2027-03-22/difficulty")
+    withdraw_day(editor, 8)
+    expect ann.get(play).json_at("usual_ms") == "null"
+    expect editor.get(difficulty).int_at("compared") == 0
+    expect editor.get(difficulty).json_at("percent_of_usual") == "null"
+
+    _ = restore_day(editor, 8)
+    expect ann.get(play).int_at("usual_ms") == 600_000
+    expect ann.get(play).int_at("percent_of_usual") == 120
+    expect editor.get(difficulty).int_at("compared") == 3
+    expect editor.get(difficulty).int_at("percent_of_usual") == 120
+  })
+}
+
+test "a solve that was uploaded during a withdrawal counts once it's undone" with scenarios {
+  with_server(() => {
+    (editor, _) = set_up_solved_mondays()
+    withdraw_day(editor, 8)
+    dan = sign_up("dan")
+    solve_mondays(dan, [9, 4, 8, 6])
+    expect monday_pace(dan).1 == 360_000
+
+    _ = restore_day(editor, 8)
+    expect monday_pace(dan).1 == 240_000
+    expect dan.get("/me/puzzles/2027-03-22").int_at("percent_of_usual") == 75
+    expect editor.get("/puzzles/2027-03-22/difficulty").int_at("compared") == 4
+  })
+}
+
+test "a restoration needs an editor and a puzzle, and a new title isn't one" with scenarios {
+  with_server(() => {
+    (editor, ann) = set_up_solved_mondays()
+    withdraw_day(editor, 8)
+    expect anonymous().post("/puzzles/2027-03-08/restore", "").status() == 401
+    expect ann.post("/puzzles/2027-03-08/restore", "").status() == 403
+    for date in ["2027-03-09", "2027-02-30"] {
+      expect editor.post("/puzzles/{date}/restore", "").status() == 404
+    }
+
+    expect editor.put("/puzzles/2027-03-08", `{"title":"Mini"}`).status() == 200
+    expect ann.get("/puzzles").json_at("puzzles.2.is_withdrawn") == "true"
+  })
+}
+
+test "restoring a puzzle that isn't withdrawn changes nothing" with scenarios {
+  with_server(() => {
+    ((editor, ann), idler) = (set_up_solved_mondays(), sign_up("idler"))
+    paths = ["/puzzles", "/me/pace", "/me/history", "/me/streak"]
+    before = paths.map(path => ann.get(path).body)
+    expect restore_day(editor, 15).json_at("can_break_streak") == "true"
+    expect paths.map(path => ann.get(path).body) == before
+    expect day_of(idler, 15).0 == "missed"
+  })
+}
+
+test "a restoration outlasts a restart, and may be repeated or undone" with scenarios {
+  with_server(() => {
+    (editor, ann) = set_up_solved_mondays()
+    withdraw_day(editor, 8)
+    restored = restore_day(editor, 8).body
+    expect restore_day(editor, 8).body == restored
+
+    kill()
+    start([])
+    expect ann.get("/puzzles").json_at("puzzles.2") == restored and monday_pace(ann).1 == 360_000
+    withdraw_day(editor, 8)
+    expect monday_pace(ann).1 == 600_000
+    expect restore_day(editor, 8).body == restored and monday_pace(ann).1 == 360_000
+  })
+}
+
+test "a restoration costs those who skipped the puzzle no streak and no grace day" with scenarios {
+  with_server(() => {
+    editor = set_up_march()
+    (ann, bob) = (missing("ann", [5]), missing("bob", [9]))
+    expect standing(ann) == (7, 7, 1) and standing(bob) == (11, 11, 0)
+    for number in [5, 9] {
+      withdraw_day(editor, number)
+      _ = restore_day(editor, number)
+      expect editor.put("/puzzles/{date_of(number)}", `{"title":"Mini"}`).status() == 200
+    }
+
+    kill()
+    start([])
+    expect standing(ann) == (11, 11, 1) and day_of(ann, 5) == ("excused", false)
+    expect standing(bob) == (11, 11, 1) and day_of(bob, 9) == ("excused", false)
+  })
+}
+
+// Day 3 is released 25 hours after the start, and is due 50 hours later.
+test "a puzzle that's restored before its deadline is excused, and can be solved" with scenarios {
+  with_server(() => {
+    (editor, ann, bob) = (log_in("chief"), sign_up("ann"), sign_up("bob"))
+    publish_days(editor, 1, 4)
+    withdraw_day(editor, 3)
+    hours = each(0, 26, 74)
+    move_clock(1h * hours)
+    _ = restore_day(editor, 3)
+    move_clock(1h * (74 - hours))
+    upload_solves(ann, [1, 2, 4])
+    upload_solves(bob, [1, 2, 3, 4])
+    for _ in 0..2 {
+      expect standing(ann) == (3, 3, 0) and day_of(ann, 3).0 == "excused"
+      expect standing(bob) == (4, 4, 0)
+      move_clock(2h)
+    }
+  })
+}
+
+test "a restoration reopens no moot appeal" with scenarios {
+  with_server(() => {
+    (editor, dan) = (set_up_march(), missing("dan", [5]))
+    id = appealed(dan, 5, 5)
+    withdraw_day(editor, 5)
+    _ = restore_day(editor, 5)
+    expect listed(dan.get("/me/appeals"), "status") == ["moot"]
+    expect editor.get("/appeals").body == no_appeals
+    expect is_conflict(decide(editor, id, "grant"), "not_open")
+    expect is_conflict(appeal_days(dan, 5, 5), "nothing_missed")
+  })
+}
+
 type DayNumber = Int where 7 <= it <= 12
 type Who = Int where 0 <= it <= 1
 type Step = finish(Who, DayNumber) | finish_late(Who, DayNumber) | withdraw(DayNumber) | pass_a_day
@@ -1689,6 +1863,7 @@ fn set_up_customer(name: Str) -> Customer {
     staff_only: [
       "PUT /puzzles/:date",
       "POST /puzzles/:date/withdraw",
+      "POST /puzzles/:date/restore",
       "GET /puzzles/:date/difficulty",
       "/appeals/*",
       "/editors/*",

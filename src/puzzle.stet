@@ -5,7 +5,12 @@ import time
 pub type PuzzleDate = time.Date where 1 <= it.year <= 9998
 pub type Title = Text where 1 <= it.char_count() <= 200
 
-pub data Puzzle { title: Title, published_at: Moment, is_withdrawn: Bool = false }
+pub data Puzzle {
+  title: Title,
+  published_at: Moment,
+  is_withdrawn: Bool = false,
+  was_restored: Bool = false,  // At least once. It may have been withdrawn again since.
+}
 
 // When the date begins in the earliest time zone, UTC+14.
 pub fn release(date: time.Date) -> Moment { date.start_of_day() - 14h }
@@ -16,7 +21,10 @@ pub fn deadline(date: time.Date) -> Moment { date.start_of_day() + 36h }
 // The last date whose puzzle has been released by `now`.
 pub fn latest_released(now: Moment) -> time.Date { time.date(now + 14h) }
 
-// Nobody has to solve a puzzle that was withdrawn, or published only after its date ended in UTC.
+pub fn Puzzle.was_ever_withdrawn(self) -> Bool { @is_withdrawn or @was_restored }
+
+// Nobody has to solve a puzzle that was ever withdrawn, or published only after its date ended in
+// UTC.
 pub fn Puzzle.can_break_streak(self, date: time.Date) -> Bool {
-  not @is_withdrawn and @published_at < date.start_of_day() + 24h
+  not @was_ever_withdrawn() and @published_at < date.start_of_day() + 24h
 }

@@ -111,16 +111,16 @@ pub State is saved_state.Stored {
     kept_by_editor = tx.keeps_rule("only an editor changes a puzzle", by_editor)
     proved require kept_by_editor
 
-    // Undoing either of these would break the streaks of those who skipped the puzzle.
+    // Forgetting either of these would break the streaks of those who skipped the puzzle.
     stays_excused = puzzles.all_changes(before.puzzles, (_, old_puzzle, new_puzzle) => {
       earlier = old_puzzle else return true
       later = new_puzzle else return false
       later.published_at == earlier.published_at
-        and (later.is_withdrawn or not earlier.is_withdrawn)
+        and (later.was_ever_withdrawn() or not earlier.was_ever_withdrawn())
     })
 
     kept_stays_excused =
-      tx.keeps_rule("a puzzle's publication and withdrawal are final", stays_excused)
+      tx.keeps_rule("a puzzle's publication and withdrawal stay on record", stays_excused)
     proved require kept_stays_excused
 
     // With an earlier time, a puzzle for a past date would break everyone's streak.

@@ -36,7 +36,7 @@ test "only an editor changes a puzzle" {
   expect not is_allowed("ann", 0, state => rename(edit state))
 }
 
-test "a puzzle's publication and withdrawal are final" {
+test "a puzzle's publication and withdrawal stay on record" {
   expect not is_allowed("ed", editor_role, state => state.puzzles.remove(monday))
   expect not is_allowed("ed", editor_role, state => {
     _ = state.puzzles.update(monday, entry => { entry.is_withdrawn = false })
@@ -45,6 +45,27 @@ test "a puzzle's publication and withdrawal are final" {
   expect not is_allowed("ed", editor_role, state => {
     _ = state.puzzles.update(monday, entry => { entry.published_at -= 1h })
   })
+}
+
+fn restore(edit state: State) {
+  _ = state.puzzles.update(monday, entry => {
+    entry.is_withdrawn = false
+    entry.was_restored = true
+  })
+}
+
+test "only an editor restores a puzzle" {
+  expect is_allowed("ed", editor_role, state => restore(edit state))
+  expect not is_allowed("ann", solver_role, state => restore(edit state))
+}
+
+test "a restored puzzle can't pass for one that was never withdrawn" {
+  var before = with_withdrawn_monday(), tx = saved_state.fake_tx("ed", due, chief_role)
+  restore(edit before)
+  var after = copy before
+  _ = after.puzzles.update(monday, entry => { entry.was_restored = false })
+  saved_state.run_rules(before, after, edit tx)
+  expect tx.broken_rule is not none
 }
 
 test "a puzzle is never backdated" {

@@ -20,7 +20,10 @@ pub fn outcome(
   now: Moment,
 ) -> Outcome {
   claim (result is :solved) == is_on_time
-  claim if entry.is_withdrawn or has_pardon or now < date.start_of_day() + 36h {
+  claim if entry.is_withdrawn
+      or entry.was_restored
+      or has_pardon
+      or now < date.start_of_day() + 36h {
     result is not :missed
   }
 
