@@ -13,9 +13,9 @@ pub spec fn has_pardon(state: State, solver: Str, date: time.Date) -> Bool {
 pub spec fn due_outcome(state: State, solver: Str, date: time.Date, now: Moment) -> Outcome {
   if access.saved_play(state, solver, date).is_on_time { return :solved }
   entry = state.puzzles.row(date) else return :excused
-  if entry.is_withdrawn or entry.published_at >= date.start_of_day() + 24h { return :excused }
-  if entry.was_restored { return :excused }
+  if entry.is_withdrawn { return :excused }
   if has_pardon(state, solver, date) { return :pardoned }
+  if entry.was_restored or entry.published_at >= date.start_of_day() + 24h { return :excused }
   if now < date.start_of_day() + 36h { :pending } else { :missed }
 }
 

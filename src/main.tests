@@ -1332,6 +1332,18 @@ test "a restoration reopens no moot appeal" with scenarios {
   })
 }
 
+test "a pardon shows again once its puzzle is restored" with scenarios {
+  with_server(() => {
+    (editor, cat) = (set_up_march(), missing("cat", [5, 12]))
+    _ = decide(editor, appealed(cat, 5, 5), "grant")
+    _ = appealed(cat, 12, 12)
+    withdraw_day(editor, 5)
+    expect day_of(cat, 5).0 == "excused" and stakes(editor) == (10, 10, 0)
+    _ = restore_day(editor, 5)
+    expect day_of(cat, 5) == ("pardoned", false) and stakes(editor) == (10, 10, 1)
+  })
+}
+
 type DayNumber = Int where 7 <= it <= 12
 type Who = Int where 0 <= it <= 1
 type Step = finish(Who, DayNumber) | finish_late(Who, DayNumber) | withdraw(DayNumber) | pass_a_day

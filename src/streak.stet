@@ -28,8 +28,8 @@ pub fn outcome(
   }
 
   if is_on_time { return :solved }
+  if has_pardon and not entry.is_withdrawn { return :pardoned }
   if not entry.can_break_streak(date) { return :excused }
-  if has_pardon { return :pardoned }
   if now < puzzle.deadline(date) { :pending } else { :missed }
 }
 
