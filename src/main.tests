@@ -1344,6 +1344,41 @@ test "a pardon shows again once its puzzle is restored" with scenarios {
   })
 }
 
+test "whatever fails, an acknowledged restoration is kept, and its day stays excused"
+    with scenarios {
+  set_time_limit(120s)
+  with_server(() => {
+    (editor, ann) = (set_up_march(), missing("ann", [5]))
+    withdraw_day(editor, 5)
+    reply = simulate(() => editor.post("/puzzles/2027-03-05/restore", ""))
+    if reply.end is :status(200) {
+      expect ann.get("/puzzles").json_at("puzzles.8") == reply.body
+    }
+
+    expect standing(ann) == (11, 11, 1)
+    _ = restore_day(editor, 5)
+    expect standing(ann) == (11, 11, 1)
+  })
+}
+
+test "two restorations, a new title and an upload at once all take effect" with scenarios {
+  set_time_limit(120s)
+  with_server(() => {
+    ((chief, _), dan) = (set_up_solved_mondays(), sign_up("dan"))
+    editors = [chief, new_editor(chief, sign_up("ed"))]
+    withdraw_day(chief, 8)
+    statuses = simulate(only: [], () => tasks.map_index(4, i => match i {
+      0 | 1 => restore_day(editors[i], 8).status()
+      2 => chief.put("/puzzles/2027-03-08", `{"title":"Mini"}`).status()
+      else => upload(dan, solve(8, minutes: 4)).status()
+    }))
+
+    expect statuses == [200, 200, 200, 200]
+    expect dan.get("/puzzles").text_at("puzzles.2.title") == "Mini"
+    expect dan.get("/me/pace").int_at("weekdays.0.best_ms") == 240_000
+  })
+}
+
 type DayNumber = Int where 7 <= it <= 12
 type Who = Int where 0 <= it <= 1
 type Step = finish(Who, DayNumber) | finish_late(Who, DayNumber) | withdraw(DayNumber) | pass_a_day
@@ -1427,6 +1462,12 @@ fn Pair.withdraw(edit self, number: Int) {
   @model.withdraw(date_of(number))
 }
 
+fn Pair.restore(edit self, number: Int) {
+  status = @editor.post("/puzzles/{date_of(number)}/restore", "").status()
+  expect status == if @model.puzzles.has(date_of(number)) { 200 } else { 404 }
+  @model.restore(date_of(number))
+}
+
 // Uploads one batch. Each action comes with the number of its puzzle's day.
 fn Pair.send(edit self, who: Int, batch: [(Int, Action)]) {
   var events = List<Text>(), accepted = 0
@@ -1449,7 +1490,14 @@ fn finish_after_due(number: Int, ms: Int) -> (Int, Action) {
 
 type Slot = Int where 8 <= it <= 13
 type Hours = Int where 1 <= it <= 30
-type DeskStep = publish(Slot) | withdraw(Slot) | finish(Who, Slot, Bool) | pass(Hours)
+
+type DeskStep =
+  | publish(Slot)
+  | withdraw(Slot)
+  | restore(Slot)
+  | finish(Who, Slot, Bool)
+  | pass(Hours)
+
 type DeskSteps = List<DeskStep> where it.size <= 20
 
 // It's 09:30 on day 9 at first, and a week of solves has earned Ann a grace day. A later day may
@@ -1473,6 +1521,7 @@ test "streaks and histories agree with the model, however puzzles are published"
       match step {
         :publish(number) => pair.publish(number)
         :withdraw(number) => pair.withdraw(number)
+        :restore(number) => pair.restore(number)
         :finish(who, number, is_late) =>
           pair.send(who, [finish_after_due(number, if is_late { 0 } else { -1 })])
         :pass(hours) => move_clock(1h * hours)
@@ -1538,6 +1587,7 @@ type AppealStep =
   | decide(Who, Bool, Bool)
   | finish(Who, Appealable, Bool)
   | withdraw(Appealable)
+  | restore(Appealable)
   | pass(Hours)
 
 // It's 09:30 on day 12 at first, when days 11 and 12 are pending. Ann, who is an editor, has a
@@ -1563,6 +1613,7 @@ test "appeals, the queue and streaks agree with the model" (steps: List<AppealSt
         :finish(who, number, is_late) =>
           pair.send(who, [finish_after_due(number, if is_late { 0 } else { -1 })])
         :withdraw(number) => pair.withdraw(number)
+        :restore(number) => pair.restore(number)
         :pass(hours) => move_clock(1h * hours)
       }
 
@@ -1673,9 +1724,10 @@ fn attempt(how: Attempt, number: Int, ms: Int) -> List<(Int, Action)> {
 }
 
 // Each solver has a speed of their own, and solves every puzzle cleanly but for those in `odd`.
+// Some of the withdrawn puzzles are restored when half of the solvers have uploaded.
 test "usual times and difficulty agree with the model" (
   odd: List<(Who, Cell, Attempt)>,
-  withdrawn: List<Cell>,
+  withdrawn: List<(Cell, Bool)>,
   seed: u64,
 ) with scenarios {
   set_time_limit(120s)
@@ -1683,7 +1735,7 @@ test "usual times and difficulty agree with the model" (
     move_clock(day * 90)
     var pair = Pair(["ann", "bo", "cy", "di"]), rng = random.new(seed)
     for cell in 0..24 { pair.publish(day_in(cell)) }
-    for cell in withdrawn.first_items(4) { pair.withdraw(day_in(cell)) }
+    for (cell, _) in withdrawn.first_items(8) { pair.withdraw(day_in(cell)) }
     for who, slowest in [9, 1000, 600_000, 50] {
       var batch = List<(Int, Action)>()
       for cell in 0..24 {
@@ -1692,8 +1744,16 @@ test "usual times and difficulty agree with the model" (
       }
 
       pair.send(who, batch)
-      expect pair.solvers[who].get("/me/pace").json_at("weekdays")
-        == json.encode(List.filled_by(7, i => pair.model.pace(who, i + 1)))
+      if who == 1 {
+        for (cell, is_restored) in withdrawn.first_items(8) {
+          if is_restored { pair.restore(day_in(cell)) }
+        }
+      }
+
+      for earlier in 0..=who {
+        expect pair.solvers[earlier].get("/me/pace").json_at("weekdays")
+          == json.encode(List.filled_by(7, i => pair.model.pace(earlier, i + 1)))
+      }
     }
 
     for cell in 0..24 {

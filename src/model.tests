@@ -6,7 +6,7 @@ import ./play { Kind }
 
 const hour = 3_600_000
 
-pub data Published { at: Int, is_withdrawn: Bool = false }
+pub data Published { at: Int, withdrawals: Int = 0, is_withdrawn: Bool = false }
 pub data Action { device: Text, kind: Kind, at: Int }
 pub data Received { solver: Int, date: time.Date, action: Action, arrived: Int }
 pub data Appealed { solver: Int, dates: List<time.Date>, verdict: Text? = none }
@@ -26,7 +26,13 @@ pub fn Model.publish(edit self, date: time.Date, now: Int) {
 }
 
 pub fn Model.withdraw(edit self, date: time.Date) {
-  if edit @puzzles.get(date) is some(entry) { entry.is_withdrawn = true }
+  edit entry = @puzzles.get(date) else return
+  entry.withdrawals += 1
+  entry.is_withdrawn = true
+}
+
+pub fn Model.restore(edit self, date: time.Date) {
+  if edit @puzzles.get(date) is some(entry) { entry.is_withdrawn = false }
 }
 
 fn Model.is_released(self, date: time.Date, now: Int) -> Bool {
@@ -64,6 +70,8 @@ pub fn Model.streak(self, solver: Int, now: Int) -> (Streak, List<Day>) {
       it => it.solver == solver and it.verdict == "granted" and it.dates.has(date)
     ) {
       "pardoned"
+    } else if @puzzles[date].withdrawals > 0 {
+      "excused"
     } else if now < midnight(date) + 36 * hour {
       "pending"
     } else {
