@@ -93,6 +93,15 @@ fn restore(editor: Staff<Text>, request: Request, date: PuzzleDate) -> Response 
 
 // Its solves count again, but its day stays excused, since solvers may have skipped it.
 pub fn mark_restored(edit state: State, date: time.Date) -> Puzzle {
+  // It changes just that puzzle, and only if it's withdrawn.
+  spec earlier = (old state).puzzles.row(date)
+  claim identical(state, State { ..old state, puzzles: state.puzzles })
+  claim state.puzzles.differs_only_at(old state.puzzles, date)
+  claim if earlier?.is_withdrawn != true { identical(state, old state) }
+  claim if succeeds {
+    state.puzzles.row(date) == result and not result.is_withdrawn and earlier?.title == result.title
+  }
+
   found = error.found(state.puzzles.get(date))
   if not found.is_withdrawn { return found }
   entry = Puzzle { ..found, is_withdrawn: false, was_restored: true }

@@ -102,6 +102,27 @@ pub proof fn times_ignore_others(
 
   claim own_times(one, solver, weekday, before) == own_times(other, solver, weekday, before)
 
+  same_solves_give_same_times(one, other, solver, weekday, before)
+}
+
+// A solver's times go by their own plays, and by which puzzles are withdrawn now.
+pub proof fn same_solves_give_same_times(
+  one: State,
+  other: State,
+  solver: Str,
+  weekday: Int,
+  before: time.Date?,
+) {
+  require every date: time.Date {
+    one.puzzles.row(date)?.is_withdrawn == other.puzzles.row(date)?.is_withdrawn
+  }
+
+  require every key: PlayKey {
+    key.0 != solver or identical(one.plays.row(key), other.plays.row(key))
+  }
+
+  claim own_times(one, solver, weekday, before) == own_times(other, solver, weekday, before)
+
   prove every date: time.Date {
     identical(access.saved_play(one, solver, date), access.saved_play(other, solver, date))
   }

@@ -1,6 +1,6 @@
 // The routes that show solvers their own records. Each handler only passes its inputs to a view,
 // which privacy.stet proves to be blind to other solvers, so put any new logic in the view.
-part privacy
+part privacy, restorations
 
 import error
 import json { Json }
@@ -16,7 +16,7 @@ import ./calendar { Day }
 import ./desk { PageSize, Paging }
 import ./pace { WeekdayPace }
 import ./play { Play }
-import ./puzzle
+import ./puzzle { Puzzle }
 import ./state { AppealKey, database, PlayKey, State }
 import ./timing
 
