@@ -123,14 +123,6 @@ pub proof fn same_solves_give_same_times(
 
   claim own_times(one, solver, weekday, before) == own_times(other, solver, weekday, before)
 
-  prove every date: time.Date {
-    identical(access.saved_play(one, solver, date), access.saved_play(other, solver, date))
-  }
-
-  prove every date: time.Date {
-    is_clean(one, solver, weekday, before, date) == is_clean(other, solver, weekday, before, date)
-  }
-
   same_members_sorted(
     clean_dates(one, solver, weekday, before),
     clean_dates(other, solver, weekday, before),
