@@ -1344,6 +1344,18 @@ test "a pardon shows again once its puzzle is restored" with scenarios {
   })
 }
 
+test "a grant doesn't pardon a withdrawn day, even once its puzzle is restored" with scenarios {
+  with_server(() => {
+    (editor, cat) = (set_up_march(), missing("cat", [4, 5]))
+    id = appealed(cat, 4, 5)
+    withdraw_day(editor, 4)
+    expect decide(editor, id, "grant").status() == 200
+    _ = restore_day(editor, 4)
+    expect day_of(cat, 4).0 == "excused" and day_of(cat, 5).0 == "pardoned"
+    expect standing(cat).0 == 10
+  })
+}
+
 test "whatever fails, an acknowledged restoration is kept, and its day stays excused"
     with scenarios {
   set_time_limit(120s)

@@ -15,6 +15,7 @@ pub data Model {
   puzzles: Map<time.Date, Published> = Map(),
   received: List<Received> = [],
   appeals: List<Appealed> = [],  // Oldest first.
+  pardons: List<(Int, time.Date)> = [],
 }
 
 fn midnight(date: time.Date) -> Int { date.start_of_day().ms() }
@@ -66,9 +67,7 @@ pub fn Model.streak(self, solver: Int, now: Int) -> (Streak, List<Day>) {
       "solved"
     } else if @puzzles[date].is_withdrawn or @puzzles[date].at >= midnight(date) + 24 * hour {
       "excused"
-    } else if @appeals.any(
-      it => it.solver == solver and it.verdict == "granted" and it.dates.has(date)
-    ) {
+    } else if @pardons.has((solver, date)) {
       "pardoned"
     } else if @puzzles[date].withdrawals > 0 {
       "excused"
@@ -160,6 +159,12 @@ pub fn Model.appeal(edit self, solver: Int, first: time.Date, last: time.Date, n
 pub fn Model.decide(edit self, editor: Int?, index: Int, verdict: Str, now: Int) -> Int {
   if editor == @appeals[index].solver { return 403 }
   if @status(@appeals[index], now) != "open" { return 409 }
+  if verdict == "granted" {
+    for date in @still_missed(@appeals[index], now) {
+      @pardons.push((@appeals[index].solver, date))
+    }
+  }
+
   @appeals[index].verdict = verdict
   200
 }
