@@ -46,7 +46,8 @@ gets 403.
 | Solver | `POST /me/appeals` | Appeals the missed days from `first` to `last`, a range of 1 to 14 days, with a `note` |
 | Solver | `GET /me/appeals?from=&limit=` | Their appeals, newest first, each `open`, `granted`, `declined` or `moot` |
 | Editor | `PUT /puzzles/:date` | Publishes a puzzle with a `title`, or changes its title |
-| Editor | `POST /puzzles/:date/withdraw` | Withdraws it, for good |
+| Editor | `POST /puzzles/:date/withdraw` | Withdraws it, which excuses its day and takes its solves out of best and usual times |
+| Editor | `POST /puzzles/:date/restore` | Undoes a withdrawal, so its solves count again. Its day stays excused |
 | Editor | `GET /puzzles/:date/difficulty` | Counts of solvers, and the median of their times as a percentage of their usual ones, once three can be compared |
 | Editor | `GET /appeals?from=&limit=` | The open appeals, oldest first, each with its days that are still missed, the solver's streak with and without a grant, and their days pardoned |
 | Editor | `POST /appeals/:id/grant`, `POST /appeals/:id/decline` | Decides someone else's appeal, for good, with an `answer` |
@@ -65,6 +66,10 @@ It's accepted, and such a finish is on time, but it adds no time and leaves the 
 incomplete. **Any other clock is trusted.** One that's wrong but stays after the release can still give
 a false time or make a finish late, and a solver who sets theirs back can mend their own streak.
 
+A restored puzzle's solves count toward best and usual times again, including those uploaded while it
+was withdrawn. **It still can't break a streak,** since solvers may have skipped it, so its
+`can_break_streak` stays false. That holds even if it's restored before its release.
+
 A difficulty has no figure until three solvers are compared. It's a median, so it can still equal one
 solver's percentage, without saying whose.
 
@@ -82,8 +87,10 @@ passing it to the proved function, and writing the reply are only tested.
 **Every change to the saved data**, by any route or job (src/state.stet, src/play_rules.stet,
 src/appeal_rules.stet). These are also checked on every write.
 
-- Only editors change puzzles, no withdrawal is undone, and a change touches only the plays of the
-  solver it's made for (3, 6).
+- Only editors change or restore puzzles, and a change touches only the plays of the solver it's made
+  for (6).
+- A puzzle that has been withdrawn is always saved as withdrawn or restored, either of which keeps
+  its day from being missed (3).
 - A puzzle is saved with the time at which it was really published, and that never changes.
 - A play is saved under a real puzzle and its weekday. It never loses an event, neither its earliest
   finish nor the end of its solve moves later, and once it's on time it stays so (1, 2).
@@ -156,6 +163,17 @@ receipts are only tested.
   then (6, 7). Finding the puzzle's solvers and their
   plays of it, and the counts of starts, finishes and hints, are only tested.
 
+**Restorations** (src/desk.stet, src/restorations.stet)
+
+- A restoration changes just its own puzzle, which keeps its title and isn't withdrawn afterward. It
+  changes nothing if that puzzle wasn't withdrawn, and is refused only if there's none.
+- Each solver's best and usual times, and their plays' percentages, are then what the same saved plays
+  would give if the puzzle had never been withdrawn (14). That uploads during a withdrawal save the
+  same plays, and that a difficulty's totals come back too, are only tested.
+- It changes nobody's solving times, hints or finishes (15).
+- It changes nobody's streak, longest streak, grace days or appeals, then or as deadlines pass. The
+  restored puzzle is nobody's miss, and costs nobody a grace day (3).
+
 **Privacy** (src/privacy.stet)
 
 - Adding, changing or deleting another solver's play, appeal or pardon makes no difference to a
@@ -173,7 +191,7 @@ Besides what's named above:
 - The server's replies are compared with a plain model (src/model.tests): streaks and histories with
   gaps and puzzles published early or late, times with lost, tied, shuffled, repeated and
   misdated events, usual times and difficulty over twelve weeks, and appeals and the queue among
-  finishes, withdrawals and decisions.
+  finishes, withdrawals and decisions. Streaks, usual times and appeals are tried with restorations.
 - Two runs that differ in one solver's play, or in their appeals and pardons, give another solver the
   same replies from every route.
   An editor gets the same replies whichever of two like solvers played, when, and on what device,
@@ -182,8 +200,8 @@ Besides what's named above:
   The access test can't judge `/me/streak` and `/me/pace`, and says so. These two runs cover them.
 - That a change alters at most 25 plays (9), and that a chief's change leaves the desk a chief (11),
   aren't proved, but are checked on every write.
-- Sign-in and roles, uploads, appeals or decisions at the same time, two chiefs leaving at once, and
-  crashes or disk faults during an upload or a grant.
+- Sign-in and roles, uploads, appeals, decisions or restorations at the same time, two chiefs leaving
+  at once, and crashes or disk faults during an upload, a grant or a restoration.
 
 test/run.stet runs the built server on ten years of puzzles, and checks that a finish doesn't wait
 for another solver's heaviest uploads. Measured by hand, a ten-year streak takes 3 ms, and the

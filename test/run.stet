@@ -116,6 +116,12 @@ fn main() {
   flood = List.filled_by(1500, i => event(today, if i % 2 == 0 { "open" } else { "pause" }, i))
   if upload(bo, flood + [event(today, "finish", 2000)]) != 1001 { panic("the quota is wrong") }
 
+  // Last week's puzzle is withdrawn and restored. Without it, Eve and Flo have no usual time.
+  last_week = today.plus_days(-7) else panic("a week ago is a date")
+  for action in ["withdraw", "restore"] {
+    _ = editor.request("/puzzles/{last_week}/{action}", web.Request { method: "POST" })
+  }
+
   _ = exec.stop(server, :kill, 0s)
   server = start()
   if ann.get_json<Streak>("/me/streak")
