@@ -82,50 +82,51 @@ are one person.
 
 The numbers are those of the rules in NOTES.md. Every proof about saved data trusts the store, and
 none says anything of a call that panics. They stop short of HTTP: signing in, reading a request,
-passing it to the proved function, and writing the reply are only tested.
+passing it to the proved function, and putting that function's answer into the reply are only tested.
+A solver's *play* is all that they did with one puzzle, on any device.
 
 **Every change to the saved data**, by any route or job (src/state.stet, src/play_rules.stet,
 src/appeal_rules.stet). These are also checked on every write.
 
 - Only editors change or restore puzzles, and a change touches only the plays of the solver it's made
   for (6).
-- A puzzle that has been withdrawn is always saved as withdrawn or restored, either of which keeps
-  its day from being missed (3).
+- A withdrawal stays on record even after a restoration, so that day can never be missed (3).
 - A puzzle is saved with the time at which it was really published, and that never changes.
-- A play is saved under a real puzzle and its weekday. It never loses an event, neither its earliest
-  finish nor the end of its solve moves later, and once it's on time it stays so (1, 2).
-- A play that gains a finish which was made or arrived before its puzzle's deadline is saved as on
-  time, and nothing else makes it so (1).
+- A play belongs to a real puzzle, and never loses an event. Neither its earliest finish nor the end
+  of its solve moves later. Once it's on time, it stays so (1, 2).
+- A play is on time just if one of its finishes is dated before the deadline, or is saved before it
+  (1). An upload can wait 20 s for its turn, so a finish from a fast clock can arrive in time and
+  still be late. REVIEWS.md has that bug.
 - A play is deleted only after its solver has left. The job that deletes them checks that each time.
 - Only its solver makes an appeal, and its dates and note never change. Only an editor who isn't its
   solver decides it, and once it's saved as decided or moot it stays as it is (12).
 - A day is pardoned only in the change that grants its solver's appeal of that day. An appeal or a
   pardon is deleted only after its solver has left (12).
 
-**Uploads** (src/uploads.stet). These are about the well-formed events in one piece of a batch.
-Setting malformed ones aside, cutting a batch for more than 25 puzzles into pieces, and joining their
-receipts are only tested.
+**Uploads** (src/uploads.stet). These are about well-formed events. Setting malformed ones aside is
+only tested. So are cutting a batch for more than 25 puzzles into pieces, and joining the pieces'
+replies into one receipt.
 
 - Each event is saved in its sender's play of its puzzle, or else the receipt refuses it. A finish
   that a full play has no room for still takes effect. A play gains no event that wasn't sent for it.
 - An event is refused only if its puzzle is unknown or unreleased, or if it isn't a finish and its
   play is full.
-- The route gives no receipt but the one that saving its batch returned. So an upload that never
-  gets its turn is never told that it was accepted. That it gets 429 after 20 s is only tested.
+- An upload that never gets its turn is never told that it was accepted. That it gets 429 after 20 s
+  is only tested.
 
 **Streaks** (src/calendar.stet, src/streak_rules.stet, src/promises.stet)
 
-- A solver's calendar has each released puzzle in order, with the outcome that the saved puzzle,
-  play and pardon call for, and their streak and grace days follow from it. Cutting it into pages is
-  only tested.
+- A solver's history has each released puzzle in order, rightly marked as solved, missed, pending,
+  excused or pardoned. Their streak, longest streak and grace days follow from it. Its pages, and the
+  number of solves until the next grace day, are only tested.
 - After the upload of a finish from before the deadline, however late, that day is solved and costs
   no grace day. If it had cost one, and the streak hasn't broken since, the solver has at least one
   more in hand (1, 2).
 - No upload and no withdrawal lowers anyone's streak, longest streak or grace days in hand. A
   withdrawn puzzle is nobody's miss, and costs nobody a grace day (2, 3).
 - When the oldest pending puzzle becomes a miss, the longest streak stands. If the solver had a grace
-  day, just that one is spent and the streak is unchanged (8). That's about a list of outcomes. That
-  the clock turns them into misses one by one, oldest first, is only tested.
+  day, just that one is spent and the streak is unchanged (8). That pending puzzles become misses one
+  by one, oldest first, is only tested.
 
 **Appeals** (src/appeals.stet, src/queue.stet, src/promises.stet)
 
@@ -134,7 +135,8 @@ receipts are only tested.
 - An undecided appeal is open just while one of its days is still missed, and is otherwise moot.
 - Another editor can decide any open appeal, and no other. A grant pardons just its days that are
   still missed, and a decline pardons none. Neither changes a play, a puzzle or anyone else's streak.
-  Finding an appeal by its id, and treating a leaver's as unknown, are only tested.
+  Saving a decline, saving the editor's answer, finding an appeal by its id, and treating a leaver's
+  as unknown are only tested.
 - No appeal and no decision lowers anyone's streak, longest streak or grace days in hand (13).
 - Only an open appeal has an entry in the queue, which lists just its days that are still missed (6).
   Its `streak` is the solver's, and `streak_if_granted` is the one that a grant then gives them. The
@@ -142,26 +144,27 @@ receipts are only tested.
 
 **Times** (src/spans.stet, src/timing.stet)
 
-- Adding up stretches of play counts each millisecond once, however they overlap, and a solve that
-  has ended never takes longer than passed between its first event from the release on and its end
-  (4). Turning events into stretches and counting hints are only tested.
-- A solve ends at the earliest finish dated at or after the release. A play that holds an earlier
-  event, or is full, has an incomplete time, and so adds nothing to a pace or a difficulty (10). The
-  rest of deciding whether a time is complete is only tested.
+- Stretches of play that overlap are counted once. A finished solve's time is never more than the
+  time from its first event to its end, leaving out events dated before the release (4). Turning
+  events into stretches and counting hints are only tested.
+- A solve ends at the earliest finish dated at or after the release. A play that's full, or has an
+  event dated before the release, has an incomplete time. That time goes into no pace or difficulty
+  (10), though the solver is still in the difficulty's counts of starts and finishes. The rest of
+  deciding whether a time is complete is only tested.
 - Recording the same events in any order, with any repeats, gives the same finish and the same
   answer to whether it's on time, if they arrive at the same moment. Unless the play fills up, it
-  gives the same time, hints and completeness too (5). That's about one play in memory. The same
-  through separate uploads is only tested.
+  gives the same time, hints and completeness too (5). That this holds across separate uploads
+  is only tested.
 
 **Usual times and difficulty** (src/pace.stet, src/difficulty.stet)
 
 - A usual time is a median of the solver's own last eight comparable solves on that weekday, without
-  withdrawn puzzles, and takes at least three (7). That the store then gives just the dates before
-  the puzzle's is only tested, and so is which value is taken between the middle two.
+  withdrawn puzzles, and takes at least three (7). That a puzzle is compared only with earlier ones is
+  only tested, and so is which value is taken between the middle two.
 - A solver adds at most one figure to a difficulty: their comparable time as a percentage of their
   own usual one. The difficulty is a median of those if there are three, and has no figure until
-  then (6, 7). Finding the puzzle's solvers and their
-  plays of it, and the counts of starts, finishes and hints, are only tested.
+  then (6, 7). Finding the puzzle's solvers and their plays of it, and the counts of starts, finishes
+  and hints, are only tested.
 
 **Restorations** (src/desk.stet, src/restorations.stet)
 
@@ -171,18 +174,21 @@ receipts are only tested.
   would give if the puzzle had never been withdrawn (14). That uploads during a withdrawal save the
   same plays, and that a difficulty's totals come back too, are only tested.
 - It changes nobody's solving times, hints or finishes (15).
-- It changes nobody's streak, longest streak, grace days or appeals, then or as deadlines pass. The
-  restored puzzle is nobody's miss, and costs nobody a grace day (3).
+- Everyone's streak, longest streak, grace days and appeals are what they'd be if the puzzle had stayed
+  withdrawn, then and later. It's nobody's miss, and costs nobody a grace day (3).
 
 **Privacy** (src/privacy.stet)
 
 - Adding, changing or deleting another solver's play, appeal or pardon makes no difference to a
   solver's play, streak, history or pace, including whether there's a 404, or to how any one of their
-  appeals is shown (6). Listing those appeals in pages is only tested. That trusts each handler to
-  pass the real caller, and says nothing of how long a reply takes.
+  appeals is shown (6). That trusts each handler to pass the real caller, and says nothing of how
+  long a reply takes. Listing the appeals in pages, and every other route's replies, are only tested.
 - The compiler checks that a stored play or appeal can be opened only for its signed-in owner, in a
   change made for its owner, by the store's rules, and for an editor's difficulty report, queue entry
-  or decision. That doesn't cover pardons, which any module can read.
+  or decision. That doesn't cover pardons, or who has played which puzzle or appealed, all of which any
+  module can read.
+- That editors see nothing of a solver's play beyond totals and an open appeal's entry (6) is only
+  tested, apart from what's said above of a difficulty's figure and an entry's days.
 
 ## What's only tested
 
