@@ -58,3 +58,47 @@ README.md or NOTES.md allows each of these, but each could hurt someone. I saw t
 7. **A puzzle that's published late can take back a record.** Ann had solved March 1 to 5 and 7, and
    was shown 6. The puzzle for the 6th was published at 23:00 that day. Her streak and her longest
    fell to 5 at once, and 13 hours later she had missed it.
+
+## 2027-01-09, of cebf865
+No new bug. The code is the same as in the review above, so its bug and its seven gaps still stand.
+
+### What I tried
+On the built server. To get missed days, I began from data that an older version had saved, built in
+a scratch copy to backdate its puzzles.
+- Six runs of 500 random steps for 12 solvers: appeals and decisions three at a time, late and on-time
+  finishes, withdrawals, restorations, kills, and an upgrade partway. Every streak, history, list of
+  appeals and queue, read in small pages, matched a model of my own.
+- An outage day that 20,000 solvers appealed. The queue's pages had each once, in order. After its
+  withdrawal, the queue took 0.25 s to pass over them.
+- The plays' files cut short, missing, swapped, changed by a bit, cut while in use, and behind a link.
+  Damage stopped the start or gave 500, and never a wrong streak.
+- Full plays from before the wrong-clock ticket, going back to that version (refused), and a kill
+  while 29 leavers' plays were being deleted.
+- 3,000 uploads at once from one solver, which didn't delay another's finish, and 500 solvers each
+  uploading 250 puzzles at once (2.3 s in all).
+- Huge keys and numbers beside a finish, other content types, a hang-up during an upload, the last
+  fraction of a millisecond before a deadline, reused idempotency keys, and the 21st session.
+
+On the simulated clock: a full disk, a session's 30th day, a server clock that jumps ahead and comes
+back, and a leaver's note, device and name, which were in no file a day later.
+
+### For the owner to decide
+I saw each of these. An owner could have wanted them, but each could hurt someone.
+
+1. **A wrong password can delete an account.** Within ten minutes of a login, `DELETE /me` with
+   `{"password":"not my password"}` got 204, and a 400-day streak was gone for good. After ten minutes
+   it gets 403. So an app's "confirm with your password" protects nothing in that time. README.md says
+   to send `password`, and neither it nor NOTES.md mentions the ten minutes.
+2. **Nobody can remove or block a solver who abuses the service.** One new account stored 400 full
+   plays, about 30 MB, in 5 s, and anyone may join. On a full disk, finishes, grants and leaving all
+   got 507. With 200 accounts each sending a batch that cycles through 26 nearly full plays, another
+   solver's finish waited 3.5 s, and all 200 batches ran out of time and got 500.
+3. **A solver can't take back or add to an appeal.** Ann's appeal of March 4 went unanswered. For the
+   five days that I watched, editors could tell from its `streak` which days she solved, and her appeal
+   of a new miss got 409 `appeal_open`. A desk's only editor can never have their own appeal decided.
+4. **A lost open can leave a false time marked complete.** A tablet is in use from 08:00 to 08:31, but
+   only its pause arrives. The phone opens at 08:29 and finishes at 08:30. The time is one minute and
+   complete, so it can be a best time. It becomes 30 minutes only if that open turns up.
+5. **The chief can't see who the editors are.** No route lists them, so one whose name is forgotten
+   keeps the role. Appointing goes by name alone, and a stranger can join as `аnn`, with a Cyrillic
+   first letter, beside `ann`. Names in the queue can be imitated in the same way.
