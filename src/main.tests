@@ -1788,6 +1788,22 @@ test "an old session needs the password to delete the account" with scenarios {
   })
 }
 
+fn is_bad_password(reply: Reply) -> Bool {
+  reply.status() == 403 and reply.text_at("error") == "bad_password"
+}
+
+test "a new session needs the password too" with scenarios {
+  with_server(() => {
+    publish_days(log_in("chief"), 1, 1)
+    ann = sign_up("ann")
+    upload_solves(ann, [1])
+    expect is_bad_password(ann.call("DELETE", "/me", `{"password":"not my password"}`))
+    expect is_bad_password(ann.delete("/me"))
+    expect standing(ann) == (1, 1, 0)
+    expect ask_to_leave(ann).status() == 204 and ann.get("/me/streak").status() == 401
+  })
+}
+
 // Four Mondays, of which Ann and Bo have solved three, and so have a usual time.
 fn set_up_mondays() -> (TestClient, TestClient, TestClient) {
   move_clock(day * 21)
