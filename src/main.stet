@@ -29,6 +29,11 @@ claim never uses private_rows.read_as except [
   state.State.rules,
 ]
 
+// An account is deleted only by a request that has that account's password.
+claim before members.remove_account(_, id, _, _) inside accounts.leave {
+  any members.confirm_password(_, by, _, _) returned _ { by.id == id }
+}
+
 fn add_routes(edit router: http.Router<Text>) {
   accounts.add_routes(edit router)
   desk.add_routes(edit router)
