@@ -32,6 +32,7 @@
 14. Once a puzzle is restored, my best and usual times are just what they'd be if it had never been
     withdrawn.
 15. Restoring a puzzle changes none of my solving times, hints or finishes.
+16. My account is deleted only by a request that has my password.
 
 ## Other rules
 - A puzzle is released when its date begins anywhere, at 10:00 UTC on the day before. Until then, or
@@ -96,5 +97,7 @@
   400 entries.
 - Anyone may join, at 600 accounts an hour from one address. Each can store about 80 KB for each
   puzzle, and has one vote in its difficulty. No password can be changed or reset.
+- `DELETE /me` with a wrong or missing password gets 403 `bad_password`, however recent the login.
+  After five wrong ones, a member gets one try every 30 s, and a sooner one waits or gets 429.
 - A session lasts 30 days. An app that was offline for longer logs in again before it uploads.
   A solver's 21st session ends the one that was used least recently.

@@ -36,7 +36,7 @@ gets 403.
 |-|-|-|
 | Anyone | `POST /join`, `POST /login` | Takes `name` and `password`, and returns a bearer `token` |
 | Anyone | `GET /healthz` | Says whether the server is ready |
-| Solver | `POST /logout`, `DELETE /me` | Ends the session, or deletes the account with its plays and appeals (send `password`) |
+| Solver | `POST /logout`, `DELETE /me` | Ends the session, or deletes the account with its plays and appeals, which always takes the `password` |
 | Solver | `GET /puzzles?from=&limit=` | Released puzzles, newest first. Pass `next` as `from`. Editors also see future ones |
 | Solver | `POST /events` | Merges up to 500 events. Returns the number `accepted`, and the index and reason of each one `refused` |
 | Solver | `GET /me/streak` | The current and longest streaks, and the grace days in hand |
@@ -102,6 +102,12 @@ src/appeal_rules.stet). These are also checked on every write.
   solver decides it, and once it's saved as decided or moot it stays as it is (12).
 - A day is pardoned only in the change that grants its solver's appeal of that day. An appeal or a
   pardon is deleted only after its solver has left (12).
+
+**Leaving** (src/main.stet)
+
+- No route or job deletes an account unless the server library has confirmed that account's password
+  in the same request (16). That the password it's given is the request's, that a wrong or missing one
+  gets 403, and that the right one works are only tested.
 
 **Uploads** (src/uploads.stet). These are about well-formed events. Setting malformed ones aside is
 only tested. So are cutting a batch for more than 25 puzzles into pieces, and joining the pieces'

@@ -36,9 +36,10 @@ fn log_out(caller: SignedIn<Text>, request: Request) -> Response {
   members.log_out(request, caller, database)
 }
 
-// Ten minutes after logging in, a member has to send their password to do this.
 fn leave(caller: SignedIn<Text>, request: Request) -> Response {
-  members.confirm_caller(request, caller, account.password_if_sent(request), database, grace: 600s)
+  password = account.password_if_sent(request)
+    else fail error.forbidden("the password is wrong", code: "bad_password")
+  members.confirm_password(request, caller, password, database)
   database.write(request, caller, (_, tx) => {
     tx.allow_when_full()
     members.remove_account(edit tx, caller.id, members.as_self(), database)

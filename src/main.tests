@@ -155,7 +155,7 @@ test "a batch may span any number of puzzles, and a leaver's plays all go" with 
         + `{"index":241,"reason":"unknown_puzzle"}]}`
     expect standing(ann) == (120, 120, 17)
 
-    expect ann.delete("/me").status() == 204
+    expect ask_to_leave(ann).status() == 204
     expect becomes_true(1m, () => numbers.all(number => {
       editor.get("/puzzles/{date_of(number)}/difficulty").int_at("started") == 0
     }))
@@ -678,7 +678,7 @@ test "difficulty compares each solver with their own pace" with scenarios {
         + `"compared":4,"percent_of_usual":125}`
 
     // A solver who leaves takes their plays with them.
-    expect log_in("beginner").delete("/me").status() == 204
+    expect ask_to_leave(log_in("beginner")).status() == 204
     expect becomes_true(1m, () => editor.get(path).int_at("percent_of_usual") == 150)
 
     expect helped.get(path).status() == 403
@@ -994,7 +994,7 @@ test "a repeated decision gets its first reply, unless the solver has left" with
     id = appealed(ann, 5, 5)
     first = decide(editor, id, "grant")
     expect first.status() == 200 and decide(editor, id, "grant").body == first.body
-    expect ann.delete("/me").status() == 204
+    expect ask_to_leave(ann).status() == 204
     expect decide(editor, id, "grant").status() == 404
   })
 }
@@ -1093,7 +1093,7 @@ test "the queue's pages skip nobody, and a decision outlasts its editor" with sc
     expect listed(rest, "solver") == ["cat"] and rest.json_at("next") == "null"
 
     if each(false, true) { expect chief.delete("/editors/ed").status() == 204 }
-    expect editor.delete("/me").status() == 204
+    expect ask_to_leave(editor).status() == 204
     wait(1m)
     kill()
     start([])
@@ -1139,7 +1139,7 @@ test "a leaver's appeals are gone at once, and nobody inherits them" with scenar
     (editor, gus) = (set_up_march(), missing("gus", [4, 5]))
     granted = decide(editor, appealed(gus, 4, 4), "grant").text_at("id")
     ids = [granted, appealed(gus, 5, 5)]
-    expect gus.delete("/me").status() == 204
+    expect ask_to_leave(gus).status() == 204
     expect editor.get("/appeals").body == no_appeals
     for id in ids { expect decide(editor, id, "grant").status() == 404 }
     namesake = sign_up("gus")
@@ -1936,7 +1936,7 @@ test "someone who takes a leaver's name doesn't get their play" with scenarios {
     publish_days(log_in("chief"), 1, 1)
     leaver = sign_up("ann")
     upload_solves(leaver, [1])
-    expect leaver.delete("/me").status() == 204
+    expect ask_to_leave(leaver).status() == 204
     expect upload(leaver, solve(1)).status() == 401
     expect standing(sign_up("ann")) == (0, 0, 0)
   })
@@ -1953,6 +1953,7 @@ fn with_missed_day(scenario: fn()) {
 
 // The tests below find each route by themselves. If one can't make a request work, send it here.
 fn set_up_customer(name: Str) -> Customer {
+  _ = ask_to_leave(sign_up(name))  // The solver below takes the same name and password.
   (solver, spare, editor) = (sign_up(name), log_in(name), log_in("chief"))
   _ = editor.put("/puzzles/2027-03-01", titled)
   _ = upload(solver, [event("2027-03-01", "finish", "2027-03-01T08:00:00Z", device: name)])
