@@ -426,6 +426,63 @@ test "an upload that waits too long for its turn gets 429, and can be sent again
   })
 }
 
+// Sets the clock to this long before the deadline of day 1, and slows each write to the disk.
+fn near_deadline(lead: Duration, per_write: Duration) -> Moment {
+  due = date_of(1).start_of_day() + 36h
+  move_clock(due - lead - Clock.now())
+  set_disk_fault(:slow(per_write))
+  due
+}
+
+// A finish of day 1 from a phone whose clock is fast, which dates it after the deadline.
+fn fast_finish() -> Text { event("2027-03-01", "finish", "2027-03-02T12:02:00Z") }
+
+// Sends this many uploads at once, of one hint each.
+fn upload_hints(solver: TestClient, count: Int) {
+  _ = tasks.map_index(count, i => {
+    upload(solver, [event("2027-03-01", "hint", "{date_of(1).start_of_day() + 1s * i}", "tablet")])
+  })
+}
+
+test "a finish that arrives before the deadline is on time, though it waits for its turn"
+    with scenarios {
+  with_server(() => {
+    publish_days(log_in("chief"), 1, 1)
+    (ann, bob) = (sign_up("ann"), sign_up("bob"))
+    due = near_deadline(lead: 5s, per_write: 1s)
+    _ = tasks.all(
+      () => upload_hints(ann, 8),
+      () => {
+        wait(100ms)
+        expect upload(ann, [fast_finish()]).int_at("accepted") == 1 and Clock.now() > due
+      },
+      () => {
+        wait(5100ms)
+        expect upload(bob, [fast_finish()]).int_at("accepted") == 1
+      },
+    )
+
+    set_disk_fault(:ok)
+    for _ in 0..2 {
+      expect ann.get("/me/puzzles/2027-03-01").json_at("is_on_time") == "true"
+      expect day_of(ann, 1).0 == "solved" and day_of(bob, 1).0 == "missed"
+      kill()
+      start([])
+    }
+  })
+}
+
+test "the finish at the end of a long batch arrives when the rest of it does" with scenarios {
+  with_server(() => {
+    publish_days(log_in("chief"), -58, 1)
+    ann = sign_up("ann")
+    _ = near_deadline(lead: 1s, per_write: 1s)
+    finishes = List.filled_by(59, i => solve(i - 58)[1])
+    expect upload(ann, finishes + [fast_finish()]).int_at("accepted") == 60
+    expect day_of(ann, 1).0 == "solved"
+  })
+}
+
 test "a device's clock can be anywhere in the calendar" with scenarios {
   with_server(() => {
     _ = log_in("chief").put("/puzzles/2027-03-01", titled)
