@@ -483,6 +483,75 @@ test "the finish at the end of a long batch arrives when the rest of it does" wi
   })
 }
 
+type Tenths = Int where 0 <= it <= 20  // of a second
+type Ahead = Int where 0 <= it <= 4
+
+// Each write takes up to 2 s. Ahead of the finish are Ann's uploads, Bob's, and the other pieces of
+// its own batch. Its body ends `margin` and 50 ms before the deadline, or that long after it.
+test "a finish is on time just if its body ends before the deadline, whatever it then waits for" (
+  per_write: Tenths,
+  own: Ahead,
+  others: Ahead,
+  pieces: Ahead,
+  sending: Tenths,
+  margin: Tenths,
+  is_early: Bool,
+) with scenarios {
+  set_time_limit(120s)
+  with_server(() => {
+    publish_days(log_in("chief"), -24, 1)
+    (ann, bob) = (sign_up("ann"), sign_up("bob"))
+    batch = List.filled_by(25 * Int(pieces), i => solve(1 - i % 26)[0]) + [fast_finish()]
+    lead = (50ms + 100ms * margin) * if is_early { 1 } else { -1 }
+    _ = near_deadline(lead + 100ms * sending, 100ms * per_write)
+    (_, _, receipt) = tasks.all(
+      () => upload_hints(ann, own),
+      () => upload_hints(bob, others),
+      () => upload(ann.with_slow_body(100ms * sending), batch),
+    )
+
+    expect receipt.int_at("accepted") == batch.size
+    expect ann.get("/me/puzzles/2027-03-01").json_at("is_on_time") == "{is_early}"
+  })
+}
+
+// By default, the server library runs 512 requests at once, and the rest wait to be read.
+test "a finish arrives in time from behind a crowd of uploads" with scenarios {
+  set_time_limit(120s)
+  with_server(() => {
+    publish_days(log_in("chief"), 1, 1)
+    ann = sign_up("ann")
+    _ = near_deadline(lead: 500ms, per_write: 10ms)
+    (_, receipt) = tasks.all(
+      () => upload_hints(ann, 800),
+      () => {
+        wait(100ms)
+        upload(ann, [fast_finish()])
+      },
+    )
+
+    expect receipt.int_at("accepted") == 1 and day_of(ann, 1).0 == "solved"
+  })
+}
+
+test "a finish that gets 429 has to arrive again, which may be too late" with scenarios {
+  with_server(() => {
+    publish_days(log_in("chief"), 1, 1)
+    ann = sign_up("ann")
+    _ = near_deadline(lead: 5s, per_write: 3s)
+    (_, reply) = tasks.all(
+      () => upload_hints(ann, 9),
+      () => {
+        wait(10ms)
+        upload(ann, [fast_finish()])
+      },
+    )
+
+    expect reply.status() == 429
+    expect upload(ann, [fast_finish()]).int_at("accepted") == 1 and day_of(ann, 1).0 == "missed"
+  })
+}
+
 test "a device's clock can be anywhere in the calendar" with scenarios {
   with_server(() => {
     _ = log_in("chief").put("/puzzles/2027-03-01", titled)
