@@ -33,6 +33,8 @@
     withdrawn.
 15. Restoring a puzzle changes none of my solving times, hints or finishes.
 16. My account is deleted only by a request that has my password.
+17. An accepted finish that reached the server before the deadline is on time, however long it waited
+    there.
 
 ## Other rules
 - A puzzle is released when its date begins anywhere, at 10:00 UTC on the day before. Until then, or
@@ -43,9 +45,13 @@
   that holds just a list of at most 500 `events`, malformed ones included (400).
 - A batch for more than 25 puzzles is saved in pieces, so after a 5xx or no reply, part of it may be
   saved, and the app sends it all again. `POST /events` ignores an `idempotency-key`.
-- A solver's uploads take turns. One that has waited 20 s for the others gets 429.
+- A solver's uploads take turns. One that has waited 20 s for the others gets 429 and saves nothing,
+  so sending it again is a new arrival.
 - A puzzle is due when its date has ended everywhere on Earth, at 12:00 UTC on the next day.
 - A finish that reaches the server before the deadline is on time, whatever its own timestamp says.
+  An upload arrives when the last of its body does, and that moment counts for all of its finishes.
+  If the server's clock is set back meanwhile, the time of the save counts when that's earlier. A play
+  that an earlier version stored as late stays so, unless it's sent a finish dated before the deadline.
 - A date with no puzzle doesn't break a streak. Nor does a puzzle that was published after its date
   ended in UTC, though an on-time solve of it counts. One that's published any earlier can.
 - Every seventh puzzle solved on time within a streak earns a grace day, and there's no cap on them.

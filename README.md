@@ -61,6 +61,10 @@ A puzzle is due at 12:00 UTC on the day after its date, when that date has ended
 seventh on-time solve in a streak earns a grace day, which is spent on the next miss. NOTES.md has
 the finer rules.
 
+A finish is on time if it's dated before the deadline, or if the last of its upload's body arrives
+before it, however long it then waits to be saved. The server reads up to three uploads and sign-ins
+at once for each MiB of its memory limit. Any more wait unread, and arrive only when they're read.
+
 An event dated before its puzzle's release, at 10:00 UTC on the day before its date, can't be right.
 It's accepted, and such a finish is on time, but it adds no time and leaves the play's time
 incomplete. **Any other clock is trusted.** One that's wrong but stays after the release can still give
@@ -94,9 +98,8 @@ src/appeal_rules.stet). These are also checked on every write.
 - A puzzle is saved with the time at which it was really published, and that never changes.
 - A play belongs to a real puzzle, and never loses an event. Neither its earliest finish nor the end
   of its solve moves later. Once it's on time, it stays so (1, 2).
-- A play is on time just if one of its finishes is dated before the deadline, or is saved before it
-  (1). An upload can wait 20 s for its turn, so a finish from a fast clock can arrive in time and
-  still be late. REVIEWS.md has that bug.
+- A play is on time if one of its finishes is dated before the deadline, or is saved before it (1).
+  Any other becomes on time only with a finish, and an arrival on record that's before the deadline.
 - A play is deleted only after its solver has left. The job that deletes them checks that each time.
 - Only its solver makes an appeal, and its dates and note never change. Only an editor who isn't its
   solver decides it, and once it's saved as decided or moot it stays as it is (12).
@@ -115,6 +118,8 @@ replies into one receipt.
 
 - Each event is saved in its sender's play of its puzzle, or else the receipt refuses it. A finish
   that a full play has no room for still takes effect. A play gains no event that wasn't sent for it.
+- A finish that isn't refused is on time if its upload arrived before the deadline, whenever it's
+  saved (17). Noting the right moment of arrival, and using it for every piece, are only tested.
 - An event is refused only if its puzzle is unknown or unreleased, or if it isn't a finish and its
   play is full.
 - An upload that never gets its turn is never told that it was accepted. That it gets 429 after 20 s
@@ -125,9 +130,9 @@ replies into one receipt.
 - A solver's history has each released puzzle in order, rightly marked as solved, missed, pending,
   excused or pardoned. Their streak, longest streak and grace days follow from it. Its pages, and the
   number of solves until the next grace day, are only tested.
-- After the upload of a finish from before the deadline, however late, that day is solved and costs
-  no grace day. If it had cost one, and the streak hasn't broken since, the solver has at least one
-  more in hand (1, 2).
+- Once a finish that's dated or arrived before the deadline is saved, however late, that day is solved
+  and costs no grace day. If it had cost one, and the streak hasn't broken since, the solver has at
+  least one more in hand (1, 2, 17).
 - No upload and no withdrawal lowers anyone's streak, longest streak or grace days in hand. A
   withdrawn puzzle is nobody's miss, and costs nobody a grace day (2, 3).
 - When the oldest pending puzzle becomes a miss, the longest streak stands. If the solver had a grace
@@ -212,6 +217,8 @@ Besides what's named above:
   The access test can't judge `/me/streak` and `/me/pace`, and says so. These two runs cover them.
 - That a change alters at most 25 plays (9), and that a chief's change leaves the desk a chief (11),
   aren't proved, but are checked on every write.
+- Finishes that arrive on either side of the deadline, with a slow disk, a slow body, a long batch or
+  other uploads ahead of them.
 - Sign-in and roles, uploads, appeals, decisions or restorations at the same time, two chiefs leaving
   at once, and crashes or disk faults during an upload, a grant or a restoration.
 

@@ -18,12 +18,17 @@ test "a solver's next upload takes their moot appeal out of the queue's index" {
   }
 
   id = file(edit state, edit tx, NewAppeal { first: monday, last: tuesday, note: "I was ill." }).id
-  _ = uploads.merge(edit state, tx, [finish_of(monday)])
+  _ = uploads.merge(edit state, tx, [finish_of(monday)], tx.now)
   expect state.appeals.all_by(it => it.queue).count() == 1
 
   is_withdrawn = each(false, true)
   if is_withdrawn { _ = desk.mark_withdrawn(edit state, tuesday) }
-  _ = uploads.merge(edit state, tx, [finish_of(if is_withdrawn { monday } else { tuesday })])
+  _ = uploads.merge(
+    edit state,
+    tx,
+    [finish_of(if is_withdrawn { monday } else { tuesday })],
+    tx.now,
+  )
   expect state.appeals.all_by(it => it.queue).count() == 0
   expect access.writer_for(tx).appeal(state, id)?.saved_status == :moot
 }

@@ -552,6 +552,28 @@ test "a finish that gets 429 has to arrive again, which may be too late" with sc
   })
 }
 
+test "a finish is on time if the clock is set back to before the deadline while it waits"
+    with scenarios {
+  with_server(() => {
+    publish_days(log_in("chief"), 1, 1)
+    ann = sign_up("ann")
+    _ = near_deadline(lead: -1m, per_write: 1s)
+    (_, receipt, _) = tasks.all(
+      () => upload_hints(ann, 3),
+      () => {
+        wait(100ms)
+        upload(ann, [fast_finish()])
+      },
+      () => {
+        wait(200ms)
+        move_clock(-1h)
+      },
+    )
+
+    expect receipt.int_at("accepted") == 1 and day_of(ann, 1).0 == "solved"
+  })
+}
+
 test "a device's clock can be anywhere in the calendar" with scenarios {
   with_server(() => {
     _ = log_in("chief").put("/puzzles/2027-03-01", titled)

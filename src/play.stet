@@ -14,6 +14,9 @@ pub type Play {
   pub readonly first_finish: Moment? = none,  // The earliest on any device, however it's dated.
   pub readonly is_on_time: Bool = false,
 
+  // When the finish that made it on time arrived, for `State.rules`. Older rows don't have it.
+  pub readonly on_time_arrival: Moment? = none,
+
   // `ended_at`, for when a full play has no room for that finish. Older rows don't have it.
   kept_end: Moment? = none,
 }
@@ -53,14 +56,14 @@ pub spec fn Play.has_finish(self, at: Moment) -> Bool {
     or any event in @events { event.kind is :finish and event.at == at }
 }
 
-// Adds an event that arrived at `now`. Returns false if there's no room for it, but a finish always
-// takes effect, so that the quota can't cost a streak.
+// Returns false if there's no room for the event, but a finish always takes effect, so that the
+// quota can't cost a streak.
 pub fn Play.record(
   edit self,
   event: Event,
   release: Moment,
   deadline: Moment,
-  now: Moment,
+  arrived: Moment,
 ) -> Bool {
   // A finish before the deadline counts whenever it arrives, and nothing that follows undoes that.
   claim if event.kind is :finish and event.at < deadline { result and @is_on_time }
@@ -68,7 +71,7 @@ pub fn Play.record(
 
   // Nothing else counts, apart from a finish that itself arrives before the deadline.
   claim if @is_on_time and not old @is_on_time {
-    event.kind is :finish and (event.at < deadline or now < deadline)
+    event.kind is :finish and (event.at < deadline or arrived < deadline)
   }
 
   // Only a finish from the release on can move the end of the solve, and only to an earlier time.
@@ -84,7 +87,10 @@ pub fn Play.record(
     @first_finish = min(@first_finish else event.at, event.at)
 
     // A finish that arrives before the deadline was on time, however fast the device's clock runs.
-    if min(event.at, now) < deadline { @is_on_time = true }
+    if not @is_on_time and min(event.at, arrived) < deadline {
+      @is_on_time = true
+      @on_time_arrival = arrived
+    }
   }
 
   if @events.has(event) { return true }

@@ -6,7 +6,12 @@ fn event(kind: Kind, at: Int) -> Event { Event { at: minute(at), kind, device: "
 
 fn is_on_time(finished: Int, uploaded: Int) -> Bool {
   var play = Play()
-  _ = play.record(event(:finish, finished), release, deadline: minute(100), now: minute(uploaded))
+  _ = play.record(
+    event(:finish, finished),
+    release,
+    deadline: minute(100),
+    arrived: minute(uploaded),
+  )
   play.is_on_time
 }
 

@@ -8,7 +8,12 @@ pub fn may_follow(before: Play, after: Play, date: time.Date, now: Moment) -> Bo
   loses_nothing(before, after)
     and ends_no_later(before, after, date)
     and honors_new_finishes(before, after, date, now)
-    and (before.is_on_time or not after.is_on_time or finish_counts(after, date, now))
+    and (before.is_on_time or not after.is_on_time or has_cause(after, date, now))
+}
+
+// A finish may have arrived long before it's saved, so the play has to say when.
+fn has_cause(play: Play, date: time.Date, now: Moment) -> Bool {
+  play.on_time_arrival is some(arrived) and arrived <= now and finish_counts(play, date, arrived)
 }
 
 fn loses_nothing(before: Play, after: Play) -> Bool {

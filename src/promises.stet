@@ -1,6 +1,6 @@
-// Rules 1 to 3 and 13 of NOTES.md, from end to end. Each function here makes a route's change to
-// any saved data, and compares what a solver's streak and history say before and after it. Nothing
-// calls them: `stet prove` shows that they always return true.
+// Rules 1 to 3, 13 and 17 of NOTES.md, from end to end. Each function here makes a route's change
+// to any saved data, and compares what a solver's streak and history say before and after it.
+// Nothing calls them: `stet prove` shows that they always return true.
 import time
 import server/saved_state { Tx }
 import ./access { Solver }
@@ -18,39 +18,48 @@ pub fn no_upload_hurts(
   edit state: State,
   tx: Tx,
   events: [SentEvent],
+  arrived: Moment,
   solver: Solver,
   now: Moment,
 ) -> Bool {
+  require arrived <= tx.now
+
   claim result
 
   before = calendar.of(state, solver, now)
-  _ = uploads.merge(edit state, tx, events)
+  _ = uploads.merge(edit state, tx, events, arrived)
   after = calendar.of(state, solver, now)
   proof calendar.better_state_never_hurts(old state, state, solver.id(), now)
   is_no_worse(before, after)
 }
 
-// `events[finish]` is a finish from before the deadline, for the puzzle that's at `day` in the
-// solver's history. It may arrive at any time after that puzzle's release.
+// `events[finish]` is a finish that's dated or arrived before the deadline, for the puzzle that's
+// at `day` in the solver's history. It may be saved at any time after that puzzle's release.
 pub fn late_upload_counts(
   edit state: State,
   tx: Tx,
   events: [SentEvent],
+  arrived: Moment,
   finish: Int,
   day: Int,
   now: Moment,
 ) -> Bool {
+  require arrived <= tx.now
+
   claim result
 
   solver = access.writer_for(tx)
   before = calendar.of(state, solver, now)
   sent = events.get(finish) else return true
-  if sent.kind is not :finish or sent.at >= sent.puzzle.start_of_day() + 36h { return true }
+  if sent.kind is not :finish or min(sent.at, arrived) >= sent.puzzle.start_of_day() + 36h {
+    return true
+  }
+
   if before.days.get(day)?.date != sent.puzzle or not state.is_released(sent.puzzle, tx.now) {
     return true
   }
 
-  _ = uploads.merge(edit state, tx, events)
+  _ = uploads.merge(edit state, tx, events, arrived)
   after = calendar.of(state, solver, now)
   proof calendar.better_state_never_hurts(old state, state, solver.id(), now)
   spec (was, is_now) = (

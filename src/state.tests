@@ -92,10 +92,15 @@ test "a play is filed under its puzzle's weekday" {
 
 fn event(kind: Kind, at: Moment) -> Event { Event { at, kind, device: "phone" } }
 
-// The play that a route would save if it took `deadline` for Monday's, and got these events late.
-fn played(events: [Event], deadline: Moment = due, release: Moment = due - 50h) -> Play {
+// The play that a route would save if it took `deadline` for Monday's.
+fn played(
+  events: [Event],
+  deadline: Moment = due,
+  release: Moment = due - 50h,
+  arrived: Moment = due + 1000h,
+) -> Play {
   var play = Play()
-  for sent in events { _ = play.record(sent, release, deadline, now: due + 1000h) }
+  for sent in events { _ = play.record(sent, release, deadline, arrived) }
   play
 }
 
@@ -121,8 +126,12 @@ test "a play is saved as on time just if its finish was" {
   expect not may_save(earlier, played(late, deadline: due + 1h))
 
   // It arrives before the deadline, so its own timestamp doesn't matter.
-  expect may_save(earlier, played(late, deadline: due + 1h), now: due - 1ms)
+  expect may_save(earlier, played(late, arrived: due - 1ms), now: each(due - 1ms, due + 1h))
   expect not may_save(earlier, played(late), now: due - 1ms)
+
+  // It didn't arrive before the deadline, or is said to arrive after it's saved.
+  expect not may_save(earlier, played(late, deadline: due + 1h, arrived: due))
+  expect not may_save(earlier, played(timely, arrived: due + 1ms), now: due)
 }
 
 test "a finish that a full play has no room for is held to the same rule" {

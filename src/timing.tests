@@ -11,7 +11,7 @@ fn timed(events: [(Str, Kind, Int)]) -> Timing {
   var play = Play()
   for (device, kind, minute) in events {
     event = Event { at: Moment.epoch() + 1m * minute, kind, device }
-    expect play.record(event, released, deadline: Moment.epoch(), now: Moment.epoch())
+    expect play.record(event, released, deadline: Moment.epoch(), arrived: Moment.epoch())
   }
 
   of(play, monday)
@@ -108,7 +108,7 @@ fn agrees_with_model(actions: [Action]) -> Bool {
   var play = Play()
   for action in actions {
     event = Event { at: Moment.from_ms(action.at), kind: action.kind, device: action.device }
-    _ = play.record(event, released, deadline: Moment.epoch(), now: Moment.epoch())
+    _ = play.record(event, released, deadline: Moment.epoch(), arrived: Moment.epoch())
   }
 
   model.Timed { finished_at, solving_ms, hints, is_complete } = model.timed(actions, monday)

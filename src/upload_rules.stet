@@ -12,7 +12,7 @@ spec fn is_taken(
   play: Play,
   events: [SentEvent],
   index: Int,
-  now: Moment,
+  arrived: Moment,
   refused: [Refusal],
 ) -> Bool {
   sent = events.get(index) else return false
@@ -26,7 +26,7 @@ spec fn is_taken(
     and play.first_finish is some(first)
     and first <= sent.at
     and (sent.at < release or (play.ended_at(release) is some(end) and end <= sent.at))
-    and (play.is_on_time or (due <= sent.at and due <= now))
+    and (play.is_on_time or (due <= sent.at and due <= arrived))
 }
 
 spec fn is_answered(
@@ -34,11 +34,12 @@ spec fn is_answered(
   tx: Tx,
   events: [SentEvent],
   index: Int,
+  arrived: Moment,
   refused: [Refusal],
 ) -> Bool {
   sent = events.get(index) else return false
   if state.lists(sent.puzzle, tx.now) {
-    is_taken(access.saved_play(state, tx.user_id, sent.puzzle), events, index, tx.now, refused)
+    is_taken(access.saved_play(state, tx.user_id, sent.puzzle), events, index, arrived, refused)
   } else {
     refused.has(Refusal { index, reason: :unknown_puzzle })
   }

@@ -19,7 +19,10 @@ import ./state { database, max_plays_per_change, PlayKey, State, play_key }
 const max_batch_size = 500
 
 pub fn add_routes(edit router: http.Router<Text>) {
-  router.with(http.Options { max_body: 256 << 10 }, group => group.write("POST /events", upload))
+  // The time limit is the usual one. But a route that sets its own may run far more requests at
+  // once, so uploads that wait for their turn don't keep the next from noting when it arrived.
+  options = http.Options { max_body: 256 << 10, time_limit: 30s }
+  router.with(options, group => group.write("POST /events", upload))
 }
 
 // An offset can push a time out of the years 0 to 9999, and it then couldn't be written back.
@@ -38,16 +41,21 @@ data Receipt is Json { accepted: Int, refused: List<Refusal> }
 fn upload(caller: SignedIn<Text>, body: http.Body, strict: http.Later<WellFormed>) -> Receipt {
   // An app stops sending what a receipt accepts, so the only receipt is that of a save.
   claim if succeeds {
-    any save_batch(_, _) returned receipt { receipt == result }
+    any save_batch(_, _, _) returned receipt { receipt == result }
   }
 
+  arrived = Clock.now()  // The whole body is here, and nothing has waited yet.
   batch = read_batch(body.bytes) catch e {
     _ = strict.read()  // It fails too, and words the 400 as every other route's is.
     fail e
   }
 
-  slots.run_when_free("uploads by {caller.id}", () => 1, 20s, () => save_batch(caller, batch))
-    else fail error.new(429, code: "busy")
+  slots.run_when_free(
+    "uploads by {caller.id}",
+    () => 1,
+    20s,
+    () => save_batch(caller, batch, arrived),
+  ) else fail error.new(429, code: "busy")
 }
 
 // The well-formed events, the index that each was sent at, and a refusal for each of the others.
@@ -75,11 +83,15 @@ fn read_batch(body: [u8]) -> Batch {
 
 // Others can write between the pieces. If one fails, the earlier ones stay saved, and it's harmless
 // to send them again.
-fn save_batch(caller: SignedIn<Text>, batch: Batch) -> Receipt {
+fn save_batch(caller: SignedIn<Text>, batch: Batch, arrived: Moment) -> Receipt {
   var refused = List<Refusal>(), first = 0
   while first < batch.events.size {
     piece = first_piece(batch.events[first..])
-    for refusal in database.change(caller, (state, tx) => merge(edit state, tx, piece)) {
+    refusals = database.change(caller, (state, tx) => {
+      merge(edit state, tx, piece, min(arrived, tx.now))  // The clock may have been set back since.
+    })
+
+    for refusal in refusals {
       refused.push(Refusal { ..refusal, index: batch.indexes[first + refusal.index] })
     }
 
@@ -104,9 +116,11 @@ fn first_piece(events: [SentEvent]) -> [SentEvent] {
 }
 
 // Events are refused one by one, so that a bad one can't hold up a finish in the same batch.
-pub fn merge(edit state: State, tx: Tx, events: [SentEvent]) -> List<Refusal> {
+pub fn merge(edit state: State, tx: Tx, events: [SentEvent], arrived: Moment) -> List<Refusal> {
+  require arrived <= tx.now
+
   // Each event takes effect on the solver's saved play, unless the receipt refuses it.
-  claim every i in 0..events.size { is_answered(state, tx, events, i, result) }
+  claim every i in 0..events.size { is_answered(state, tx, events, i, arrived, result) }
 
   // Nothing is refused without cause, and a finish of a released puzzle never is.
   claim every refusal in result { is_deserved(state, tx, events, refusal) }
@@ -136,7 +150,7 @@ pub fn merge(edit state: State, tx: Tx, events: [SentEvent]) -> List<Refusal> {
     }
 
     invariant every i in 0..events.size {
-      _rest.has(events[i].puzzle) or is_answered(state, tx, events, i, refused)
+      _rest.has(events[i].puzzle) or is_answered(state, tx, events, i, arrived, refused)
     }
 
     invariant every refusal in refused {
@@ -145,7 +159,7 @@ pub fn merge(edit state: State, tx: Tx, events: [SentEvent]) -> List<Refusal> {
 
     invariant gains_only(old state, state, tx.user_id, events)
 
-    save_events(edit state, tx, date, events, indexes, edit refused)
+    save_events(edit state, tx, date, events, indexes, arrived, edit refused)
   }
 
   appeals.close_if_moot(edit state, tx)
@@ -181,8 +195,10 @@ fn save_events(
   date: time.Date,
   events: [SentEvent],
   indexes: [Int],
+  arrived: Moment,
   edit refused: List<Refusal>,
 ) {
+  require arrived <= tx.now
   require every i in indexes { 0 <= i < events.size and events[i].puzzle == date }
 
   spec key = play_key(tx.user_id, date)
@@ -193,7 +209,7 @@ fn save_events(
     and saved.owner == tx.user_id
     and access.writer_for(tx).may_replace((old state).plays.row(key), saved, date, tx.now)
   claim every i in indexes {
-    is_taken(access.saved_play(state, tx.user_id, date), events, i, tx.now, refused)
+    is_taken(access.saved_play(state, tx.user_id, date), events, i, arrived, refused)
   }
 
   claim adds_only(earlier, access.saved_play(state, tx.user_id, date), events, date)
@@ -209,7 +225,7 @@ fn save_events(
   for done, index in indexes {
     invariant play_rules.may_follow(earlier, merged, date, tx.now)
     invariant adds_only(earlier, merged, events, date)
-    invariant every j in 0..done { is_taken(merged, events, indexes[j], tx.now, refused) }
+    invariant every j in 0..done { is_taken(merged, events, indexes[j], arrived, refused) }
     invariant every refusal in refused {
       (old refused).has(refusal)
         or (indexes.has(refusal.index) and is_over_quota(merged, events, refusal))
@@ -217,7 +233,7 @@ fn save_events(
 
     SentEvent { at, kind, device, .. } = events[index]
     event = Event { at, kind, device }
-    if not merged.record(event, puzzle.release(date), puzzle.deadline(date), tx.now) {
+    if not merged.record(event, puzzle.release(date), puzzle.deadline(date), arrived) {
       refused.push(Refusal { index, reason: :too_many_events })
     }
   }
