@@ -634,6 +634,60 @@ test "an open from before the release starts no stretch" with scenarios {
   })
 }
 
+fn on_monday(device: Str, kind: Str, time_of_day: Str) -> Text {
+  event("2027-03-01", kind, "2027-03-01T{time_of_day}Z", device)
+}
+
+// Publishes Monday's puzzle, and has Ann upload these one at a time, in order or in reverse.
+fn play_monday(events: [Text]) -> TestClient {
+  publish_days(log_in("chief"), 1, 1)
+  ann = sign_up("ann")
+  for sent in each(copy events, events.reversed()) {
+    expect upload(ann, [sent]).int_at("accepted") == 1
+  }
+
+  ann
+}
+
+// The time of a play that has solved Monday, and whether it's complete, and so in the pace.
+fn monday_time(solver: TestClient) -> (Int, Bool) {
+  play = solver.get("/me/puzzles/2027-03-01")
+  is_complete = play.json_at("is_time_complete") == "true"
+  expect day_of(solver, 1).0 == "solved" and standing(solver).0 == 1
+  expect solver.get("/me/pace").int_at("weekdays.0.timed_solves") == if is_complete { 1 } else { 0 }
+  (play.int_at("solving_ms"), is_complete)
+}
+
+test "a time is incomplete while a stretch that outlasts the solve is missing its open"
+    with scenarios {
+  with_server(() => {
+    ann = play_monday([
+      on_monday("phone", "open", "08:29:00"),
+      on_monday("phone", "finish", "08:30:00"),
+      on_monday("tablet", each("pause", "hint", "finish"), "08:31:00"),
+    ])
+    expect monday_time(ann) == (60_000, false)
+
+    (opened, solving_ms) = each(("08:00:00", 1_800_000), ("08:30:30", 60_000))
+    _ = upload(ann, [on_monday("tablet", "open", opened)])
+    expect monday_time(ann) == (solving_ms, true)
+  })
+}
+
+test "only a device's first event from the end of the solve on can lack an open" with scenarios {
+  with_server(() => {
+    ann = play_monday([
+      on_monday("phone", "open", "08:00:00"),
+      on_monday("phone", "finish", "08:05:00"),
+      on_monday("phone", "pause", "08:05:00.060"),
+      on_monday("tablet", "open", "09:00:00"),
+      on_monday("tablet", "pause", "09:01:00"),
+      on_monday("tablet", "pause", "09:02:00"),
+    ])
+    expect monday_time(ann) == (300_000, true)
+  })
+}
+
 // Day 1 is the Monday on which the server starts.
 fn date_of(number: Int) -> time.Date {
   time.Date { year: 2027, month: 3, day: 1 }.plus_days(number - 1) else panic("it's near 2027")
