@@ -226,11 +226,10 @@ fn timed_by_good_clocks(sent: [Action]) -> Timed {
   lacks_pause = devices.any(
     own => cuts.any(at => at < end and is_open_after(own, at) and not is_heard_from(own, at))
   )
-  lacks_open = devices.any(
-    own => own.any(
-      it => it.at <= end and not has(own, :open, it.at) and not is_open_after(own, it.at - 1)
-    )
-  )
+  lacks_open = devices.any(own => {
+    last_that_matters = own.map(it => it.at).filter(at => at >= end).min() else end
+    own.any(it => it.at <= last_that_matters and is_missing_its_open(own, it))
+  })
   Timed {
     finished_at,
     solving_ms,
@@ -256,6 +255,10 @@ fn is_open_after(own: [Action], at: Int) -> Bool {
       and opens(own, start.at)
       and not own.any(it => start.at < it.at <= at and closes(own, it.at))
   })
+}
+
+fn is_missing_its_open(own: [Action], action: Action) -> Bool {
+  not has(own, :open, action.at) and not is_open_after(own, action.at - 1)
 }
 
 // Whether what it does next shows that it was in use until then, as a fresh open doesn't.

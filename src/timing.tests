@@ -104,13 +104,18 @@ test "the time is the minutes in which any device was in use" (
   expect timed(events) == exactly(used)
 }
 
-fn agrees_with_model(actions: [Action]) -> Bool {
+fn play_of(actions: [Action]) -> Play {
   var play = Play()
   for action in actions {
     event = Event { at: Moment.from_ms(action.at), kind: action.kind, device: action.device }
     _ = play.record(event, released, deadline: Moment.epoch(), arrived: Moment.epoch())
   }
 
+  play
+}
+
+fn agrees_with_model(actions: [Action]) -> Bool {
+  play = play_of(actions)
   model.Timed { finished_at, solving_ms, hints, is_complete } = model.timed(actions, monday)
   play.finished_at(released)?.ms() == finished_at
     and of(play, monday) == Timing { solving_ms, hints, is_complete }
@@ -142,6 +147,38 @@ test "a time agrees with the model, whichever events are lost" (
   for index in lost {
     if index < actions.size { actions.remove(index) }
     expect agrees_with_model(actions)
+  }
+}
+
+// All that the devices would send, if each rest and each stretch took a minute or more.
+fn really_played(stretches: [Stretch]) -> List<Action> {
+  var actions = List<Action>(), free_at = [0; 3]
+  for stretch in stretches {
+    start = free_at[Int(stretch.gadget)] + 1 + stretch.start
+    end = start + 1 + stretch.length
+    var steps: List<(Kind, Int)> = [(:open, start)]
+    if stretch.hint is some(after) { steps.push((:hint, min(start + after, end))) }
+    steps.push((if stretch.is_finish { :finish } else { :pause }, end))
+    for (kind, minute) in steps {
+      actions.push(Action { device: stretch.gadget.name, kind, at: minute * 60_000 })
+    }
+
+    free_at[Int(stretch.gadget)] = end
+  }
+
+  actions
+}
+
+test "a complete time is the real one, whichever opens are lost" (stretches: List<Stretch>) {
+  sent = really_played(stretches.first_items(6))
+  real = of(play_of(sent), monday)
+  expect real.is_complete == sent.any(it => it.kind is :finish)
+
+  opens = sent.filter(it => it.kind is :open)
+  for chosen in 0..1 << opens.size {
+    arrived = sent.filter(it => not (opens.find(it) is some(bit) and ((chosen >> bit) & 1) == 1))
+    found = of(play_of(arrived), monday)
+    if found.is_complete { expect found == real }
   }
 }
 
