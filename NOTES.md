@@ -35,6 +35,7 @@
 16. My account is deleted only by a request that has my password.
 17. An accepted finish that reached the server before the deadline is on time, however long it waited
     there.
+18. An incomplete time never goes into my pace or a difficulty's figure, and never costs me my streak.
 
 ## Other rules
 - A puzzle is released when its date begins anywhere, at 10:00 UTC on the day before. Until then, or
@@ -67,7 +68,8 @@
   after, so if that one is misdated, the app has to send the right one again.
 - A stretch that's missing its open adds no time, and one that's missing its pause counts only up to
   its last hint. `is_time_complete` is false until that event arrives. The streak isn't affected.
-- A pause or a hint after the end of the solve isn't taken as a sign of a missing open.
+- If a device's first event at or after the end of the solve is a pause, hint or finish that's missing
+  its open, the time is incomplete. That device's later events don't matter.
 - An open and a pause on one device in the same millisecond cancel out, though a stretch that's
   missing its pause counts up to them. Otherwise an open comes first among one millisecond's events.
   So if it ties with a finish, a stretch that was running has lost its pause, and is left out for good.

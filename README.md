@@ -70,6 +70,14 @@ It's accepted, and such a finish is on time, but it adds no time and leaves the 
 incomplete. **Any other clock is trusted.** One that's wrong but stays after the release can still give
 a false time or make a finish late, and a solver who sets theirs back can mend their own streak.
 
+A time is incomplete while an open or a pause is missing. It then goes into no pace or difficulty
+figure, but costs no streak. The events can't always tell what happened, so these rules have limits:
+
+- **A device's first event at or after the end of the solve** makes the time incomplete if it's a
+  pause, hint or finish that's missing its open. So a stray pause on another device, even days later,
+  takes a true time out of the pace. Lost events that leave no such sign go unnoticed: a whole
+  stretch's, or a pause and the open after it.
+
 A restored puzzle's solves count toward best and usual times again, including those uploaded while it
 was withdrawn. **It still can't break a streak,** since solvers may have skipped it, so its
 `can_break_streak` stays false. That holds even if it's restored before its release.

@@ -230,6 +230,7 @@ fn timed_by_good_clocks(sent: [Action]) -> Timed {
     last_that_matters = own.map(it => it.at).filter(at => at >= end).min() else end
     own.any(it => it.at <= last_that_matters and is_missing_its_open(own, it))
   })
+
   Timed {
     finished_at,
     solving_ms,

@@ -102,7 +102,8 @@ fn device_stretches(events: [Event], release: Int, end: Int) -> Stretches {
     match (running_since, action) {
       (some(_), :start) => found.has_gap = true
       (some(start), :stop | :hint | :blink) => found.spans.push(Span { start, end: min(at, end) })
-      (none, :stop | :hint) => if at <= end { found.has_gap = true }
+      // This goes for the first event after the end too, since its stretch may have begun before.
+      (none, :stop | :hint) => found.has_gap = true
       (none, :start | :blink) => {}
     }
 

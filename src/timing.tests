@@ -40,8 +40,9 @@ test "time on two devices at once is counted once" {
 test "nothing after the first finish counts" {
   solve: List<(Str, Kind, Int)> = [("a", :open, 5), ("a", :hint, 6), ("a", :finish, 10)]
   expect timed(solve + [("b", :open, 0), ("b", :finish, 90)]) == exactly(10, hints: 1)
-  expect timed(solve + [("a", :open, 20), ("a", :hint, 21), ("b", :pause, 30)])
-    == exactly(5, hints: 1)
+  later: List<(Str, Kind, Int)> = [("a", :open, 20), ("a", :hint, 21), ("b", :pause, 30)]
+  expect timed(solve + later) == at_least(5, hints: 1)
+  expect timed(solve + later + [("b", :open, 25)]) == exactly(5, hints: 1)
 }
 
 test "a stretch with no open or no pause is left out, and marks the time as incomplete" {
