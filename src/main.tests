@@ -688,6 +688,36 @@ test "only a device's first event from the end of the solve on can lack an open"
   })
 }
 
+test "a stretch that's missing its pause doesn't count up to an open and a pause that tie"
+    with scenarios {
+  with_server(() => {
+    tied_at = each("20:00:00.000", "18:00:00.000")
+    ann = play_monday([
+      on_monday("phone", "open", "08:00:00"),
+      on_monday("tablet", "open", "19:00:00"),
+      on_monday("tablet", "finish", "19:05:00"),
+      on_monday("phone", "open", tied_at),
+      on_monday("phone", "pause", tied_at),
+    ])
+    expect monday_time(ann) == (300_000, false)
+
+    _ = upload(ann, [on_monday("phone", "pause", "08:10:00")])
+    expect monday_time(ann) == (900_000, true)
+  })
+}
+
+test "a stretch runs on through a pause and an open that tie" with scenarios {
+  with_server(() => {
+    ann = play_monday([
+      on_monday("phone", "open", "08:00:00"),
+      on_monday("phone", "pause", "08:03:00.000"),
+      on_monday("phone", "open", "08:03:00.000"),
+      on_monday("phone", "finish", "08:05:00"),
+    ])
+    expect monday_time(ann) == (300_000, true)
+  })
+}
+
 // Day 1 is the Monday on which the server starts.
 fn date_of(number: Int) -> time.Date {
   time.Date { year: 2027, month: 3, day: 1 }.plus_days(number - 1) else panic("it's near 2027")
