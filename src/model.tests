@@ -207,9 +207,14 @@ pub fn timed(sent: [Action], date: time.Date) -> Timed {
   }
 }
 
+fn is_canceled_out(action: Action, sent: [Action]) -> Bool {
+  (action.kind is :open and sent.has(Action { ..action, kind: :pause }))
+    or (action.kind is :pause and sent.has(Action { ..action, kind: :open }))
+}
+
 // Cuts time at every event, and asks of each piece whether some device was in use.
 fn timed_by_good_clocks(sent: [Action]) -> Timed {
-  actions = Set.of(sent).keys()
+  actions = Set.of(sent).keys().filter(it => not is_canceled_out(it, sent))
   finished_at = actions.filter(it => it.kind is :finish).map(it => it.at).min()
   end = finished_at else Int.max_value()
   cuts = Set.of(actions.map(it => it.at)).keys().sorted().filter(at => at <= end)
@@ -244,8 +249,6 @@ fn has(own: [Action], kind: Kind, at: Int) -> Bool {
   own.any(it => it.kind == kind and it.at == at)
 }
 
-fn opens(own: [Action], at: Int) -> Bool { has(own, :open, at) and not has(own, :pause, at) }
-
 fn closes(own: [Action], at: Int) -> Bool {
   (has(own, :pause, at) or has(own, :finish, at)) and not has(own, :open, at)
 }
@@ -253,7 +256,7 @@ fn closes(own: [Action], at: Int) -> Bool {
 fn is_open_after(own: [Action], at: Int) -> Bool {
   own.any(start => {
     start.at <= at
-      and opens(own, start.at)
+      and start.kind is :open
       and not own.any(it => start.at < it.at <= at and closes(own, it.at))
   })
 }
@@ -264,7 +267,7 @@ fn is_missing_its_open(own: [Action], action: Action) -> Bool {
 
 // Whether what it does next shows that it was in use until then, as a fresh open doesn't.
 fn is_heard_from(own: [Action], after: Int) -> Bool {
-  own.filter(it => it.at > after).map(it => it.at).min() is some(next) and not opens(own, next)
+  own.filter(it => it.at > after).map(it => it.at).min() is some(next) and not has(own, :open, next)
 }
 
 fn median(values: [Int]) -> Int? {

@@ -183,6 +183,20 @@ test "a complete time is the real one, whichever opens are lost" (stretches: Lis
   }
 }
 
+test "an open and a pause in one millisecond change no time, wherever they fall" (
+  drawn: List<(Gadget, Kind, Minute)>,
+) {
+  sent = drawn.first_items(10).map(((gadget, kind, at)) => Action { device: gadget.name, kind, at })
+  without = of(play_of(sent), monday)
+  for gadget in Gadget.all {
+    for at in -1..=13 {
+      pair = [Kind.open, :pause].map(kind => Action { device: gadget.name, kind, at })
+      if pair.any(it => sent.has(it)) { continue }  // A repeat is no new event.
+      expect of(play_of(sent + pair), monday) == without
+    }
+  }
+}
+
 test "a time agrees with the model on any events" (drawn: List<(Gadget, Kind, Minute)>) {
   expect agrees_with_model(drawn.map(((gadget, kind, at)) => Action {
     device: gadget.name,
