@@ -70,9 +70,10 @@
   its last hint. `is_time_complete` is false until that event arrives. The streak isn't affected.
 - If a device's first event at or after the end of the solve is a pause, hint or finish that's missing
   its open, the time is incomplete. That device's later events don't matter.
-- An open and a pause on one device in the same millisecond cancel out, though a stretch that's
-  missing its pause counts up to them. Otherwise an open comes first among one millisecond's events.
-  So if it ties with a finish, a stretch that was running has lost its pause, and is left out for good.
+- An open and a pause on one device in the same millisecond cancel out altogether, so its stretches
+  are what they'd be without both. They still count toward the quota, and as a wrong clock if they're
+  dated before the release. Otherwise an open comes first among one millisecond's events. So if it
+  ties with a finish, a stretch that was running has lost its pause, and is left out for good.
 - Hints don't affect a streak. Editors see how many solves had them.
 - A solve is comparable if its time is complete and above zero, and it had no hints. It may be late.
 - A usual time is the median of the solver's last eight comparable solves on that weekday, before the

@@ -77,6 +77,9 @@ figure, but costs no streak. The events can't always tell what happened, so thes
   pause, hint or finish that's missing its open. So a stray pause on another device, even days later,
   takes a true time out of the pace. Lost events that leave no such sign go unnoticed: a whole
   stretch's, or a pause and the open after it.
+- **An open and a pause in one millisecond** on one device cancel out, as if neither had been sent.
+  So if a phone dies in a stretch, and its next event after such a pair is a pause, hint or finish,
+  the whole gap counts as play, and the time may be marked complete.
 
 A restored puzzle's solves count toward best and usual times again, including those uploaded while it
 was withdrawn. **It still can't break a streak,** since solvers may have skipped it, so its

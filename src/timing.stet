@@ -71,15 +71,15 @@ fn of_ordered(ordered: [Event], release: Moment, ended_at: Moment?, is_full: Boo
 }
 
 // What one device's events of a single millisecond do to its timer.
-type Action = start | stop | hint | blink
+type Action = start | stop | hint
 
-fn action_of(instant: [Event]) -> Action {
-  kinds = instant.map(event => event.kind)
-  if kinds.has(:open) {
-    // Nothing says which of an open and a pause came first. Either way, the timer ends as it began.
-    return if kinds.has(:pause) { :blink } else { :start }
-  }
+fn action_of(instant: [Event]) -> Action? {
+  var kinds = instant.map(event => event.kind)
 
+  // Nothing says which of an open and a pause came first, so they cancel out altogether.
+  if kinds.has(:open) and kinds.has(:pause) { kinds.retain(kind => kind is :hint | :finish) }
+  if kinds.is_empty() { return none }
+  if kinds.has(:open) { return :start }
   if kinds.has(:pause) or kinds.has(:finish) { :stop } else { :hint }
 }
 
@@ -97,21 +97,21 @@ fn device_stretches(events: [Event], release: Int, end: Int) -> Stretches {
       release <= since and any event in events { event.at.ms() == since }
     }
 
-    (at, action) = (instant[0].at.ms(), action_of(instant))
+    (at, action) = (instant[0].at.ms(), action_of(instant) else continue)
     if at < release { continue }
     match (running_since, action) {
       (some(_), :start) => found.has_gap = true
-      (some(start), :stop | :hint | :blink) => found.spans.push(Span { start, end: min(at, end) })
+      (some(start), :stop | :hint) => found.spans.push(Span { start, end: min(at, end) })
       // This goes for the first event after the end too, since its stretch may have begun before.
       (none, :stop | :hint) => found.has_gap = true
-      (none, :start | :blink) => {}
+      (none, :start) => {}
     }
 
     if at >= end { return found }
     running_since = match action {
       :start => at
       :stop => none
-      :hint | :blink => running_since.map(_ => at)
+      :hint => running_since.map(_ => at)
     }
   }
 
