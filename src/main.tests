@@ -718,6 +718,26 @@ test "a stretch runs on through a pause and an open that tie" with scenarios {
   })
 }
 
+test "a finish within a second of its own device's pause needs no open" with scenarios {
+  with_server(() => {
+    (device, finished, is_complete) = each(
+      ("phone", "08:05:00.060", true),
+      ("phone", "08:05:01.000", true),
+      ("phone", "08:05:01.001", false),
+      ("tablet", "08:05:00.060", false),
+    )
+    ann = play_monday([
+      on_monday("phone", "open", "08:00:00"),
+      on_monday("phone", "pause", "08:05:00"),
+      on_monday(device, "finish", finished),
+    ])
+    expect monday_time(ann) == (300_000, is_complete)
+    expect ann.get("/me/puzzles/2027-03-01").text_at("finished_at") == "2027-03-01T{finished}Z"
+    expect ann.get("/me/pace").json_at("weekdays.0.best_ms")
+      == if is_complete { "300000" } else { "null" }
+  })
+}
+
 // Day 1 is the Monday on which the server starts.
 fn date_of(number: Int) -> time.Date {
   time.Date { year: 2027, month: 3, day: 1 }.plus_days(number - 1) else panic("it's near 2027")
