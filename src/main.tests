@@ -1963,6 +1963,7 @@ type Attempt =
   | hinted
   | unfinished
   | open_lost
+  | paused_first
   | instant
   | finished_late
   | opened_early
@@ -1979,7 +1980,8 @@ fn attempt(how: Attempt, number: Int, ms: Int) -> List<(Int, Action)> {
     :skipped => []
     :hinted => [(:open, 0), (:hint, 1), (:finish, ms)]
     :unfinished => [(:open, 0), (:pause, ms)]
-    :open_lost => [(:open, 0), (:pause, ms), (:finish, 2 * ms)]
+    :open_lost => [(:open, 0), (:pause, ms), (:finish, 2 * ms + 1000)]
+    :paused_first => [(:open, 0), (:pause, ms), (:finish, ms + 60)]
     :instant => [(:open, 0), (:finish, 0)]
     :opened_early => [(:open, (-23h).ms()), (:finish, ms)]
   }

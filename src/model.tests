@@ -262,7 +262,10 @@ fn is_open_after(own: [Action], at: Int) -> Bool {
 }
 
 fn is_missing_its_open(own: [Action], action: Action) -> Bool {
-  not has(own, :open, action.at) and not is_open_after(own, action.at - 1)
+  just_paused = own.any(it => it.kind is :pause and 0 <= action.at - it.at <= 1000)
+  not has(own, :open, action.at)
+    and not is_open_after(own, action.at - 1)
+    and not (action.kind is :finish and just_paused)
 }
 
 // Whether what it does next shows that it was in use until then, as a fresh open doesn't.

@@ -115,11 +115,15 @@ fn play_of(actions: [Action]) -> Play {
   play
 }
 
-fn agrees_with_model(actions: [Action]) -> Bool {
-  play = play_of(actions)
-  model.Timed { finished_at, solving_ms, hints, is_complete } = model.timed(actions, monday)
-  play.finished_at(released)?.ms() == finished_at
-    and of(play, monday) == Timing { solving_ms, hints, is_complete }
+// It also stretches the times, so that the gaps between them fall on both sides of one second.
+fn agrees_with_model(drawn: [Action]) -> Bool {
+  [1, 500, 1001].all(scale => {
+    actions = drawn.map(it => Action { ..it, at: it.at * scale })
+    play = play_of(actions)
+    model.Timed { finished_at, solving_ms, hints, is_complete } = model.timed(actions, monday)
+    play.finished_at(released)?.ms() == finished_at
+      and of(play, monday) == Timing { solving_ms, hints, is_complete }
+  })
 }
 
 type Gadget = phone | tablet | laptop
@@ -181,6 +185,28 @@ test "a complete time is the real one, whichever opens are lost" (stretches: Lis
     found = of(play_of(arrived), monday)
     if found.is_complete { expect found == real }
   }
+}
+
+type Lag = Int where 1 <= it <= 2000  // in milliseconds
+
+// An open in the same millisecond as the finish would add no time, and leave nothing missing.
+test "an app that pauses up to a second before each finish gets its whole time" (
+  stretches: List<Stretch>,
+  lag: Lag,
+) {
+  var sent = List<Action>(), opens = List<Action>()
+  for action in really_played(stretches.first_items(6)) {
+    if action.kind is :finish {
+      sent.extend([Action { ..action, kind: :pause }, Action { ..action, at: action.at + lag }])
+      opens.push(Action { ..action, kind: :open, at: action.at + lag })
+    } else {
+      sent.push(action)
+    }
+  }
+
+  whole = of(play_of(sent + opens), monday)
+  expect of(play_of(sent), monday)
+    == Timing { ..whole, is_complete: not opens.is_empty() and lag <= 1000 }
 }
 
 test "an open and a pause in one millisecond change no time, wherever they fall" (
