@@ -68,6 +68,9 @@
   after, so if that one is misdated, the app has to send the right one again.
 - A stretch that's missing its open adds no time, and one that's missing its pause counts only up to
   its last hint. `is_time_complete` is false until that event arrives. The streak isn't affected.
+- A finish that's dated at most one second after its own device's pause isn't missing an open. The time
+  between them adds nothing, and the finish still ends the solve. A pause that was canceled out doesn't
+  count for this, and a hint isn't let off. Like all times, the second goes by whole milliseconds.
 - If a device's first event at or after the end of the solve is a pause, hint or finish that's missing
   its open, the time is incomplete. That device's later events don't matter.
 - An open and a pause on one device in the same millisecond cancel out altogether, so its stretches

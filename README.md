@@ -80,6 +80,11 @@ figure, but costs no streak. The events can't always tell what happened, so thes
 - **An open and a pause in one millisecond** on one device cancel out, as if neither had been sent.
   So if a phone dies in a stretch, and its next event after such a pair is a pause, hint or finish,
   the whole gap counts as play, and the time may be marked complete.
+- **A finish at most one second after its own device's pause** needs no open, and the time between
+  them adds nothing. So a lost open in that second goes unnoticed. An app that takes any longer, or
+  finishes from another device, gets an incomplete time unless it sends an open first.
+
+Times are worked out on each request, so these rules go for plays that were stored before them too.
 
 A restored puzzle's solves count toward best and usual times again, including those uploaded while it
 was withdrawn. **It still can't break a streak,** since solvers may have skipped it, so its

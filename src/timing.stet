@@ -2,7 +2,7 @@
 part timing_rules
 
 import time
-import ./play { Event, Play }
+import ./play { Event, Kind, Play }
 import ./puzzle
 import ./spans { Span }
 
@@ -70,18 +70,18 @@ fn of_ordered(ordered: [Event], release: Moment, ended_at: Moment?, is_full: Boo
   Timing { solving_ms: spans.covered_ms(active), hints, is_complete }
 }
 
-// What one device's events of a single millisecond do to its timer.
-type Action = start | stop | hint
-
-fn action_of(instant: [Event]) -> Action? {
+// What one device's events of a single millisecond do to its timer. A finish matters only by
+// itself, since the solve has ended by then whatever else is there.
+fn action_of(instant: [Event]) -> Kind? {
   var kinds = instant.map(event => event.kind)
 
   // Nothing says which of an open and a pause came first, so they cancel out altogether.
   if kinds.has(:open) and kinds.has(:pause) { kinds.retain(kind => kind is :hint | :finish) }
-  if kinds.is_empty() { return none }
-  if kinds.has(:open) { return :start }
-  if kinds.has(:pause) or kinds.has(:finish) { :stop } else { :hint }
+  [Kind.open, :pause, :hint, :finish].first_where(kind => kinds.has(kind))
 }
+
+// An app may stop its timer with a pause, and send the finish up to this much later.
+const max_finish_lag_ms = 1000
 
 data Stretches { spans: List<Span> = [], has_gap: Bool = false }
 
@@ -91,7 +91,7 @@ data Stretches { spans: List<Span> = [], has_gap: Bool = false }
 fn device_stretches(events: [Event], release: Int, end: Int) -> Stretches {
   claim every span in result.spans { lies_within(span, events, release, end) }
 
-  var found = Stretches {}, running_since: Int? = none
+  var found = Stretches {}, running_since: Int? = none, paused_at: Int? = none
   for instant in events.chunks_by(event => event.at.ms()) {
     invariant if running_since is some(since) {
       release <= since and any event in events { event.at.ms() == since }
@@ -100,17 +100,19 @@ fn device_stretches(events: [Event], release: Int, end: Int) -> Stretches {
     (at, action) = (instant[0].at.ms(), action_of(instant) else continue)
     if at < release { continue }
     match (running_since, action) {
-      (some(_), :start) => found.has_gap = true
-      (some(start), :stop | :hint) => found.spans.push(Span { start, end: min(at, end) })
+      (some(_), :open) => found.has_gap = true
+      (some(start), _) => found.spans.push(Span { start, end: min(at, end) })
+      (none, :open) => {}
+      (none, :finish) if paused_at is some(paused) and at - paused <= max_finish_lag_ms => {}
       // This goes for the first event after the end too, since its stretch may have begun before.
-      (none, :stop | :hint) => found.has_gap = true
-      (none, :start) => {}
+      (none, _) => found.has_gap = true
     }
 
     if at >= end { return found }
+    if action is :pause { paused_at = at }
     running_since = match action {
-      :start => at
-      :stop => none
+      :open => at
+      :pause | :finish => none
       :hint => running_since.map(_ => at)
     }
   }
