@@ -1,18 +1,14 @@
 # Notes
 
 ## Open questions about the spec
-- **Should a restored puzzle ever break a streak?** Restoring makes it "an ordinary puzzle again", but
-  SPEC.md and rule 3 say that a withdrawn puzzle never breaks one, and solvers may have skipped it
-  because their app showed it as withdrawn. So rule 3 is kept: the day stays excused. The price is a
-  free day for everyone, even if they missed it before the withdrawal, or if it was restored before
-  its release. That last case could be made ordinary without hurting a solver, if rule 3 allowed it.
+None.
 
 ## Rules that must always hold
 1. A puzzle that I finished on time counts, however late it is uploaded. If the finish is well
    formed, it makes no difference what other events share its batch.
 2. A grace day that was spent on such a puzzle comes back, and no upload ever shortens my streak.
-3. A puzzle that the editors withdraw never breaks my streak, or costs me a grace day, even once it's
-   restored.
+3. A puzzle that was ever withdrawn never breaks my streak, or costs me a grace day, even once it's
+   restored, and even if that's before its release.
 4. Time that I spend on two devices at once is counted once.
 5. My times are the same whatever order my devices upload in, and however often they repeat it,
    within the quota of events below.
