@@ -178,6 +178,8 @@ replies into one receipt.
   event dated before the release, has an incomplete time. That time goes into no pace or difficulty
   (10), though the solver is still in the difficulty's counts of starts and finishes. The rest of
   deciding whether a time is complete is only tested.
+- No incomplete time, whatever made it so, goes into a best or usual time or a difficulty's figure. A
+  streak goes by whether each finish was on time, and never by its solving time (18).
 - Recording the same events in any order, with any repeats, gives the same finish and the same
   answer to whether it's on time, if they arrive at the same moment. Unless the play fills up, it
   gives the same time, hints and completeness too (5). That this holds across separate uploads
@@ -225,6 +227,9 @@ Besides what's named above:
   gaps and puzzles published early or late, times with lost, tied, shuffled, repeated and
   misdated events, usual times and difficulty over twelve weeks, and appeals and the queue among
   finishes, withdrawals and decisions. Streaks, usual times and appeals are tried with restorations.
+- A complete time is the real one whichever opens are lost, in plays whose stretches and rests take a
+  minute or more. An open and a pause in one millisecond change no time, and a pause up to a second
+  before the finish leaves a time complete.
 - Two runs that differ in one solver's play, or in their appeals and pardons, give another solver the
   same replies from every route.
   An editor gets the same replies whichever of two like solvers played, when, and on what device,
