@@ -1,7 +1,10 @@
 # Notes
 
 ## Open questions about the spec
-None.
+- **Has an upload reached a server that's too full to read it?** Past about three uploads and sign-ins
+  at once for each MiB of the memory limit, the server library holds a request unread for up to 30 s,
+  and doesn't say when its body came. For rule 17, such an upload arrives when it's read. That can
+  only cost a finish that's dated after the deadline.
 
 ## Rules that must always hold
 1. A puzzle that I finished on time counts, however late it is uploaded. If the finish is well
