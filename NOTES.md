@@ -1,15 +1,11 @@
 # Notes
 
-## Open questions about the spec
-- **Has an upload reached a server that's too full to read it?** Past about three uploads and sign-ins
-  at once for each MiB of the memory limit, the server library holds a request unread for up to 30 s,
-  and doesn't say when its body came. For rule 17, such an upload arrives when it's read. That can
-  only cost a finish that's dated after the deadline.
-
 ## Rules that must always hold
-1. A puzzle that I finished on time counts, however late it is uploaded. If the finish is well
-   formed, it makes no difference what other events share its batch.
-2. A grace day that was spent on such a puzzle comes back, and no upload ever shortens my streak.
+1. A puzzle that I finished on time counts, however late it is uploaded. A finish is on time if it's
+   dated before the deadline, or if it's accepted and its upload arrived before the deadline, however
+   long it then waited. If it's well formed, it makes no difference what other events share its batch.
+2. A grace day that was spent on such a puzzle comes back. No upload, appeal or decision ever lowers
+   my streak, my longest streak or my grace days.
 3. A puzzle that was ever withdrawn never breaks my streak, or costs me a grace day, even once it's
    restored, and even if that's before its release.
 4. Time that I spend on two devices at once is counted once.
@@ -22,19 +18,14 @@
 8. No deadline takes back my longest streak, and a grace day that I'm shown covers my next miss.
    Only a puzzle that's published after I've solved the next day's can undo either.
 9. No change to the store alters more than 25 plays, since everyone else's writes wait for it.
-10. An event dated before a puzzle's release never costs me my streak, and never puts a false time
-    into my pace or a difficulty.
+10. An incomplete time never goes into my pace or a difficulty's figure, and never costs me my streak.
+    A play with an event that's dated before its puzzle's release always has an incomplete time.
 11. The desk always has a chief, once it has had one.
 12. A day of mine is pardoned only if I appealed it and an editor other than me granted that. A pardon
     is never taken back, and a decision is final, even if its editor is dismissed or leaves.
-13. No appeal or decision ever lowers my streak, my longest streak or my grace days.
-14. Once a puzzle is restored, my best and usual times are just what they'd be if it had never been
-    withdrawn.
-15. Restoring a puzzle changes none of my solving times, hints or finishes.
-16. My account is deleted only by a request that has my password.
-17. An accepted finish that reached the server before the deadline is on time, however long it waited
-    there.
-18. An incomplete time never goes into my pace or a difficulty's figure, and never costs me my streak.
+13. Once a puzzle is restored, my best and usual times are just what they'd be if it had never been
+    withdrawn, and my solving times, hints and finishes are what they were.
+14. My account is deleted only by a request that has my password.
 
 ## Other rules
 - A puzzle is released when its date begins anywhere, at 10:00 UTC on the day before. Until then, or
@@ -48,8 +39,7 @@
 - A solver's uploads take turns. One that has waited 20 s for the others gets 429 and saves nothing,
   so sending it again is a new arrival.
 - A puzzle is due when its date has ended everywhere on Earth, at 12:00 UTC on the next day.
-- A finish that reaches the server before the deadline is on time, whatever its own timestamp says.
-  An upload arrives when the last of its body does, and that moment counts for all of its finishes.
+- An upload arrives when the last of its body does, and that moment counts for all of its finishes.
   If the server's clock is set back meanwhile, the time of the save counts when that's earlier. A play
   that an earlier version stored as late stays so, unless it's sent a finish dated before the deadline.
 - A date with no puzzle doesn't break a streak. Nor does a puzzle that was published after its date

@@ -63,7 +63,8 @@ the finer rules.
 
 A finish is on time if it's dated before the deadline, or if the last of its upload's body arrives
 before it, however long it then waits to be saved. The server reads up to three uploads and sign-ins
-at once for each MiB of its memory limit. Any more wait unread, and arrive only when they're read.
+at once for each MiB of its memory limit. Any more wait unread for up to 30 s, and arrive only when
+they're read. That can only cost a finish that's dated after the deadline.
 
 An event dated before its puzzle's release, at 10:00 UTC on the day before its date, can't be right.
 It's accepted, and such a finish is on time, but it adds no time and leaves the play's time
@@ -125,7 +126,7 @@ src/appeal_rules.stet). These are also checked on every write.
 **Leaving** (src/main.stet)
 
 - No route or job deletes an account unless the server library has confirmed that account's password
-  in the same request (16). That the password it's given is the request's, that a wrong or missing one
+  in the same request (14). That the password it's given is the request's, that a wrong or missing one
   gets 403, and that the right one works are only tested.
 
 **Uploads** (src/uploads.stet). These are about well-formed events. Setting malformed ones aside is
@@ -135,7 +136,7 @@ replies into one receipt.
 - Each event is saved in its sender's play of its puzzle, or else the receipt refuses it. A finish
   that a full play has no room for still takes effect. A play gains no event that wasn't sent for it.
 - A finish that isn't refused is on time if its upload arrived before the deadline, whenever it's
-  saved (17). Noting the right moment of arrival, and using it for every piece, are only tested.
+  saved (1). Noting the right moment of arrival, and using it for every piece, are only tested.
 - An event is refused only if its puzzle is unknown or unreleased, or if it isn't a finish and its
   play is full.
 - An upload that never gets its turn is never told that it was accepted. That it gets 429 after 20 s
@@ -148,7 +149,7 @@ replies into one receipt.
   number of solves until the next grace day, are only tested.
 - Once a finish that's dated or arrived before the deadline is saved, however late, that day is solved
   and costs no grace day. If it had cost one, and the streak hasn't broken since, the solver has at
-  least one more in hand (1, 2, 17).
+  least one more in hand (1, 2).
 - No upload and no withdrawal lowers anyone's streak, longest streak or grace days in hand. A
   withdrawn puzzle is nobody's miss, and costs nobody a grace day (2, 3).
 - When the oldest pending puzzle becomes a miss, the longest streak stands. If the solver had a grace
@@ -164,7 +165,7 @@ replies into one receipt.
   still missed, and a decline pardons none. Neither changes a play, a puzzle or anyone else's streak.
   Saving a decline, saving the editor's answer, finding an appeal by its id, and treating a leaver's
   as unknown are only tested.
-- No appeal and no decision lowers anyone's streak, longest streak or grace days in hand (13).
+- No appeal and no decision lowers anyone's streak, longest streak or grace days in hand (2).
 - Only an open appeal has an entry in the queue, which lists just its days that are still missed (6).
   Its `streak` is the solver's, and `streak_if_granted` is the one that a grant then gives them. The
   entry's other fields, and the queue's order and pages, are only tested.
@@ -179,7 +180,7 @@ replies into one receipt.
   (10), though the solver is still in the difficulty's counts of starts and finishes. The rest of
   deciding whether a time is complete is only tested.
 - No incomplete time, whatever made it so, goes into a best or usual time or a difficulty's figure. A
-  streak goes by whether each finish was on time, and never by its solving time (18).
+  streak goes by whether each finish was on time, and never by its solving time (10).
 - Recording the same events in any order, with any repeats, gives the same finish and the same
   answer to whether it's on time, if they arrive at the same moment. Unless the play fills up, it
   gives the same time, hints and completeness too (5). That this holds across separate uploads
@@ -200,9 +201,9 @@ replies into one receipt.
 - A restoration changes just its own puzzle, which keeps its title and isn't withdrawn afterward. It
   changes nothing if that puzzle wasn't withdrawn, and is refused only if there's none.
 - Each solver's best and usual times, and their plays' percentages, are then what the same saved plays
-  would give if the puzzle had never been withdrawn (14). That uploads during a withdrawal save the
+  would give if the puzzle had never been withdrawn (13). That uploads during a withdrawal save the
   same plays, and that a difficulty's totals come back too, are only tested.
-- It changes nobody's solving times, hints or finishes (15).
+- It changes nobody's solving times, hints or finishes (13).
 - Everyone's streak, longest streak, grace days and appeals are what they'd be if the puzzle had stayed
   withdrawn, then and later. It's nobody's miss, and costs nobody a grace day (3).
 

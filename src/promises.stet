@@ -1,4 +1,4 @@
-// Rules 1 to 3, 13 and 17 of NOTES.md, from end to end. Each function here makes a route's change
+// Rules 1 to 3 of NOTES.md, from end to end. Each function here makes a route's change
 // to any saved data, and compares what a solver's streak and history say before and after it.
 // Nothing calls them: `stet prove` shows that they always return true.
 import time

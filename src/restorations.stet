@@ -1,4 +1,4 @@
-// Rules 3, 14 and 15 of NOTES.md: what restoring a puzzle does to any solver's records, in any
+// Rules 3 and 13 of NOTES.md: what restoring a puzzle does to any solver's records, in any
 // saved data. Nothing calls these: `stet prove` shows that they always return true.
 part of records
 
