@@ -13,28 +13,14 @@ import server/scenarios {
 import server/two_worlds
 import ./model { Action, Model }
 import ./play { Kind }
+import ./scenes/helpers {
+  appeal_days, appealed, ask_to_leave, date_of, day_of, decide, event, is_conflict, listed, log_in,
+  missing, new_editor, no_appeals, publish_days, restore_day, set_up_march, sign_up, solve,
+  solve_mondays, stakes, standing, titled, upload, upload_solves, withdraw_day,
+}
 
 fn with_server(scenario: fn()) {
   scenarios.run(main, settings: ["EDITOR_NAME=chief", "EDITOR_PASSWORD=chief password"], scenario)
-}
-
-fn sign_up(name: Str) -> TestClient {
-  as_user(name).with_login(anonymous().post("/join", "name={name}&password={name}+password", :form))
-}
-
-fn log_in(name: Str) -> TestClient {
-  as_user(name)
-    .with_login(anonymous().post("/login", "name={name}&password={name}+password", :form))
-}
-
-const titled = `{"title":"Crossword"}`
-
-fn event(puzzle: Str, kind: Str, at: Str, device: Str = "phone") -> Text {
-  json.object().put("puzzle", puzzle).put("device", device).put("kind", kind).put("at", at).finish()
-}
-
-fn upload(solver: TestClient, events: [Text]) -> Reply {
-  solver.post("/events", `{"events":[` + events.join(",") + "]}")
 }
 
 test "an editor publishes a puzzle, which lasts while its date does anywhere" with scenarios {
@@ -738,34 +724,6 @@ test "a finish within a second of its own device's pause needs no open" with sce
   })
 }
 
-// Day 1 is the Monday on which the server starts.
-fn date_of(number: Int) -> time.Date {
-  time.Date { year: 2027, month: 3, day: 1 }.plus_days(number - 1) else panic("it's near 2027")
-}
-
-fn publish_days(editor: TestClient, first: Int, last: Int) {
-  for number in first..=last {
-    expect editor.put("/puzzles/{date_of(number)}", titled).status() == 201
-  }
-}
-
-// The events of a solve that begins at 08:00 UTC on the puzzle's date.
-fn solve(number: Int, minutes: Int = 5) -> List<Text> {
-  date = date_of(number)
-  opened = date.start_of_day() + 8h
-  [event("{date}", "open", "{opened}"), event("{date}", "finish", "{opened + 1m * minutes}")]
-}
-
-fn upload_solves(solver: TestClient, numbers: [Int]) {
-  expect upload(solver, numbers.flat_map(number => solve(number))).json_at("refused") == "[]"
-}
-
-// The current streak, the longest, and the grace days in hand.
-fn standing(solver: TestClient) -> (Int, Int, Int) {
-  reply = solver.get("/me/streak")
-  (reply.int_at("current"), reply.int_at("longest"), reply.int_at("grace_days"))
-}
-
 test "a late upload mends the streak and returns its grace day" with scenarios {
   with_server(() => {
     publish_days(log_in("chief"), 1, 12)
@@ -871,13 +829,6 @@ test "a date with no puzzle, or with one that was published afterward, breaks no
   })
 }
 
-// Uploads a solve of each of these lengths, on one Monday after another.
-fn solve_mondays(solver: TestClient, lengths: [Int]) {
-  for week, minutes in lengths {
-    expect upload(solver, solve(1 + 7 * week, minutes)).int_at("accepted") == 2
-  }
-}
-
 test "a usual time comes from the last eight clean solves on the same weekday" with scenarios {
   with_server(() => {
     editor = log_in("chief")
@@ -973,10 +924,6 @@ test "only the chief appoints and dismisses editors" with scenarios {
   })
 }
 
-fn ask_to_leave(member: TestClient) -> Reply {
-  member.call("DELETE", "/me", json.object().put("password", "{member.name} password").finish())
-}
-
 // Restarts the server with a new chief's name and password.
 fn add_chief(name: Str) -> TestClient {
   start(["EDITOR_NAME={name}", "EDITOR_PASSWORD={name} password"])
@@ -1007,44 +954,6 @@ test "if two chiefs ask to leave at once, exactly one does" with scenarios {
       expect chief.put("/editors/ann", "").status() == if statuses[i] == 403 { 204 } else { 401 }
     }
   })
-}
-
-// Days 1 to 13 have puzzles. It's then 13:00 on day 13, when day 12 is overdue. Returns the chief.
-fn set_up_march() -> TestClient {
-  editor = log_in("chief")
-  publish_days(editor, 1, 13)
-  move_clock(day * 12 + 4h)
-  editor
-}
-
-// A new solver, who has solved days 1 to 12 on time apart from these.
-fn missing(name: Str, missed: [Int]) -> TestClient {
-  solver = sign_up(name)
-  upload_solves(solver, List.filled_by(12, i => i + 1).filter(number => not missed.has(number)))
-  solver
-}
-
-fn appeal_days(
-  solver: TestClient,
-  first: Int,
-  last: Int,
-  note: Str = "I was in hospital.",
-) -> Reply {
-  body = json.object().put("first", "{date_of(first)}").put("last", "{date_of(last)}")
-  solver.post("/me/appeals", body.put("note", note).finish())
-}
-
-fn is_conflict(reply: Reply, code: Str) -> Bool {
-  reply.status() == 409 and reply.text_at("error") == code
-}
-
-// This field of each appeal on a page.
-fn listed(page: Reply, field: Str) -> List<Text> {
-  List.filled_by(page.int_at("appeals.size"), i => page.text_at("appeals.{i}.{field}"))
-}
-
-fn withdraw_day(editor: TestClient, number: Int) {
-  expect editor.post("/puzzles/{date_of(number)}/withdraw", "").status() == 200
 }
 
 test "an appeal covers the missed days in its range, and outlasts a restart" with scenarios {
@@ -1130,28 +1039,6 @@ test "of two appeals that a solver sends at once, one is taken" with scenarios {
     expect replies.count(reply => is_conflict(reply, "appeal_open")) == 1
     expect listed(devices[0].get("/me/appeals"), "status") == ["open"]
   })
-}
-
-const answered = `{"answer":"Get well soon."}`
-
-// Makes an appeal that has to be taken, and returns its id.
-fn appealed(solver: TestClient, first: Int, last: Int) -> Text {
-  appeal_days(solver, first, last).text_at("id")
-}
-
-fn decide(editor: TestClient, id: Str, verdict: Str) -> Reply {
-  editor.post("/appeals/{id}/{verdict}", answered)
-}
-
-fn new_editor(chief: TestClient, take member: TestClient) -> TestClient {
-  expect chief.put("/editors/{member.name}", "").status() == 204
-  member
-}
-
-// A day's outcome in the solver's history, and whether it cost a grace day.
-fn day_of(solver: TestClient, number: Int) -> (Text, Bool) {
-  history = solver.get("/me/history?before={date_of(number + 1)}&limit=1")
-  (history.text_at("days.0.outcome"), history.json_at("days.0.spent_grace_day") == "true")
 }
 
 test "a pardon mends one solver's streak, until a finish or a withdrawal replaces it"
@@ -1249,18 +1136,6 @@ test "a repeated decision gets its first reply, unless the solver has left" with
     expect ask_to_leave(ann).status() == 204
     expect decide(editor, id, "grant").status() == 404
   })
-}
-
-const no_appeals = `{"appeals":[],"next":null}`
-
-// An entry's streak, its streak if granted, and its days pardoned.
-fn stakes(editor: TestClient, place: Int = 0) -> (Int, Int, Int) {
-  page = editor.get("/appeals")
-  (
-    page.int_at("appeals.{place}.streak"),
-    page.int_at("appeals.{place}.streak_if_granted"),
-    page.int_at("appeals.{place}.days_pardoned"),
-  )
 }
 
 test "an editor sees a late finish and pardons it, which changes no play" with scenarios {
@@ -1408,13 +1283,6 @@ test "setting the clock back neither settles an appeal nor undoes a pardon" with
     expect day_of(ann, 12).0 == "pending" and listed(editor.get("/appeals"), "id") == [id]
     expect decide(editor, id, "grant").status() == 200 and day_of(ann, 12).0 == "pardoned"
   })
-}
-
-// Returns the puzzle.
-fn restore_day(editor: TestClient, number: Int) -> Reply {
-  reply = editor.post("/puzzles/{date_of(number)}/restore", "")
-  expect reply.status() == 200 and reply.json_at("is_withdrawn") == "false"
-  reply
 }
 
 // It's 13:00 on day 23, and Ann, Bob and Cat have solved four Mondays. Returns the chief and Ann.
