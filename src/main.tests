@@ -14,9 +14,10 @@ import server/two_worlds
 import ./model { Action, Model }
 import ./play { Kind }
 import ./scenes/helpers {
-  appeal_days, appealed, ask_to_leave, date_of, day_of, decide, event, is_conflict, listed, log_in,
-  missing, new_editor, no_appeals, publish_days, restore_day, set_up_march, sign_up, solve,
-  solve_mondays, stakes, standing, titled, upload, upload_solves, withdraw_day,
+  appeal_days, appealed, ask_to_leave, date_of, day_of, decide, event, event_on, is_conflict,
+  listed, log_in, missing, new_editor, no_appeals, publish_day, publish_days, restore_day,
+  set_up_march, sign_up, solve, solve_mondays, solved_time, stakes, standing, titled, upload,
+  upload_solves, wednesday, withdraw_day,
 }
 
 fn with_server(scenario: fn()) {
@@ -73,10 +74,7 @@ test "a withdrawal is for editors, and outlasts a new title" with scenarios {
 test "solvers see a puzzle once it's released, and editors at once" with scenarios {
   with_server(() => {
     (editor, ann) = (log_in("chief"), sign_up("ann"))
-    for date in ["2027-02-28", "2027-03-01", "2027-03-02"] {
-      _ = editor.put("/puzzles/{date}", titled)
-    }
-
+    publish_days(editor, 0, 2)
     expect editor.get("/puzzles").int_at("puzzles.size") == 3
 
     first = ann.get("/puzzles?limit=1")
@@ -95,10 +93,8 @@ test "solvers see a puzzle once it's released, and editors at once" with scenari
 test "an event for an unknown puzzle is refused, and the rest of its batch is kept" with scenarios {
   with_server(() => {
     (editor, ann) = (log_in("chief"), sign_up("ann"))
-    for date in ["2027-03-01", "2027-03-02"] { _ = editor.put("/puzzles/{date}", titled) }
-    events = ["2027-02-28", "2027-03-01", "2027-03-02"].map(
-      date => event(date, "finish", "2027-03-01T08:00:00Z")
-    )
+    publish_days(editor, 1, 2)
+    events = [0, 1, 2].map(number => event(number, "finish", "2027-03-01T08:00:00Z"))
     receipt = upload(ann, events)
     expect receipt.int_at("accepted") == 1
     expect receipt.json_at("refused")
@@ -114,11 +110,10 @@ test "a full play refuses other events, but takes a finish" with scenarios {
     publish_days(log_in("chief"), 1, 2)
     ann = sign_up("ann")
     move_clock(day * 3)
-    hints =
-      List.filled_by(1001, i => event("2027-03-01", "hint", "2027-03-01T08:00:00Z", device: "{i}"))
+    hints = List.filled_by(1001, i => event_on(1, "hint", "08:00:00", device: "{i}"))
     for batch in hints[..1000].chunks(500) { expect upload(ann, batch).int_at("accepted") == 500 }
 
-    unknown = event("2027-02-28", "open", "2027-03-01T08:00:00Z")
+    unknown = event(0, "open", "2027-03-01T08:00:00Z")
     receipt = upload(ann, [hints[1000], unknown, hints[0], solve(1)[1]] + solve(2))
     expect receipt.body
       == `{"accepted":4,"refused":[{"index":0,"reason":"too_many_events"},`
@@ -150,7 +145,7 @@ test "a batch may span any number of puzzles, and a leaver's plays all go" with 
 
 test "a body that isn't just a list of at most 500 events is refused whole" with scenarios {
   with_server(() => {
-    publish_days(log_in("chief"), 1, 1)
+    publish_day(log_in("chief"), 1)
     (ann, good) = (sign_up("ann"), solve(1)[1])
     for body in [
       "",
@@ -176,7 +171,7 @@ test "a body that isn't just a list of at most 500 events is refused whole" with
 
 test "a malformed event's refusal says what's wrong with it" with scenarios {
   with_server(() => {
-    (ann, good) = (sign_up("ann"), event("2027-03-01", "open", "2027-03-01T08:00:00Z"))
+    (ann, good) = (sign_up("ann"), event_on(1, "open", "08:00:00"))
     for (sent, message) in [
       (good.replace("open", "peek"), "kind: must be open, hint, pause or finish"),
       (
@@ -190,31 +185,15 @@ test "a malformed event's refusal says what's wrong with it" with scenarios {
   })
 }
 
-const wednesday = "2027-01-06"  // Its puzzle was released at 10:00 UTC on the 5th, and is overdue.
-
-fn on_wednesday(kind: Str, time_of_day: Str) -> Text {
-  event(wednesday, kind, "{wednesday}T{time_of_day}:00Z")
-}
-
-// Whether the play of Wednesday's puzzle is on time, whether its time is complete, and that time.
-fn wednesday_play(solver: TestClient) -> (Bool, Bool, Int) {
-  play = solver.get("/me/puzzles/{wednesday}")
-  (
-    play.json_at("is_on_time") == "true",
-    play.json_at("is_time_complete") == "true",
-    play.int_at("solving_ms"),
-  )
-}
-
 test "a malformed event is refused by itself, and the rest of its batch is kept" with scenarios {
   with_server(() => {
-    _ = log_in("chief").put("/puzzles/{wednesday}", titled)
+    publish_day(log_in("chief"), wednesday)
     ann = sign_up("ann")
     receipt = upload(ann, [
-      on_wednesday("open", "08:00"),
-      on_wednesday("resume", "08:02"),
-      on_wednesday("finish", "08:05"),
-      event("2027-01-07", "finish", "2027-01-07T08:05:00Z"),
+      event_on(wednesday, "open", "08:00:00"),
+      event_on(wednesday, "resume", "08:02:00"),
+      event_on(wednesday, "finish", "08:05:00"),
+      event_on(wednesday + 1, "finish", "08:05:00"),
       "5",
     ])
     expect receipt.status() == 200
@@ -224,17 +203,17 @@ test "a malformed event is refused by itself, and the rest of its batch is kept"
         + `"message":"events[1].kind: must be open, hint, pause or finish"},`
         + `{"index":3,"reason":"unknown_puzzle"},`
         + `{"index":4,"reason":"malformed","message":"events[4]: must be an object"}]}`
-    expect wednesday_play(ann) == (true, true, 300_000)
+    expect solved_time(ann, wednesday) == (300_000, true)
   })
 }
 
 test "a malformed event holds up no piece of a large batch, but counts toward its size"
     with scenarios {
   with_server(() => {
-    publish_days(log_in("chief"), -112, -53)
+    publish_days(log_in("chief"), wednesday - 59, wednesday)
     (ann, bo) = (sign_up("ann"), sign_up("bo"))
-    finishes = List.filled_by(60, i => solve(-53 - i)[1])
-    nameless = event(wednesday, "open", "{wednesday}T08:00:00Z", device: "")
+    finishes = List.filled_by(60, i => solve(wednesday - i)[1])
+    nameless = event_on(wednesday, "open", "08:00:00", device: "")
     expect upload(ann, finishes[..40] + [nameless] + finishes[40..]).body
       == `{"accepted":60,"refused":[`
         + `{"index":40,"reason":"malformed",`
@@ -319,16 +298,13 @@ test "each finish counts and each refusal is in its place, whatever shares the b
 
 test "two devices that upload at once are merged into one time" with scenarios {
   with_server(() => {
-    _ = log_in("chief").put("/puzzles/2027-03-01", titled)
+    publish_day(log_in("chief"), 1)
     devices = [sign_up("ann"), log_in("ann")]
     batches = [
+      [event_on(1, "open", "08:00:00"), event_on(1, "pause", "08:10:00")],
       [
-        event("2027-03-01", "open", "2027-03-01T08:00:00Z"),
-        event("2027-03-01", "pause", "2027-03-01T08:10:00Z"),
-      ],
-      [
-        event("2027-03-01", "open", "2027-03-01T03:05:00-05:00", device: "tablet"),
-        event("2027-03-01", "finish", "2027-03-01T03:12:00-05:00", device: "tablet"),
+        event(1, "open", "2027-03-01T03:05:00-05:00", device: "tablet"),
+        event(1, "finish", "2027-03-01T03:12:00-05:00", device: "tablet"),
       ],
     ]
 
@@ -344,10 +320,10 @@ test "two devices that upload at once are merged into one time" with scenarios {
 test "whatever fails, an acknowledged finish is kept and a retry counts once" with scenarios {
   set_time_limit(120s)
   with_server(() => {
-    _ = log_in("chief").put("/puzzles/2027-03-01", titled)
+    publish_day(log_in("chief"), 1)
     ann = sign_up("ann")
     events = [("open", "00"), ("hint", "03"), ("finish", "05")].map(
-      ((kind, minute)) => event("2027-03-01", kind, "2027-03-01T08:{minute}:00Z")
+      ((kind, minute)) => event_on(1, kind, "08:{minute}:00")
     )
     reply = simulate(() => upload(ann, events))
     if reply.end is :status(200) {
@@ -381,8 +357,8 @@ test "all of a solver's devices can upload large batches at once" with scenarios
     publish_days(log_in("chief"), -18, 1)
     devices = [sign_up("ann")] + List.filled_by(19, _ => log_in("ann"))
     accepted = tasks.map_index(20, i => {
-      date = date_of(1 - i)
-      hints = List.filled_by(498, n => event("{date}", "hint", "{date.start_of_day() + 1s * n}"))
+      midnight = date_of(1 - i).start_of_day()
+      hints = List.filled_by(498, n => event(1 - i, "hint", "{midnight + 1s * n}"))
       upload(devices[i], hints + solve(1 - i)).int_at("accepted")
     })
 
@@ -393,11 +369,11 @@ test "all of a solver's devices can upload large batches at once" with scenarios
 // The disk is slow, so each of the others holds the solver's turn for some seconds.
 test "an upload that waits too long for its turn gets 429, and can be sent again" with scenarios {
   with_server(() => {
-    _ = log_in("chief").put("/puzzles/{wednesday}", titled)
-    (ann, finish) = (sign_up("ann"), on_wednesday("finish", "08:05"))
+    publish_day(log_in("chief"), wednesday)
+    (ann, finish) = (sign_up("ann"), event_on(wednesday, "finish", "08:05:00"))
     set_disk_fault(:slow(3s))
     (_, reply) = tasks.all(
-      () => tasks.map_index(9, i => upload(ann, [on_wednesday("hint", "07:0{i}")])),
+      () => tasks.map_index(9, i => upload(ann, [event_on(wednesday, "hint", "07:0{i}:00")])),
       () => {
         wait(10ms)
         sent = Clock.monotonic()
@@ -407,8 +383,8 @@ test "an upload that waits too long for its turn gets 429, and can be sent again
 
     set_disk_fault(:ok)
     expect reply.0.status() == 429 and 20s <= reply.1 < 25s
-    expect ann.get("/me/puzzles/{wednesday}").json_at("finished_at") == "null"
-    expect upload(ann, [finish]).int_at("accepted") == 1 and wednesday_outcome(ann) == "solved"
+    expect ann.get("/me/puzzles/{date_of(wednesday)}").json_at("finished_at") == "null"
+    expect upload(ann, [finish]).int_at("accepted") == 1 and day_of(ann, wednesday).0 == "solved"
   })
 }
 
@@ -421,19 +397,19 @@ fn near_deadline(lead: Duration, per_write: Duration) -> Moment {
 }
 
 // A finish of day 1 from a phone whose clock is fast, which dates it after the deadline.
-fn fast_finish() -> Text { event("2027-03-01", "finish", "2027-03-02T12:02:00Z") }
+fn fast_finish() -> Text { event(1, "finish", "2027-03-02T12:02:00Z") }
 
 // Sends this many uploads at once, of one hint each.
 fn upload_hints(solver: TestClient, count: Int) {
   _ = tasks.map_index(count, i => {
-    upload(solver, [event("2027-03-01", "hint", "{date_of(1).start_of_day() + 1s * i}", "tablet")])
+    upload(solver, [event(1, "hint", "{date_of(1).start_of_day() + 1s * i}", "tablet")])
   })
 }
 
 test "a finish that arrives before the deadline is on time, though it waits for its turn"
     with scenarios {
   with_server(() => {
-    publish_days(log_in("chief"), 1, 1)
+    publish_day(log_in("chief"), 1)
     (ann, bob) = (sign_up("ann"), sign_up("bob"))
     due = near_deadline(lead: 5s, per_write: 1s)
     _ = tasks.all(
@@ -505,7 +481,7 @@ test "a finish is on time just if its body ends before the deadline, whatever it
 test "a finish arrives in time from behind a crowd of uploads" with scenarios {
   set_time_limit(120s)
   with_server(() => {
-    publish_days(log_in("chief"), 1, 1)
+    publish_day(log_in("chief"), 1)
     ann = sign_up("ann")
     _ = near_deadline(lead: 500ms, per_write: 10ms)
     (_, receipt) = tasks.all(
@@ -522,7 +498,7 @@ test "a finish arrives in time from behind a crowd of uploads" with scenarios {
 
 test "a finish that gets 429 has to arrive again, which may be too late" with scenarios {
   with_server(() => {
-    publish_days(log_in("chief"), 1, 1)
+    publish_day(log_in("chief"), 1)
     ann = sign_up("ann")
     _ = near_deadline(lead: 5s, per_write: 3s)
     (_, reply) = tasks.all(
@@ -541,7 +517,7 @@ test "a finish that gets 429 has to arrive again, which may be too late" with sc
 test "a finish is on time if the clock is set back to before the deadline while it waits"
     with scenarios {
   with_server(() => {
-    publish_days(log_in("chief"), 1, 1)
+    publish_day(log_in("chief"), 1)
     ann = sign_up("ann")
     _ = near_deadline(lead: -1m, per_write: 1s)
     (_, receipt, _) = tasks.all(
@@ -562,7 +538,7 @@ test "a finish is on time if the clock is set back to before the deadline while 
 
 test "a device's clock can be anywhere in the calendar" with scenarios {
   with_server(() => {
-    _ = log_in("chief").put("/puzzles/2027-03-01", titled)
+    publish_day(log_in("chief"), 1)
     ann = sign_up("ann")
     at = each(
       "0000-01-01T00:00:00Z",
@@ -570,7 +546,7 @@ test "a device's clock can be anywhere in the calendar" with scenarios {
       "0000-01-01T00:00:00+23:00",
       "9999-12-31T23:59:59-23:00",
     )
-    receipt = upload(ann, [event("2027-03-01", "finish", at)])
+    receipt = upload(ann, [event(1, "finish", at)])
     expect receipt.body
       == if at.ends_with("Z") {
         `{"accepted":1,"refused":[]}`
@@ -584,49 +560,46 @@ test "a device's clock can be anywhere in the calendar" with scenarios {
   })
 }
 
-fn wednesday_outcome(solver: TestClient) -> Text {
-  solver.get("/me/history?before=2027-01-07").text_at("days.0.outcome")
-}
-
 test "a finish from before the release is on time, but doesn't end the solve" with scenarios {
   with_server(() => {
-    _ = log_in("chief").put("/puzzles/{wednesday}", titled)
+    publish_day(log_in("chief"), wednesday)
     (ann, bo) = (sign_up("ann"), sign_up("bo"))
-    phone: List<Text> = [on_wednesday("open", "08:00"), on_wednesday("finish", "08:05")]
+    phone: List<Text> = [
+      event_on(wednesday, "open", "08:00:00"),
+      event_on(wednesday, "finish", "08:05:00"),
+    ]
     tablet: List<Text> = [event(wednesday, "finish", "1970-01-01T00:00:01Z", device: "tablet")]
     for batch in each([phone, tablet], [tablet, phone]) { _ = upload(ann, batch) }
-    expect wednesday_play(ann) == (true, false, 300_000) and wednesday_outcome(ann) == "solved"
-    expect ann.get("/me/puzzles/{wednesday}").text_at("finished_at") == "2027-01-06T08:05:00.000Z"
+    expect solved_time(ann, wednesday) == (300_000, false)
+    expect ann.get("/me/puzzles/{date_of(wednesday)}").text_at("finished_at")
+      == "2027-01-06T08:05:00.000Z"
 
     expect upload(bo, tablet).int_at("accepted") == 1
-    expect wednesday_play(bo) == (true, false, 0) and wednesday_outcome(bo) == "solved"
-    expect bo.get("/me/puzzles/{wednesday}").text_at("finished_at") == "1970-01-01T00:00:01.000Z"
+    expect solved_time(bo, wednesday) == (0, false)
+    expect bo.get("/me/puzzles/{date_of(wednesday)}").text_at("finished_at")
+      == "1970-01-01T00:00:01.000Z"
   })
 }
 
 test "an open from before the release starts no stretch" with scenarios {
   with_server(() => {
-    _ = log_in("chief").put("/puzzles/{wednesday}", titled)
+    publish_day(log_in("chief"), wednesday)
     (ann, bo, cy) = (sign_up("ann"), sign_up("bo"), sign_up("cy"))
     opened = event(wednesday, "open", "1971-02-05T00:00:00Z")
-    _ = upload(ann, [opened, on_wednesday("finish", "08:00")])
-    expect wednesday_play(ann) == (true, false, 0)
-    expect ann.get("/me/pace").int_at("weekdays.2.timed_solves") == 0
+    _ = upload(ann, [opened, event_on(wednesday, "finish", "08:00:00")])
+    expect solved_time(ann, wednesday) == (0, false)
 
     finished = event(wednesday, "finish", "2027-01-05T10:05:00Z")
     _ = upload(bo, [event(wednesday, "open", "2027-01-05T10:00:00.000Z"), finished])
     _ = upload(cy, [event(wednesday, "open", "2027-01-05T09:59:59.999Z"), finished])
-    expect wednesday_play(bo) == (true, true, 300_000) and wednesday_play(cy) == (true, false, 0)
+    expect solved_time(bo, wednesday) == (300_000, true)
+    expect solved_time(cy, wednesday) == (0, false)
   })
-}
-
-fn on_monday(device: Str, kind: Str, time_of_day: Str) -> Text {
-  event("2027-03-01", kind, "2027-03-01T{time_of_day}Z", device)
 }
 
 // Publishes Monday's puzzle, and has Ann upload these one at a time, in order or in reverse.
 fn play_monday(events: [Text]) -> TestClient {
-  publish_days(log_in("chief"), 1, 1)
+  publish_day(log_in("chief"), 1)
   ann = sign_up("ann")
   for sent in each(copy events, events.reversed()) {
     expect upload(ann, [sent]).int_at("accepted") == 1
@@ -635,42 +608,33 @@ fn play_monday(events: [Text]) -> TestClient {
   ann
 }
 
-// The time of a play that has solved Monday, and whether it's complete, and so in the pace.
-fn monday_time(solver: TestClient) -> (Int, Bool) {
-  play = solver.get("/me/puzzles/2027-03-01")
-  is_complete = play.json_at("is_time_complete") == "true"
-  expect day_of(solver, 1).0 == "solved" and standing(solver).0 == 1
-  expect solver.get("/me/pace").int_at("weekdays.0.timed_solves") == if is_complete { 1 } else { 0 }
-  (play.int_at("solving_ms"), is_complete)
-}
-
 test "a time is incomplete while a stretch that outlasts the solve is missing its open"
     with scenarios {
   with_server(() => {
     ann = play_monday([
-      on_monday("phone", "open", "08:29:00"),
-      on_monday("phone", "finish", "08:30:00"),
-      on_monday("tablet", each("pause", "hint", "finish"), "08:31:00"),
+      event_on(1, "open", "08:29:00"),
+      event_on(1, "finish", "08:30:00"),
+      event_on(1, each("pause", "hint", "finish"), "08:31:00", "tablet"),
     ])
-    expect monday_time(ann) == (60_000, false)
+    expect solved_time(ann, 1) == (60_000, false)
 
     (opened, solving_ms) = each(("08:00:00", 1_800_000), ("08:30:30", 60_000))
-    _ = upload(ann, [on_monday("tablet", "open", opened)])
-    expect monday_time(ann) == (solving_ms, true)
+    _ = upload(ann, [event_on(1, "open", opened, "tablet")])
+    expect solved_time(ann, 1) == (solving_ms, true)
   })
 }
 
 test "only a device's first event from the end of the solve on can lack an open" with scenarios {
   with_server(() => {
     ann = play_monday([
-      on_monday("phone", "open", "08:00:00"),
-      on_monday("phone", "finish", "08:05:00"),
-      on_monday("phone", "pause", "08:05:00.060"),
-      on_monday("tablet", "open", "09:00:00"),
-      on_monday("tablet", "pause", "09:01:00"),
-      on_monday("tablet", "pause", "09:02:00"),
+      event_on(1, "open", "08:00:00"),
+      event_on(1, "finish", "08:05:00"),
+      event_on(1, "pause", "08:05:00.060"),
+      event_on(1, "open", "09:00:00", "tablet"),
+      event_on(1, "pause", "09:01:00", "tablet"),
+      event_on(1, "pause", "09:02:00", "tablet"),
     ])
-    expect monday_time(ann) == (300_000, true)
+    expect solved_time(ann, 1) == (300_000, true)
   })
 }
 
@@ -679,28 +643,28 @@ test "a stretch that's missing its pause doesn't count up to an open and a pause
   with_server(() => {
     tied_at = each("20:00:00.000", "18:00:00.000")
     ann = play_monday([
-      on_monday("phone", "open", "08:00:00"),
-      on_monday("tablet", "open", "19:00:00"),
-      on_monday("tablet", "finish", "19:05:00"),
-      on_monday("phone", "open", tied_at),
-      on_monday("phone", "pause", tied_at),
+      event_on(1, "open", "08:00:00"),
+      event_on(1, "open", "19:00:00", "tablet"),
+      event_on(1, "finish", "19:05:00", "tablet"),
+      event_on(1, "open", tied_at),
+      event_on(1, "pause", tied_at),
     ])
-    expect monday_time(ann) == (300_000, false)
+    expect solved_time(ann, 1) == (300_000, false)
 
-    _ = upload(ann, [on_monday("phone", "pause", "08:10:00")])
-    expect monday_time(ann) == (900_000, true)
+    _ = upload(ann, [event_on(1, "pause", "08:10:00")])
+    expect solved_time(ann, 1) == (900_000, true)
   })
 }
 
 test "a stretch runs on through a pause and an open that tie" with scenarios {
   with_server(() => {
     ann = play_monday([
-      on_monday("phone", "open", "08:00:00"),
-      on_monday("phone", "pause", "08:03:00.000"),
-      on_monday("phone", "open", "08:03:00.000"),
-      on_monday("phone", "finish", "08:05:00"),
+      event_on(1, "open", "08:00:00"),
+      event_on(1, "pause", "08:03:00.000"),
+      event_on(1, "open", "08:03:00.000"),
+      event_on(1, "finish", "08:05:00"),
     ])
-    expect monday_time(ann) == (300_000, true)
+    expect solved_time(ann, 1) == (300_000, true)
   })
 }
 
@@ -713,11 +677,11 @@ test "a finish within a second of its own device's pause needs no open" with sce
       ("tablet", "08:05:00.060", false),
     )
     ann = play_monday([
-      on_monday("phone", "open", "08:00:00"),
-      on_monday("phone", "pause", "08:05:00"),
-      on_monday(device, "finish", finished),
+      event_on(1, "open", "08:00:00"),
+      event_on(1, "pause", "08:05:00"),
+      event_on(1, "finish", finished, device),
     ])
-    expect monday_time(ann) == (300_000, is_complete)
+    expect solved_time(ann, 1) == (300_000, is_complete)
     expect ann.get("/me/puzzles/2027-03-01").text_at("finished_at") == "2027-03-01T{finished}Z"
     expect ann.get("/me/pace").json_at("weekdays.0.best_ms")
       == if is_complete { "300000" } else { "null" }
@@ -793,12 +757,12 @@ test "no deadline takes back a record or a grace day" (skipped: List<Skipped>, p
 
 test "a finish counts years later, but only if it was before the deadline" with scenarios {
   with_server(() => {
-    publish_days(log_in("chief"), 1, 1)
+    publish_day(log_in("chief"), 1)
     _ = (sign_up("ann"), sign_up("bo"))
     move_clock(day * 1000)
     (ann, bo) = (log_in("ann"), log_in("bo"))
-    _ = upload(ann, [event("2027-03-01", "finish", "2027-03-01T23:59:59.999-12:00")])
-    _ = upload(bo, [event("2027-03-01", "finish", "2027-03-02T12:00:00Z")])
+    _ = upload(ann, [event(1, "finish", "2027-03-01T23:59:59.999-12:00")])
+    _ = upload(bo, [event(1, "finish", "2027-03-02T12:00:00Z")])
     expect standing(ann) == (1, 1, 0) and standing(bo) == (0, 0, 0)
   })
 }
@@ -811,7 +775,7 @@ test "a withdrawal mends a streak, and takes nothing from those who solved it" w
     upload_solves(ann, [1, 2, 4, 5, 6, 7, 8, 9])
     upload_solves(bo, [1, 2, 3, 4, 5, 6, 7, 9])  // Day 3 helped to earn the grace for day 8.
     expect standing(ann) == (6, 6, 0) and standing(bo) == (8, 8, 0)
-    _ = editor.post("/puzzles/2027-03-03/withdraw", "")
+    withdraw_day(editor, 3)
     expect standing(ann) == (8, 8, 1) and standing(bo) == (8, 8, 0)
   })
 }
@@ -820,11 +784,11 @@ test "a date with no puzzle, or with one that was published afterward, breaks no
     with scenarios {
   with_server(() => {
     (editor, ann) = (log_in("chief"), sign_up("ann"))
-    for number in [1, 3] { publish_days(editor, number, number) }
+    for number in [1, 3] { publish_day(editor, number) }
     move_clock(day * 4)
     upload_solves(ann, [1, 3])
     expect standing(ann) == (2, 2, 0)
-    publish_days(editor, 2, 2)
+    publish_day(editor, 2)
     expect standing(ann) == (2, 2, 0)
   })
 }
@@ -845,9 +809,9 @@ test "a usual time comes from the last eight clean solves on the same weekday" w
     expect ann.get(last).int_at("percent_of_usual") == 200
 
     // A hint and a withdrawal each take a solve out, and an older one comes back in.
-    _ = upload(ann, [event("{date_of(15)}", "hint", "{date_of(15)}T08:00:30Z")])
+    _ = upload(ann, [event_on(15, "hint", "08:00:30")])
     expect ann.get(last).int_at("usual_ms") == 330_000
-    _ = log_in("chief").post("/puzzles/{date_of(22)}/withdraw", "")
+    withdraw_day(log_in("chief"), 22)
     expect ann.get(last).int_at("usual_ms") == 390_000
 
     expect sign_up("bo").get("/me/pace").int_at("weekdays.0.timed_solves") == 0
@@ -875,7 +839,7 @@ test "difficulty compares each solver with their own pace" with scenarios {
     _ = upload(sign_up("newcomer"), solve(22, minutes: 300))
     helped = sign_up("helped")
     solve_mondays(helped, [30, 30, 30, 2])
-    _ = upload(helped, [event("2027-03-22", "hint", "2027-03-22T08:01:00Z")])
+    _ = upload(helped, [event_on(22, "hint", "08:01:00")])
     expect editor.get(path).body
       == `{"date":"2027-03-22","started":7,"finished":6,"finished_with_hints":1,`
         + `"compared":4,"percent_of_usual":125}`
@@ -892,20 +856,20 @@ test "difficulty compares each solver with their own pace" with scenarios {
 // A new solver, whose usual Wednesday is ten minutes.
 fn wednesday_regular(name: Str) -> TestClient {
   solver = sign_up(name)
-  _ = upload(solver, [-74, -67, -60].flat_map(number => solve(number, minutes: 10)))
+  _ = upload(solver, [21, 14, 7].flat_map(age => solve(wednesday - age, minutes: 10)))
   solver
 }
 
 test "a difficulty has no figure until three solvers are compared" with scenarios {
   with_server(() => {
-    (editor, path) = (log_in("chief"), "/puzzles/{wednesday}/difficulty")
-    for number in [-74, -67, -60, -53] { publish_days(editor, number, number) }
+    (editor, path) = (log_in("chief"), "/puzzles/{date_of(wednesday)}/difficulty")
+    for age in [21, 14, 7, 0] { publish_day(editor, wednesday - age) }
     solvers = ["ann", "bo", "cy"].map(name => wednesday_regular(name))
     for who, (minutes, figure) in [(15, "null"), (10, "null"), (8, "100")] {
-      _ = upload(solvers[who], solve(-53, minutes))
+      _ = upload(solvers[who], solve(wednesday, minutes))
       expect editor.get(path).int_at("compared") == who + 1
       expect editor.get(path).json_at("percent_of_usual") == figure
-      expect solvers[0].get("/me/puzzles/{wednesday}").int_at("percent_of_usual") == 150
+      expect solvers[0].get("/me/puzzles/{date_of(wednesday)}").int_at("percent_of_usual") == 150
     }
   })
 }
@@ -1141,7 +1105,7 @@ test "a repeated decision gets its first reply, unless the solver has left" with
 test "an editor sees a late finish and pardons it, which changes no play" with scenarios {
   with_server(() => {
     (editor, ann) = (set_up_march(), missing("ann", [5]))
-    _ = upload(ann, [solve(5)[0], event("2027-03-05", "finish", "2027-03-06T12:20:00Z")])
+    _ = upload(ann, [solve(5)[0], event(5, "finish", "2027-03-06T12:20:00Z")])
     reads = [
       (ann, "/me/puzzles/2027-03-05"),
       (ann, "/me/pace"),
@@ -1288,7 +1252,7 @@ test "setting the clock back neither settles an appeal nor undoes a pardon" with
 // It's 13:00 on day 23, and Ann, Bob and Cat have solved four Mondays. Returns the chief and Ann.
 fn set_up_solved_mondays() -> (TestClient, TestClient) {
   editor = log_in("chief")
-  for number in [1, 8, 15, 22] { publish_days(editor, number, number) }
+  for number in [1, 8, 15, 22] { publish_day(editor, number) }
   move_clock(day * 22 + 4h)
   ann = sign_up("ann")
   solve_mondays(ann, [10, 6, 14, 12])
@@ -1552,7 +1516,7 @@ test "two solvers' streaks agree with a plain model" (steps: List<Step>) with sc
           if number <= today { solved[who].add(number) }
         }
         :finish_late(who, number) => {
-          _ = upload(solvers[who], [event("{date_of(number)}", "finish", "2027-04-01T00:00:00Z")])
+          _ = upload(solvers[who], [event(number, "finish", "2027-04-01T00:00:00Z")])
           if today - 1 <= number <= today { solved[who].add(number) }  // The clock must be fast.
         }
         :withdraw(number) => {
@@ -1604,9 +1568,8 @@ fn Pair.restore(edit self, number: Int) {
 fn Pair.send(edit self, who: Int, batch: [(Int, Action)]) {
   var events = List<Text>(), accepted = 0
   for (number, action) in batch {
-    date = date_of(number)
-    events.push(event("{date}", action.kind.name, "{Moment.from_ms(action.at)}", action.device))
-    if @model.receive(who, date, action, Clock.now().ms()) { accepted += 1 }
+    events.push(event(number, action.kind.name, "{Moment.from_ms(action.at)}", action.device))
+    if @model.receive(who, date_of(number), action, Clock.now().ms()) { accepted += 1 }
   }
 
   expect upload(@solvers[who], events).int_at("accepted") == accepted
@@ -1916,7 +1879,7 @@ fn is_bad_password(reply: Reply) -> Bool {
 
 test "a new session needs the password too" with scenarios {
   with_server(() => {
-    publish_days(log_in("chief"), 1, 1)
+    publish_day(log_in("chief"), 1)
     ann = sign_up("ann")
     upload_solves(ann, [1])
     expect is_bad_password(ann.call("DELETE", "/me", `{"password":"not my password"}`))
@@ -1930,7 +1893,7 @@ test "a new session needs the password too" with scenarios {
 fn set_up_mondays() -> (TestClient, TestClient, TestClient) {
   move_clock(day * 21)
   (editor, ann, bo) = (log_in("chief"), sign_up("ann"), sign_up("bo"))
-  for number in [1, 8, 15, 22] { publish_days(editor, number, number) }
+  for number in [1, 8, 15, 22] { publish_day(editor, number) }
   for solver in [ann, bo] { solve_mondays(solver, [4, 5, 6]) }
   (editor, ann, bo)
 }
@@ -1947,7 +1910,7 @@ test "nothing that Bo is sent depends on Ann's play" with scenarios {
   set_time_limit(120s)
   two_worlds.run(with_server, worlds => {
     (_, ann, bo) = set_up_mondays()
-    hint = event("2027-03-01", "hint", "2027-03-01T08:01:00Z")
+    hint = event_on(1, "hint", "08:01:00")
     _ = worlds.secretly(
       owner: ann,
       outsiders: [bo, anonymous()],
@@ -1998,7 +1961,7 @@ test "nothing that an editor is sent depends on how fast two solvers were" with 
 // Days 5 and 9 are overdue. There are no others, since `two_worlds` tries each date on each route.
 fn set_up_two_misses() -> (TestClient, TestClient) {
   editor = log_in("chief")
-  for number in [5, 9] { publish_days(editor, number, number) }
+  for number in [5, 9] { publish_day(editor, number) }
   move_clock(day * 12)
   (editor, sign_up("ann"))
 }
@@ -2022,7 +1985,7 @@ test "an open appeal shows an editor no solving time, device or other finish" wi
   two_worlds.run(with_server, worlds => {
     (editor, ann) = set_up_two_misses()
     _ = appealed(ann, 5, 5)
-    late = event("2027-03-05", "finish", "2027-03-06T12:20:00Z")
+    late = event(5, "finish", "2027-03-06T12:20:00Z")
     otherwise = (solve(5)[..1] + solve(9, minutes: 40)).map(sent => sent.replace("phone", "tablet"))
     _ = worlds.secretly_either(
       owner: ann,
@@ -2055,7 +2018,7 @@ test "a closed appeal shows an editor nothing more" with scenarios {
 
 test "someone who takes a leaver's name doesn't get their play" with scenarios {
   with_server(() => {
-    publish_days(log_in("chief"), 1, 1)
+    publish_day(log_in("chief"), 1)
     leaver = sign_up("ann")
     upload_solves(leaver, [1])
     expect ask_to_leave(leaver).status() == 204
@@ -2067,7 +2030,7 @@ test "someone who takes a leaver's name doesn't get their play" with scenarios {
 // Day 2 is overdue before anyone joins, so that there's a day to appeal while sessions are fresh.
 fn with_missed_day(scenario: fn()) {
   with_server(() => {
-    publish_days(log_in("chief"), 2, 2)
+    publish_day(log_in("chief"), 2)
     move_clock(day * 3)
     scenario()
   })
@@ -2078,7 +2041,7 @@ fn set_up_customer(name: Str) -> Customer {
   _ = ask_to_leave(sign_up(name))  // The solver below takes the same name and password.
   (solver, spare, editor) = (sign_up(name), log_in(name), log_in("chief"))
   _ = editor.put("/puzzles/2027-03-01", titled)
-  _ = upload(solver, [event("2027-03-01", "finish", "2027-03-01T08:00:00Z", device: name)])
+  _ = upload(solver, [event_on(1, "finish", "08:00:00", device: name)])
   _ = appeal_days(solver, 1, 2, note: "{name} was ill.")
   Customer {
     people: [solver],

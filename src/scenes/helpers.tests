@@ -4,10 +4,13 @@ import json
 import time
 import server/scenarios { Reply, TestClient, anonymous, as_user, day, move_clock }
 
-// Day 1 is the Monday on which the server starts.
+// Scenes give a puzzle by the number of its day. Day 1 is the Monday on which the server starts.
 pub fn date_of(number: Int) -> time.Date {
   time.Date { year: 2027, month: 3, day: 1 }.plus_days(number - 1) else panic("it's near 2027")
 }
+
+// 2027-01-06. Its puzzle was released at 10:00 UTC on the 5th, and is overdue from the start.
+pub const wednesday = -53
 
 pub fn sign_up(name: Str) -> TestClient {
   as_user(name).with_login(anonymous().post("/join", "name={name}&password={name}+password", :form))
@@ -29,10 +32,12 @@ pub fn ask_to_leave(member: TestClient) -> Reply {
 
 pub const titled = `{"title":"Crossword"}`
 
+pub fn publish_day(editor: TestClient, number: Int) {
+  expect editor.put("/puzzles/{date_of(number)}", titled).status() == 201
+}
+
 pub fn publish_days(editor: TestClient, first: Int, last: Int) {
-  for number in first..=last {
-    expect editor.put("/puzzles/{date_of(number)}", titled).status() == 201
-  }
+  for number in first..=last { publish_day(editor, number) }
 }
 
 pub fn withdraw_day(editor: TestClient, number: Int) {
@@ -46,8 +51,14 @@ pub fn restore_day(editor: TestClient, number: Int) -> Reply {
   reply
 }
 
-pub fn event(puzzle: Str, kind: Str, at: Str, device: Str = "phone") -> Text {
+pub fn event(number: Int, kind: Str, at: Str, device: Str = "phone") -> Text {
+  puzzle = "{date_of(number)}"
   json.object().put("puzzle", puzzle).put("device", device).put("kind", kind).put("at", at).finish()
+}
+
+// An event at this time in UTC on its puzzle's own date.
+pub fn event_on(number: Int, kind: Str, time_of_day: Str, device: Str = "phone") -> Text {
+  event(number, kind, "{date_of(number)}T{time_of_day}Z", device)
 }
 
 pub fn upload(solver: TestClient, events: [Text]) -> Reply {
@@ -56,9 +67,8 @@ pub fn upload(solver: TestClient, events: [Text]) -> Reply {
 
 // The events of a solve that begins at 08:00 UTC on the puzzle's date.
 pub fn solve(number: Int, minutes: Int = 5) -> List<Text> {
-  date = date_of(number)
-  opened = date.start_of_day() + 8h
-  [event("{date}", "open", "{opened}"), event("{date}", "finish", "{opened + 1m * minutes}")]
+  opened = date_of(number).start_of_day() + 8h
+  [event(number, "open", "{opened}"), event(number, "finish", "{opened + 1m * minutes}")]
 }
 
 pub fn upload_solves(solver: TestClient, numbers: [Int]) {
@@ -82,6 +92,18 @@ pub fn standing(solver: TestClient) -> (Int, Int, Int) {
 pub fn day_of(solver: TestClient, number: Int) -> (Text, Bool) {
   history = solver.get("/me/history?before={date_of(number + 1)}&limit=1")
   (history.text_at("days.0.outcome"), history.json_at("days.0.spent_grace_day") == "true")
+}
+
+// The time of the solver's only solve, and whether it's complete. Either way the solve has to be on
+// time and in their streak, but it's in their pace only if it's complete.
+pub fn solved_time(solver: TestClient, number: Int) -> (Int, Bool) {
+  (play, pace) = (solver.get("/me/puzzles/{date_of(number)}"), solver.get("/me/pace"))
+  is_complete = play.json_at("is_time_complete") == "true"
+  expect play.json_at("is_on_time") == "true"
+  expect day_of(solver, number).0 == "solved" and standing(solver).0 == 1
+  expect pace.int_at("weekdays.{date_of(number).weekday() - 1}.timed_solves")
+    == if is_complete { 1 } else { 0 }
+  (play.int_at("solving_ms"), is_complete)
 }
 
 // Days 1 to 13 have puzzles. It's then 13:00 on day 13, when day 12 is overdue. Returns the chief.
