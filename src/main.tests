@@ -15,9 +15,9 @@ import ./model { Action, Model }
 import ./play { Kind }
 import ./scenes/helpers {
   appeal_days, appealed, ask_to_leave, date_of, day_of, decide, event, event_on, is_conflict,
-  listed, log_in, missing, new_editor, no_appeals, publish_day, publish_days, restore_day,
-  set_up_march, sign_up, solve, solve_mondays, solved_time, stakes, standing, titled, upload,
-  upload_solves, wednesday, withdraw_day,
+  listed, log_in, missing, monday_solver, new_editor, no_appeals, publish_day, publish_days,
+  restore_day, set_up_march, set_up_mondays, sign_up, solve, solved_time, stakes, standing, titled,
+  upload, upload_solves, wednesday, withdraw_day,
 }
 
 fn with_server(scenario: fn()) {
@@ -798,8 +798,7 @@ test "a usual time comes from the last eight clean solves on the same weekday" w
     editor = log_in("chief")
     publish_days(editor, 1, 80)
     move_clock(day * 80)
-    ann = sign_up("ann")
-    solve_mondays(ann, [99, 99, 1, 2, 3, 4, 5, 6, 7, 8, 9])
+    ann = monday_solver("ann", [99, 99, 1, 2, 3, 4, 5, 6, 7, 8, 9])
     _ = upload(ann, solve(65, minutes: 500))  // a Tuesday
     expect ann.get("/me/puzzles/{date_of(15)}").json_at("usual_ms") == "null"
     expect ann.get("/me/puzzles/{date_of(22)}").int_at("usual_ms") == 99 * 60_000
@@ -830,15 +829,14 @@ test "difficulty compares each solver with their own pace" with scenarios {
     (editor, path) = (log_in("chief"), "/puzzles/2027-03-22/difficulty")
     expect editor.get(path).json_at("percent_of_usual") == "null"
 
-    solve_mondays(sign_up("expert"), [2, 2, 2, 4])
-    solve_mondays(sign_up("regular"), [10, 9, 50, 15])
-    solve_mondays(sign_up("beginner"), [60, 60, 60, 54])
-    solve_mondays(sign_up("steady"), [7, 7, 7, 7])
-    solve_mondays(sign_up("quitter"), [1, 1, 1])
+    _ = monday_solver("expert", [2, 2, 2, 4])
+    _ = monday_solver("regular", [10, 9, 50, 15])
+    _ = monday_solver("beginner", [60, 60, 60, 54])
+    _ = monday_solver("steady", [7, 7, 7, 7])
+    _ = monday_solver("quitter", [1, 1, 1])
     _ = upload(log_in("quitter"), solve(22)[..1])
     _ = upload(sign_up("newcomer"), solve(22, minutes: 300))
-    helped = sign_up("helped")
-    solve_mondays(helped, [30, 30, 30, 2])
+    helped = monday_solver("helped", [30, 30, 30, 2])
     _ = upload(helped, [event_on(22, "hint", "08:01:00")])
     expect editor.get(path).body
       == `{"date":"2027-03-22","started":7,"finished":6,"finished_with_hints":1,`
@@ -1249,16 +1247,12 @@ test "setting the clock back neither settles an appeal nor undoes a pardon" with
   })
 }
 
-// It's 13:00 on day 23, and Ann, Bob and Cat have solved four Mondays. Returns the chief and Ann.
-fn set_up_solved_mondays() -> (TestClient, TestClient) {
-  editor = log_in("chief")
-  for number in [1, 8, 15, 22] { publish_day(editor, number) }
-  move_clock(day * 22 + 4h)
-  ann = sign_up("ann")
-  solve_mondays(ann, [10, 6, 14, 12])
-  solve_mondays(sign_up("bob"), [20, 20, 20, 30])
-  solve_mondays(sign_up("cat"), [10, 30, 20, 10])
-  (editor, ann)
+// Ann, Bob and Cat, who have each solved all four Mondays. Returns Ann.
+fn add_regulars() -> TestClient {
+  ann = monday_solver("ann", [10, 6, 14, 12])
+  _ = monday_solver("bob", [20, 20, 20, 30])
+  _ = monday_solver("cat", [10, 30, 20, 10])
+  ann
 }
 
 // The number of timed solves, the best time and the usual one.
@@ -1274,7 +1268,7 @@ fn monday_pace(solver: TestClient) -> (Int, Int, Int) {
 test "a restored puzzle's solves count toward a pace again, and its plays are unchanged"
     with scenarios {
   with_server(() => {
-    (editor, ann) = set_up_solved_mondays()
+    (editor, ann) = (set_up_mondays(today: 24), add_regulars())
     play = ann.get("/me/puzzles/2027-03-08")
     expect play.int_at("solving_ms") == 360_000 and play.json_at("is_on_time") == "true"
     expect standing(ann).0 == 4
@@ -1293,7 +1287,7 @@ test "a restored puzzle's solves count toward a pace again, and its plays are un
 
 test "a restored puzzle counts toward later percentages and difficulty" with scenarios {
   with_server(() => {
-    (editor, ann) = set_up_solved_mondays()
+    (editor, ann) = (set_up_mondays(today: 24), add_regulars())
     (play, difficulty) = ("/me/puzzles/2027-03-22", "/puzzles/2027-03-22/difficulty")
     withdraw_day(editor, 8)
     expect ann.get(play).json_at("usual_ms") == "null"
@@ -1310,10 +1304,9 @@ test "a restored puzzle counts toward later percentages and difficulty" with sce
 
 test "a solve that was uploaded during a withdrawal counts once it's undone" with scenarios {
   with_server(() => {
-    (editor, _) = set_up_solved_mondays()
+    (editor, _) = (set_up_mondays(today: 24), add_regulars())
     withdraw_day(editor, 8)
-    dan = sign_up("dan")
-    solve_mondays(dan, [9, 4, 8, 6])
+    dan = monday_solver("dan", [9, 4, 8, 6])
     expect monday_pace(dan).1 == 360_000
 
     _ = restore_day(editor, 8)
@@ -1325,7 +1318,7 @@ test "a solve that was uploaded during a withdrawal counts once it's undone" wit
 
 test "a restoration needs an editor and a puzzle, and a new title isn't one" with scenarios {
   with_server(() => {
-    (editor, ann) = set_up_solved_mondays()
+    (editor, ann) = (set_up_mondays(today: 24), add_regulars())
     withdraw_day(editor, 8)
     expect anonymous().post("/puzzles/2027-03-08/restore", "").status() == 401
     expect ann.post("/puzzles/2027-03-08/restore", "").status() == 403
@@ -1340,7 +1333,7 @@ test "a restoration needs an editor and a puzzle, and a new title isn't one" wit
 
 test "restoring a puzzle that isn't withdrawn changes nothing" with scenarios {
   with_server(() => {
-    ((editor, ann), idler) = (set_up_solved_mondays(), sign_up("idler"))
+    (editor, ann, idler) = (set_up_mondays(today: 24), add_regulars(), sign_up("idler"))
     paths = ["/puzzles", "/me/pace", "/me/history", "/me/streak"]
     before = paths.map(path => ann.get(path).body)
     expect restore_day(editor, 15).json_at("can_break_streak") == "true"
@@ -1351,7 +1344,7 @@ test "restoring a puzzle that isn't withdrawn changes nothing" with scenarios {
 
 test "a restoration outlasts a restart, and may be repeated or undone" with scenarios {
   with_server(() => {
-    (editor, ann) = set_up_solved_mondays()
+    (editor, ann) = (set_up_mondays(today: 24), add_regulars())
     withdraw_day(editor, 8)
     restored = restore_day(editor, 8).body
     expect restore_day(editor, 8).body == restored
@@ -1460,7 +1453,7 @@ test "whatever fails, an acknowledged restoration is kept, and its day stays exc
 test "two restorations, a new title and an upload at once all take effect" with scenarios {
   set_time_limit(120s)
   with_server(() => {
-    ((chief, _), dan) = (set_up_solved_mondays(), sign_up("dan"))
+    (chief, _, dan) = (set_up_mondays(today: 24), add_regulars(), sign_up("dan"))
     editors = [chief, new_editor(chief, sign_up("ed"))]
     withdraw_day(chief, 8)
     statuses = simulate(only: [], () => tasks.map_index(4, i => match i {
@@ -1889,14 +1882,7 @@ test "a new session needs the password too" with scenarios {
   })
 }
 
-// Four Mondays, of which Ann and Bo have solved three, and so have a usual time.
-fn set_up_mondays() -> (TestClient, TestClient, TestClient) {
-  move_clock(day * 21)
-  (editor, ann, bo) = (log_in("chief"), sign_up("ann"), sign_up("bo"))
-  for number in [1, 8, 15, 22] { publish_day(editor, number) }
-  for solver in [ann, bo] { solve_mondays(solver, [4, 5, 6]) }
-  (editor, ann, bo)
-}
+const three_mondays: List<Int> = [4, 5, 6]  // In minutes. That's enough for a usual time.
 
 const monday_paths: List<Text> = [
   "/me/puzzles/2027-03-01",
@@ -1909,7 +1895,8 @@ const monday_paths: List<Text> = [
 test "nothing that Bo is sent depends on Ann's play" with scenarios {
   set_time_limit(120s)
   two_worlds.run(with_server, worlds => {
-    (_, ann, bo) = set_up_mondays()
+    _ = set_up_mondays(today: 22)
+    (ann, bo) = (monday_solver("ann", three_mondays), monday_solver("bo", three_mondays))
     hint = event_on(1, "hint", "08:01:00")
     _ = worlds.secretly(
       owner: ann,
@@ -1925,9 +1912,10 @@ test "nothing that Bo is sent depends on Ann's play" with scenarios {
 test "an editor can't tell who solved a puzzle, when, or on what" with scenarios {
   set_time_limit(120s)
   two_worlds.run(with_server, worlds => {
-    (editor, ann, bo) = set_up_mondays()
+    editor = set_up_mondays(today: 22)
+    (ann, bo) = (monday_solver("ann", three_mondays), monday_solver("bo", three_mondays))
     for (name, minutes) in [("cy", 1), ("di", 9)] {  // So that the difficulty has a figure.
-      solve_mondays(sign_up(name), [4, 5, 6, minutes])
+      _ = monday_solver(name, three_mondays + [minutes])
     }
 
     by_bo = solve(22).map(sent => sent.replace("phone", "tablet").replace("T08", "T07"))
@@ -1945,7 +1933,8 @@ test "an editor can't tell who solved a puzzle, when, or on what" with scenarios
 test "nothing that an editor is sent depends on how fast two solvers were" with scenarios {
   set_time_limit(120s)
   two_worlds.run(with_server, worlds => {
-    (editor, ann, bo) = set_up_mondays()
+    editor = set_up_mondays(today: 22)
+    (ann, bo) = (monday_solver("ann", three_mondays), monday_solver("bo", three_mondays))
     _ = upload(bo, solve(22))
     _ = worlds.secretly_either(
       owner: ann,

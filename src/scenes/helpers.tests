@@ -75,13 +75,6 @@ pub fn upload_solves(solver: TestClient, numbers: [Int]) {
   expect upload(solver, numbers.flat_map(number => solve(number))).json_at("refused") == "[]"
 }
 
-// Uploads a solve of each of these lengths, on one Monday after another.
-pub fn solve_mondays(solver: TestClient, lengths: [Int]) {
-  for week, minutes in lengths {
-    expect upload(solver, solve(1 + 7 * week, minutes)).int_at("accepted") == 2
-  }
-}
-
 // The current streak, the longest, and the grace days in hand.
 pub fn standing(solver: TestClient) -> (Int, Int, Int) {
   reply = solver.get("/me/streak")
@@ -104,6 +97,24 @@ pub fn solved_time(solver: TestClient, number: Int) -> (Int, Bool) {
   expect pace.int_at("weekdays.{date_of(number).weekday() - 1}.timed_solves")
     == if is_complete { 1 } else { 0 }
   (play.int_at("solving_ms"), is_complete)
+}
+
+// Days 1, 8, 15 and 22 have puzzles. It's then 09:00 on day `today`. Returns the chief.
+pub fn set_up_mondays(today: Int) -> TestClient {
+  editor = log_in("chief")
+  for number in [1, 8, 15, 22] { publish_day(editor, number) }
+  move_clock(day * (today - 1))
+  editor
+}
+
+// A new solver, who has solved one Monday after another in these numbers of minutes.
+pub fn monday_solver(name: Str, lengths: [Int]) -> TestClient {
+  solver = sign_up(name)
+  for week, minutes in lengths {
+    expect upload(solver, solve(1 + 7 * week, minutes)).int_at("accepted") == 2
+  }
+
+  solver
 }
 
 // Days 1 to 13 have puzzles. It's then 13:00 on day 13, when day 12 is overdue. Returns the chief.
