@@ -1468,67 +1468,6 @@ test "two restorations, a new title and an upload at once all take effect" with 
   })
 }
 
-type DayNumber = Int where 7 <= it <= 12
-type Who = Int where 0 <= it <= 1
-type Step = finish(Who, DayNumber) | finish_late(Who, DayNumber) | withdraw(DayNumber) | pass_a_day
-
-// What `standing` should be at 09:00 on day `today`, when yesterday's puzzle isn't due yet.
-fn model_standing(solved: Set<Int>, withdrawn: Set<Int>, today: Int) -> (Int, Int, Int) {
-  outcomes: List<Text> = List.filled_by(12, i => {
-    number = i + 1
-    if solved.has(number) {
-      "solved"
-    } else if withdrawn.has(number) {
-      "excused"
-    } else if number < today - 1 {
-      "missed"
-    } else {
-      "pending"
-    }
-  })
-
-  streak = model.streak_of(outcomes)
-  (streak.current, streak.longest, streak.grace_days)
-}
-
-test "two solvers' streaks agree with a plain model" (steps: List<Step>) with scenarios {
-  set_time_limit(120s)
-  with_server(() => {
-    (editor, solvers) = (log_in("chief"), [sign_up("ann"), sign_up("bo")])
-    publish_days(editor, 1, 12)
-    move_clock(day * 8)
-    var today = 9
-    var withdrawn = Set<Int>()
-    var solved = [Set.of([1, 2, 3, 4, 5, 6]), Set.of([1, 2, 3, 4, 5, 6, 7, 8])]
-    for who in 0..2 { upload_solves(solvers[who], solved[who].keys()) }
-
-    for step in steps {
-      match step {
-        :finish(who, number) => {
-          _ = upload(solvers[who], solve(number))
-          if number <= today { solved[who].add(number) }
-        }
-        :finish_late(who, number) => {
-          _ = upload(solvers[who], [event(number, "finish", "2027-04-01T00:00:00Z")])
-          if today - 1 <= number <= today { solved[who].add(number) }  // The clock must be fast.
-        }
-        :withdraw(number) => {
-          _ = editor.post("/puzzles/{date_of(number)}/withdraw", "")
-          withdrawn.add(number)
-        }
-        :pass_a_day => if today < 15 {  // By then, every puzzle is overdue.
-          move_clock(day)
-          today += 1
-        }
-      }
-
-      for who in 0..2 {
-        expect standing(solvers[who]) == model_standing(solved[who], withdrawn, today)
-      }
-    }
-  })
-}
-
 // The server and the model, which are told the same things.
 type Pair {
   editor: TestClient,
@@ -1568,12 +1507,53 @@ fn Pair.send(edit self, who: Int, batch: [(Int, Action)]) {
   expect upload(@solvers[who], events).int_at("accepted") == accepted
 }
 
+fn Pair.check_streaks(self) {
+  for who, solver in @solvers {
+    (streak, days) = @model.streak(who, Clock.now().ms())
+    expect solver.get("/me/streak").body == json.encode(streak)
+    expect solver.get("/me/history").json_at("days") == json.encode(days)
+    expect solver.get("/me/history?before={date_of(10)}&limit=3").json_at("days")
+      == json.encode(days.filter(it => it.date < date_of(10)).first_items(3))
+  }
+}
+
 // A finish at this many milliseconds after the day's deadline.
 fn finish_after_due(number: Int, ms: Int) -> (Int, Action) {
   (
     number,
     Action { device: "phone", kind: :finish, at: (date_of(number).start_of_day() + 36h).ms() + ms },
   )
+}
+
+type Who = Int where 0 <= it <= 1
+type DayNumber = Int where 7 <= it <= 12
+type Step = finish(Who, DayNumber) | finish_late(Who, DayNumber) | withdraw(DayNumber) | pass_a_day
+
+// It's 09:00 on day 9 at first. Ann is a day short of a grace day, and Bo has one.
+test "two solvers' streaks agree with a plain model" (steps: List<Step>) with scenarios {
+  set_time_limit(120s)
+  with_server(() => {
+    var pair = Pair(["ann", "bo"]), today = 9
+    for number in 1..=12 { pair.publish(number) }
+    move_clock(day * 8)
+    for who, last in [6, 8] {
+      for number in 1..=last { pair.send(who, attempt(:clean, number, 300_000)) }
+    }
+
+    for step in steps {
+      match step {
+        :finish(who, number) => pair.send(who, attempt(:clean, number, 300_000))
+        :finish_late(who, number) => pair.send(who, [finish_after_due(number, (day * 20).ms())])
+        :withdraw(number) => pair.withdraw(number)
+        :pass_a_day => if today < 15 {  // By then, every puzzle is overdue.
+          move_clock(day)
+          today += 1
+        }
+      }
+
+      pair.check_streaks()
+    }
+  })
 }
 
 type Slot = Int where 8 <= it <= 13
@@ -1615,13 +1595,7 @@ test "streaks and histories agree with the model, however puzzles are published"
         :pass(hours) => move_clock(1h * hours)
       }
 
-      for who, solver in pair.solvers {
-        (streak, days) = pair.model.streak(who, Clock.now().ms())
-        expect solver.get("/me/streak").body == json.encode(streak)
-        expect solver.get("/me/history").json_at("days") == json.encode(days)
-        expect solver.get("/me/history?before={date_of(10)}&limit=3").json_at("days")
-          == json.encode(days.filter(it => it.date < date_of(10)).first_items(3))
-      }
+      pair.check_streaks()
     }
   })
 }
@@ -1644,9 +1618,6 @@ fn Pair.decide(edit self, who: Int, is_by_ann: Bool, is_grant: Bool) {
 fn Pair.check_appeals(self) {
   now = Clock.now().ms()
   for who, solver in @solvers {
-    (streak, days) = @model.streak(who, now)
-    expect solver.get("/me/streak").body == json.encode(streak)
-    expect solver.get("/me/history").json_at("days") == json.encode(days)
     (page, own) =
       (solver.get("/me/appeals"), @model.appeals.filter(it => it.solver == who).reversed())
     expect listed(page, "status") == own.map(it => @model.status(it, now))
@@ -1705,6 +1676,7 @@ test "appeals, the queue and streaks agree with the model" (steps: List<AppealSt
         :pass(hours) => move_clock(1h * hours)
       }
 
+      pair.check_streaks()
       pair.check_appeals()
       if step is :pass(_) { continue }
       for who, (current, longest, grace_days) in before {

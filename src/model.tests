@@ -108,7 +108,7 @@ fn once_due(outcomes: [Text]) -> Run {
 }
 
 // Oldest first. A run is still alive if it stops at a pending puzzle, or at the end.
-pub fn streak_of(outcomes: [Text]) -> Streak {
+fn streak_of(outcomes: [Text]) -> Streak {
   var current = 0, longest = 0, pending = 0, grace_days: Int? = none
   for end in 0..=outcomes.size {
     run = once_due(outcomes[..end])
