@@ -20,74 +20,8 @@ import ./scenes/helpers {
   upload, upload_solves, wednesday, withdraw_day,
 }
 
-fn with_server(scenario: fn()) {
+pub fn with_server(scenario: fn()) {
   scenarios.run(main, settings: ["EDITOR_NAME=chief", "EDITOR_PASSWORD=chief password"], scenario)
-}
-
-test "an editor publishes a puzzle, which lasts while its date does anywhere" with scenarios {
-  with_server(() => {
-    editor = log_in("chief")
-    published = editor.put("/puzzles/2027-03-01", titled)
-    expect published.status() == 201
-    expect published.text_at("released_at") == "2027-02-28T10:00:00.000Z"
-    expect published.text_at("due_at") == "2027-03-02T12:00:00.000Z"
-
-    kill()
-    start([])
-    renamed = editor.put("/puzzles/2027-03-01", `{"title":"Mini"}`)
-    expect renamed.status() == 200 and renamed.text_at("title") == "Mini"
-  })
-}
-
-test "a puzzle needs an editor, a real date and a title" with scenarios {
-  with_server(() => {
-    editor = log_in("chief")
-    expect anonymous().put("/puzzles/2027-03-01", titled).status() == 401
-    expect sign_up("ann").put("/puzzles/2027-03-01", titled).status() == 403
-    expect editor.put("/puzzles/2027-03-01", `{"title":""}`).status() == 400
-    for date in ["2027-02-30", "0000-01-01", "9999-12-31"] {
-      expect editor.put("/puzzles/{date}", titled).status() == 404
-    }
-
-    for date in ["0001-01-01", "9998-12-31"] {
-      expect editor.put("/puzzles/{date}", titled).status() == 201
-    }
-  })
-}
-
-test "a withdrawal is for editors, and outlasts a new title" with scenarios {
-  with_server(() => {
-    editor = log_in("chief")
-    expect editor.post("/puzzles/2027-03-01/withdraw", "").status() == 404
-    expect editor.put("/puzzles/2027-03-01", titled).json_at("can_break_streak") == "true"
-    expect sign_up("ann").post("/puzzles/2027-03-01/withdraw", "").status() == 403
-    for _ in 0..2 {
-      expect editor.post("/puzzles/2027-03-01/withdraw", "").status() == 200
-    }
-
-    renamed = editor.put("/puzzles/2027-03-01", titled)
-    expect renamed.json_at("is_withdrawn") == "true"
-    expect renamed.json_at("can_break_streak") == "false"
-  })
-}
-
-test "solvers see a puzzle once it's released, and editors at once" with scenarios {
-  with_server(() => {
-    (editor, ann) = (log_in("chief"), sign_up("ann"))
-    publish_days(editor, 0, 2)
-    expect editor.get("/puzzles").int_at("puzzles.size") == 3
-
-    first = ann.get("/puzzles?limit=1")
-    expect first.text_at("puzzles.0.date") == "2027-03-01"
-    rest = ann.get("/puzzles?from={first.text_at("next")}")
-    expect rest.int_at("puzzles.size") == 1 and rest.json_at("next") == "null"
-    expect rest.json_at("puzzles.0.can_break_streak") == "false"  // It was published too late.
-
-    wait(59m)
-    expect ann.get("/puzzles").int_at("puzzles.size") == 2
-    wait(1m)
-    expect ann.get("/puzzles").int_at("puzzles.size") == 3
-  })
 }
 
 test "an event for an unknown puzzle is refused, and the rest of its batch is kept" with scenarios {
@@ -123,10 +57,10 @@ test "a full play refuses other events, but takes a finish" with scenarios {
   })
 }
 
-test "a batch may span any number of puzzles, and a leaver's plays all go" with scenarios {
+test "a batch may span any number of puzzles" with scenarios {
   with_server(() => {
-    (editor, ann) = (log_in("chief"), sign_up("ann"))
-    publish_days(editor, -118, 1)
+    publish_days(log_in("chief"), -118, 1)
+    ann = sign_up("ann")
 
     // Days 2 and 3 have no puzzle.
     numbers = List.filled_by(120, i => 1 - i)
@@ -135,11 +69,6 @@ test "a batch may span any number of puzzles, and a leaver's plays all go" with 
       == `{"accepted":240,"refused":[{"index":0,"reason":"unknown_puzzle"},`
         + `{"index":241,"reason":"unknown_puzzle"}]}`
     expect standing(ann) == (120, 120, 17)
-
-    expect ask_to_leave(ann).status() == 204
-    expect becomes_true(1m, () => numbers.all(number => {
-      editor.get("/puzzles/{date_of(number)}/difficulty").int_at("started") == 0
-    }))
   })
 }
 
@@ -872,52 +801,6 @@ test "a difficulty has no figure until three solvers are compared" with scenario
   })
 }
 
-test "only the chief appoints and dismisses editors" with scenarios {
-  with_server(() => {
-    (chief, ann, _) = (log_in("chief"), sign_up("ann"), sign_up("bo"))
-    expect ann.put("/editors/ann", "").status() == 403
-    expect chief.put("/editors/nobody", "").status() == 404
-    expect chief.put("/editors/ann", "").status() == 204
-    expect ann.put("/puzzles/2027-03-01", titled).status() == 201
-    expect ann.put("/editors/bo", "").status() == 403
-    expect chief.delete("/editors/chief").status() == 403
-    expect chief.delete("/editors/ann").status() == 204
-    expect ann.put("/puzzles/2027-03-02", titled).status() == 403
-  })
-}
-
-// Restarts the server with a new chief's name and password.
-fn add_chief(name: Str) -> TestClient {
-  start(["EDITOR_NAME={name}", "EDITOR_PASSWORD={name} password"])
-  log_in(name)
-}
-
-test "a chief can leave only while there's another" with scenarios {
-  with_server(() => {
-    (first, ann) = (log_in("chief"), sign_up("ann"))
-    expect ask_to_leave(first).status() == 403
-    expect first.put("/editors/ann", "").status() == 204
-    expect ask_to_leave(first).status() == 403  // An editor is no chief.
-
-    second = add_chief("deputy")
-    expect ask_to_leave(first).status() == 204 and first.get("/puzzles").status() == 401
-    expect ask_to_leave(second).status() == 403
-    expect ask_to_leave(ann).status() == 204
-  })
-}
-
-test "if two chiefs ask to leave at once, exactly one does" with scenarios {
-  set_time_limit(120s)
-  with_server(() => {
-    (chiefs, _) = ([log_in("chief"), add_chief("deputy")], sign_up("ann"))
-    statuses = simulate(only: [], () => tasks.map_index(2, i => ask_to_leave(chiefs[i]).status()))
-    expect statuses.sorted() == [204, 403]
-    for i, chief in chiefs {
-      expect chief.put("/editors/ann", "").status() == if statuses[i] == 403 { 204 } else { 401 }
-    }
-  })
-}
-
 test "an appeal covers the missed days in its range, and outlasts a restart" with scenarios {
   with_server(() => {
     withdraw_day(set_up_march(), 11)
@@ -1089,17 +972,6 @@ test "whatever fails, a grant and its pardons are saved together" with scenarios
   })
 }
 
-test "a repeated decision gets its first reply, unless the solver has left" with scenarios {
-  with_server(() => {
-    (editor, ann) = (set_up_march().with_header("idempotency-key", "k"), missing("ann", [5]))
-    id = appealed(ann, 5, 5)
-    first = decide(editor, id, "grant")
-    expect first.status() == 200 and decide(editor, id, "grant").body == first.body
-    expect ask_to_leave(ann).status() == 204
-    expect decide(editor, id, "grant").status() == 404
-  })
-}
-
 test "an editor sees a late finish and pardons it, which changes no play" with scenarios {
   with_server(() => {
     (editor, ann) = (set_up_march(), missing("ann", [5]))
@@ -1220,20 +1092,6 @@ test "a moot appeal takes no place on a page of the queue" with scenarios {
     withdraw_day(editor, 4)
     page = editor.get("/appeals?limit=2")
     expect listed(page, "solver") == ["bob", "dan"] and page.json_at("next") == "null"
-  })
-}
-
-test "a leaver's appeals are gone at once, and nobody inherits them" with scenarios {
-  with_server(() => {
-    (editor, gus) = (set_up_march(), missing("gus", [4, 5]))
-    granted = decide(editor, appealed(gus, 4, 4), "grant").text_at("id")
-    ids = [granted, appealed(gus, 5, 5)]
-    expect ask_to_leave(gus).status() == 204
-    expect editor.get("/appeals").body == no_appeals
-    for id in ids { expect decide(editor, id, "grant").status() == 404 }
-    namesake = sign_up("gus")
-    expect namesake.get("/me/appeals").body == no_appeals
-    expect not namesake.get("/me/history").contains("pardoned")
   })
 }
 
@@ -1829,31 +1687,6 @@ test "usual times and difficulty agree with the model" (
   })
 }
 
-test "an old session needs the password to delete the account" with scenarios {
-  with_server(() => {
-    ann = sign_up("ann")
-    wait(day)
-    expect ann.delete("/me").status() == 403
-    expect ann.call("DELETE", "/me", `{"password":"ann password"}`).status() == 204
-  })
-}
-
-fn is_bad_password(reply: Reply) -> Bool {
-  reply.status() == 403 and reply.text_at("error") == "bad_password"
-}
-
-test "a new session needs the password too" with scenarios {
-  with_server(() => {
-    publish_day(log_in("chief"), 1)
-    ann = sign_up("ann")
-    upload_solves(ann, [1])
-    expect is_bad_password(ann.call("DELETE", "/me", `{"password":"not my password"}`))
-    expect is_bad_password(ann.delete("/me"))
-    expect standing(ann) == (1, 1, 0)
-    expect ask_to_leave(ann).status() == 204 and ann.get("/me/streak").status() == 401
-  })
-}
-
 const three_mondays: List<Int> = [4, 5, 6]  // In minutes. That's enough for a usual time.
 
 const monday_paths: List<Text> = [
@@ -1974,17 +1807,6 @@ test "a closed appeal shows an editor nothing more" with scenarios {
       () => upload(ann, [5, 9].map(number => solve(number, minutes: 2000)[1])),
     )
     _ = (decide(editor, id, "grant"), decide(editor, id, "decline"), appeal_days(editor, 5, 5))
-  })
-}
-
-test "someone who takes a leaver's name doesn't get their play" with scenarios {
-  with_server(() => {
-    publish_day(log_in("chief"), 1)
-    leaver = sign_up("ann")
-    upload_solves(leaver, [1])
-    expect ask_to_leave(leaver).status() == 204
-    expect upload(leaver, solve(1)).status() == 401
-    expect standing(sign_up("ann")) == (0, 0, 0)
   })
 }
 
