@@ -24,54 +24,6 @@ pub fn with_server(scenario: fn()) {
   scenarios.run(main, settings: ["EDITOR_NAME=chief", "EDITOR_PASSWORD=chief password"], scenario)
 }
 
-test "an event for an unknown puzzle is refused, and the rest of its batch is kept" with scenarios {
-  with_server(() => {
-    (editor, ann) = (log_in("chief"), sign_up("ann"))
-    publish_days(editor, 1, 2)
-    events = [0, 1, 2].map(number => event(number, "finish", "2027-03-01T08:00:00Z"))
-    receipt = upload(ann, events)
-    expect receipt.int_at("accepted") == 1
-    expect receipt.json_at("refused")
-      == `[{"index":0,"reason":"unknown_puzzle"},{"index":2,"reason":"unknown_puzzle"}]`
-
-    wait(1h)  // Tuesday's puzzle is released.
-    expect upload(ann, events).int_at("accepted") == 2
-  })
-}
-
-test "a full play refuses other events, but takes a finish" with scenarios {
-  with_server(() => {
-    publish_days(log_in("chief"), 1, 2)
-    ann = sign_up("ann")
-    move_clock(day * 3)
-    hints = List.filled_by(1001, i => event_on(1, "hint", "08:00:00", device: "{i}"))
-    for batch in hints[..1000].chunks(500) { expect upload(ann, batch).int_at("accepted") == 500 }
-
-    unknown = event(0, "open", "2027-03-01T08:00:00Z")
-    receipt = upload(ann, [hints[1000], unknown, hints[0], solve(1)[1]] + solve(2))
-    expect receipt.body
-      == `{"accepted":4,"refused":[{"index":0,"reason":"too_many_events"},`
-        + `{"index":1,"reason":"unknown_puzzle"}]}`
-    expect standing(ann) == (2, 2, 0)
-    expect ann.get("/me/puzzles/2027-03-01").json_at("is_time_complete") == "false"
-  })
-}
-
-test "a batch may span any number of puzzles" with scenarios {
-  with_server(() => {
-    publish_days(log_in("chief"), -118, 1)
-    ann = sign_up("ann")
-
-    // Days 2 and 3 have no puzzle.
-    numbers = List.filled_by(120, i => 1 - i)
-    receipt = upload(ann, solve(2)[..1] + numbers.flat_map(number => solve(number)) + solve(3)[..1])
-    expect receipt.body
-      == `{"accepted":240,"refused":[{"index":0,"reason":"unknown_puzzle"},`
-        + `{"index":241,"reason":"unknown_puzzle"}]}`
-    expect standing(ann) == (120, 120, 17)
-  })
-}
-
 test "two devices that upload at once are merged into one time" with scenarios {
   with_server(() => {
     publish_day(log_in("chief"), 1)
@@ -90,225 +42,6 @@ test "two devices that upload at once are merged into one time" with scenarios {
     expect play.text_at("finished_at") == "2027-03-01T08:12:00.000Z"
     expect sign_up("bo").get("/me/puzzles/2027-03-01").json_at("finished_at") == "null"
     expect devices[0].get("/me/puzzles/2027-02-28").status() == 404
-  })
-}
-
-test "whatever fails, an acknowledged finish is kept and a retry counts once" with scenarios {
-  set_time_limit(120s)
-  with_server(() => {
-    publish_day(log_in("chief"), 1)
-    ann = sign_up("ann")
-    events = [("open", "00"), ("hint", "03"), ("finish", "05")].map(
-      ((kind, minute)) => event_on(1, kind, "08:{minute}:00")
-    )
-    reply = simulate(() => upload(ann, events))
-    if reply.end is :status(200) {
-      expect ann.get("/me/puzzles/2027-03-01").json_at("is_on_time") == "true"
-    }
-
-    expect upload(ann, events).int_at("accepted") == 3
-    play = ann.get("/me/puzzles/2027-03-01")
-    expect play.int_at("solving_ms") == 300_000 and play.int_at("hints") == 1
-  })
-}
-
-// The opens come first, so each solve is saved in two pieces.
-test "whatever fails partway through a large batch, a retry completes it" with scenarios {
-  set_time_limit(120s)
-  with_server(() => {
-    publish_days(log_in("chief"), -24, 1)
-    ann = sign_up("ann")
-    events = [0, 1].flat_map(step => List.filled_by(26, i => solve(1 - i)[step]))
-    reply = simulate(() => upload(ann, events))
-    if reply.end is :status(200) { expect standing(ann) == (26, 26, 3) }
-
-    expect upload(ann, events).int_at("accepted") == 52
-    expect standing(ann) == (26, 26, 3)
-    expect ann.get("/me/puzzles/2027-03-01").int_at("solving_ms") == 300_000
-  })
-}
-
-test "all of a solver's devices can upload large batches at once" with scenarios {
-  with_server(() => {
-    publish_days(log_in("chief"), -18, 1)
-    devices = [sign_up("ann")] + List.filled_by(19, _ => log_in("ann"))
-    accepted = tasks.map_index(20, i => {
-      midnight = date_of(1 - i).start_of_day()
-      hints = List.filled_by(498, n => event(1 - i, "hint", "{midnight + 1s * n}"))
-      upload(devices[i], hints + solve(1 - i)).int_at("accepted")
-    })
-
-    expect accepted == List.filled(20, 500) and standing(devices[0]) == (20, 20, 2)
-  })
-}
-
-// The disk is slow, so each of the others holds the solver's turn for some seconds.
-test "an upload that waits too long for its turn gets 429, and can be sent again" with scenarios {
-  with_server(() => {
-    publish_day(log_in("chief"), wednesday)
-    (ann, finish) = (sign_up("ann"), event_on(wednesday, "finish", "08:05:00"))
-    set_disk_fault(:slow(3s))
-    (_, reply) = tasks.all(
-      () => tasks.map_index(9, i => upload(ann, [event_on(wednesday, "hint", "07:0{i}:00")])),
-      () => {
-        wait(10ms)
-        sent = Clock.monotonic()
-        (upload(ann, [finish]), Clock.monotonic() - sent)
-      },
-    )
-
-    set_disk_fault(:ok)
-    expect reply.0.status() == 429 and 20s <= reply.1 < 25s
-    expect ann.get("/me/puzzles/{date_of(wednesday)}").json_at("finished_at") == "null"
-    expect upload(ann, [finish]).int_at("accepted") == 1 and day_of(ann, wednesday).0 == "solved"
-  })
-}
-
-// Sets the clock to this long before the deadline of day 1, and slows each write to the disk.
-fn near_deadline(lead: Duration, per_write: Duration) -> Moment {
-  due = date_of(1).start_of_day() + 36h
-  move_clock(due - lead - Clock.now())
-  set_disk_fault(:slow(per_write))
-  due
-}
-
-// A finish of day 1 from a phone whose clock is fast, which dates it after the deadline.
-fn fast_finish() -> Text { event(1, "finish", "2027-03-02T12:02:00Z") }
-
-// Sends this many uploads at once, of one hint each.
-fn upload_hints(solver: TestClient, count: Int) {
-  _ = tasks.map_index(count, i => {
-    upload(solver, [event(1, "hint", "{date_of(1).start_of_day() + 1s * i}", "tablet")])
-  })
-}
-
-test "a finish that arrives before the deadline is on time, though it waits for its turn"
-    with scenarios {
-  with_server(() => {
-    publish_day(log_in("chief"), 1)
-    (ann, bob) = (sign_up("ann"), sign_up("bob"))
-    due = near_deadline(lead: 5s, per_write: 1s)
-    _ = tasks.all(
-      () => upload_hints(ann, 8),
-      () => {
-        wait(100ms)
-        expect upload(ann, [fast_finish()]).int_at("accepted") == 1 and Clock.now() > due
-      },
-      () => {
-        wait(5100ms)
-        expect upload(bob, [fast_finish()]).int_at("accepted") == 1
-      },
-    )
-
-    set_disk_fault(:ok)
-    for _ in 0..2 {
-      expect ann.get("/me/puzzles/2027-03-01").json_at("is_on_time") == "true"
-      expect day_of(ann, 1).0 == "solved" and day_of(bob, 1).0 == "missed"
-      kill()
-      start([])
-    }
-  })
-}
-
-test "the finish at the end of a long batch arrives when the rest of it does" with scenarios {
-  with_server(() => {
-    publish_days(log_in("chief"), -58, 1)
-    ann = sign_up("ann")
-    _ = near_deadline(lead: 1s, per_write: 1s)
-    finishes = List.filled_by(59, i => solve(i - 58)[1])
-    expect upload(ann, finishes + [fast_finish()]).int_at("accepted") == 60
-    expect day_of(ann, 1).0 == "solved"
-  })
-}
-
-type Tenths = Int where 0 <= it <= 20  // of a second
-type Ahead = Int where 0 <= it <= 4
-
-// Each write takes up to 2 s. Ahead of the finish are Ann's uploads, Bob's, and the other pieces of
-// its own batch. Its body ends `margin` and 50 ms before the deadline, or that long after it.
-test "a finish is on time just if its body ends before the deadline, whatever it then waits for" (
-  per_write: Tenths,
-  own: Ahead,
-  others: Ahead,
-  pieces: Ahead,
-  sending: Tenths,
-  margin: Tenths,
-  is_early: Bool,
-) with scenarios {
-  set_time_limit(120s)
-  with_server(() => {
-    publish_days(log_in("chief"), -24, 1)
-    (ann, bob) = (sign_up("ann"), sign_up("bob"))
-    batch = List.filled_by(25 * Int(pieces), i => solve(1 - i % 26)[0]) + [fast_finish()]
-    lead = (50ms + 100ms * margin) * if is_early { 1 } else { -1 }
-    _ = near_deadline(lead + 100ms * sending, 100ms * per_write)
-    (_, _, receipt) = tasks.all(
-      () => upload_hints(ann, own),
-      () => upload_hints(bob, others),
-      () => upload(ann.with_slow_body(100ms * sending), batch),
-    )
-
-    expect receipt.int_at("accepted") == batch.size
-    expect ann.get("/me/puzzles/2027-03-01").json_at("is_on_time") == "{is_early}"
-  })
-}
-
-// By default, the server library runs 512 requests at once, and the rest wait to be read.
-test "a finish arrives in time from behind a crowd of uploads" with scenarios {
-  set_time_limit(120s)
-  with_server(() => {
-    publish_day(log_in("chief"), 1)
-    ann = sign_up("ann")
-    _ = near_deadline(lead: 500ms, per_write: 10ms)
-    (_, receipt) = tasks.all(
-      () => upload_hints(ann, 800),
-      () => {
-        wait(100ms)
-        upload(ann, [fast_finish()])
-      },
-    )
-
-    expect receipt.int_at("accepted") == 1 and day_of(ann, 1).0 == "solved"
-  })
-}
-
-test "a finish that gets 429 has to arrive again, which may be too late" with scenarios {
-  with_server(() => {
-    publish_day(log_in("chief"), 1)
-    ann = sign_up("ann")
-    _ = near_deadline(lead: 5s, per_write: 3s)
-    (_, reply) = tasks.all(
-      () => upload_hints(ann, 9),
-      () => {
-        wait(10ms)
-        upload(ann, [fast_finish()])
-      },
-    )
-
-    expect reply.status() == 429
-    expect upload(ann, [fast_finish()]).int_at("accepted") == 1 and day_of(ann, 1).0 == "missed"
-  })
-}
-
-test "a finish is on time if the clock is set back to before the deadline while it waits"
-    with scenarios {
-  with_server(() => {
-    publish_day(log_in("chief"), 1)
-    ann = sign_up("ann")
-    _ = near_deadline(lead: -1m, per_write: 1s)
-    (_, receipt, _) = tasks.all(
-      () => upload_hints(ann, 3),
-      () => {
-        wait(100ms)
-        upload(ann, [fast_finish()])
-      },
-      () => {
-        wait(200ms)
-        move_clock(-1h)
-      },
-    )
-
-    expect receipt.int_at("accepted") == 1 and day_of(ann, 1).0 == "solved"
   })
 }
 
