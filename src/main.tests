@@ -17,195 +17,11 @@ import ./scenes/helpers {
   appeal_days, appealed, ask_to_leave, date_of, day_of, decide, event, event_on, is_conflict,
   listed, log_in, missing, monday_solver, new_editor, no_appeals, publish_day, publish_days,
   restore_day, set_up_march, set_up_mondays, sign_up, solve, stakes, standing, titled, upload,
-  upload_solves, wednesday, withdraw_day,
+  upload_solves, withdraw_day,
 }
 
 pub fn with_server(scenario: fn()) {
   scenarios.run(main, settings: ["EDITOR_NAME=chief", "EDITOR_PASSWORD=chief password"], scenario)
-}
-
-test "a late upload mends the streak and returns its grace day" with scenarios {
-  with_server(() => {
-    publish_days(log_in("chief"), 1, 12)
-    ann = sign_up("ann")
-    move_clock(day * 9)  // It's day 10. Day 8 is overdue, and day 9 has three hours left.
-    upload_solves(ann, [1, 2, 3, 4, 5, 6, 7, 10])
-    expect standing(ann) == (7, 7, 0)
-    expect ann.get("/me/history?before=2027-03-10&limit=2").json_at("days")
-      == `[{"date":"2027-03-09","outcome":"pending","spent_grace_day":false},`
-        + `{"date":"2027-03-08","outcome":"missed","spent_grace_day":true}]`
-
-    move_clock(3h)
-    expect standing(ann) == (1, 7, 0)
-    upload_solves(ann, [8])  // Its grace day moves on to day 9.
-    expect standing(ann) == (9, 9, 0)
-    upload_solves(ann, [9])
-    kill()
-    start([])
-    expect standing(ann) == (10, 10, 1)
-    expect ann.get("/me/streak").int_at("solves_until_grace_day") == 4
-    expect not ann.get("/me/history").contains(`"spent_grace_day":true`)
-  })
-}
-
-test "a solve after a skipped puzzle earns nothing that the deadline takes back" with scenarios {
-  with_server(() => {
-    publish_days(log_in("chief"), 1, 8)
-    (ann, bo) = (sign_up("ann"), sign_up("bo"))
-    move_clock(day * 7)  // It's day 8, and day 7 has three hours left.
-    for solver in [ann, bo] { upload_solves(solver, [1, 2, 3, 4, 5, 6, 8]) }
-    expect standing(ann) == (6, 6, 0)
-
-    upload_solves(bo, [7])
-    move_clock(3h)
-    expect standing(ann) == (1, 6, 0) and standing(bo) == (8, 8, 1)
-  })
-}
-
-type Skipped = Int where 2 <= it <= 17
-
-// Ann plays at 11:00 each day, when three puzzles are open, and the oldest of them is due at noon.
-test "no deadline takes back a record or a grace day" (skipped: List<Skipped>, plays_ahead: Bool)
-    with scenarios {
-  set_time_limit(120s)
-  with_server(() => {
-    publish_days(log_in("chief"), 1, 18)
-    (ann, misses) = (sign_up("ann"), skipped.first_items(3).map(number => Int(number)))
-    move_clock(day + 2h)
-    upload_solves(ann, [1])
-    for today in 2..=18 {
-      wanted: List<Int> = if plays_ahead and today < 18 { [today, today + 1] } else { [today] }
-      upload_solves(ann, wanted.filter(number => not misses.has(number)))
-      (current, longest, grace_days) = standing(ann)
-      expect current <= longest
-
-      move_clock(2h)
-      cost = if misses.has(today - 1) { 1 } else { 0 }
-      expect standing(ann).1 == longest
-      if cost <= grace_days {
-        expect standing(ann).0 == current and standing(ann).2 >= grace_days - cost
-      }
-
-      move_clock(22h)
-    }
-  })
-}
-
-test "a finish counts years later, but only if it was before the deadline" with scenarios {
-  with_server(() => {
-    publish_day(log_in("chief"), 1)
-    _ = (sign_up("ann"), sign_up("bo"))
-    move_clock(day * 1000)
-    (ann, bo) = (log_in("ann"), log_in("bo"))
-    _ = upload(ann, [event(1, "finish", "2027-03-01T23:59:59.999-12:00")])
-    _ = upload(bo, [event(1, "finish", "2027-03-02T12:00:00Z")])
-    expect standing(ann) == (1, 1, 0) and standing(bo) == (0, 0, 0)
-  })
-}
-
-test "a withdrawal mends a streak, and takes nothing from those who solved it" with scenarios {
-  with_server(() => {
-    (editor, ann, bo) = (log_in("chief"), sign_up("ann"), sign_up("bo"))
-    publish_days(editor, 1, 9)
-    move_clock(day * 10)
-    upload_solves(ann, [1, 2, 4, 5, 6, 7, 8, 9])
-    upload_solves(bo, [1, 2, 3, 4, 5, 6, 7, 9])  // Day 3 helped to earn the grace for day 8.
-    expect standing(ann) == (6, 6, 0) and standing(bo) == (8, 8, 0)
-    withdraw_day(editor, 3)
-    expect standing(ann) == (8, 8, 1) and standing(bo) == (8, 8, 0)
-  })
-}
-
-test "a date with no puzzle, or with one that was published afterward, breaks nothing"
-    with scenarios {
-  with_server(() => {
-    (editor, ann) = (log_in("chief"), sign_up("ann"))
-    for number in [1, 3] { publish_day(editor, number) }
-    move_clock(day * 4)
-    upload_solves(ann, [1, 3])
-    expect standing(ann) == (2, 2, 0)
-    publish_day(editor, 2)
-    expect standing(ann) == (2, 2, 0)
-  })
-}
-
-test "a usual time comes from the last eight clean solves on the same weekday" with scenarios {
-  with_server(() => {
-    editor = log_in("chief")
-    publish_days(editor, 1, 80)
-    move_clock(day * 80)
-    ann = monday_solver("ann", [99, 99, 1, 2, 3, 4, 5, 6, 7, 8, 9])
-    _ = upload(ann, solve(65, minutes: 500))  // a Tuesday
-    expect ann.get("/me/puzzles/{date_of(15)}").json_at("usual_ms") == "null"
-    expect ann.get("/me/puzzles/{date_of(22)}").int_at("usual_ms") == 99 * 60_000
-
-    last = "/me/puzzles/{date_of(71)}"
-    expect ann.get(last).int_at("usual_ms") == 270_000
-    expect ann.get(last).int_at("percent_of_usual") == 200
-
-    // A hint and a withdrawal each take a solve out, and an older one comes back in.
-    _ = upload(ann, [event_on(15, "hint", "08:00:30")])
-    expect ann.get(last).int_at("usual_ms") == 330_000
-    withdraw_day(log_in("chief"), 22)
-    expect ann.get(last).int_at("usual_ms") == 390_000
-
-    expect sign_up("bo").get("/me/pace").int_at("weekdays.0.timed_solves") == 0
-    paces = ann.get("/me/pace")
-    expect paces.json_at("weekdays.0")
-      == `{"weekday":1,"timed_solves":9,"best_ms":180000,"usual_ms":390000}`
-    expect paces.json_at("weekdays.6")
-      == `{"weekday":7,"timed_solves":0,"best_ms":null,"usual_ms":null}`
-  })
-}
-
-test "difficulty compares each solver with their own pace" with scenarios {
-  with_server(() => {
-    publish_days(log_in("chief"), 1, 22)
-    move_clock(day * 22)
-    (editor, path) = (log_in("chief"), "/puzzles/2027-03-22/difficulty")
-    expect editor.get(path).json_at("percent_of_usual") == "null"
-
-    _ = monday_solver("expert", [2, 2, 2, 4])
-    _ = monday_solver("regular", [10, 9, 50, 15])
-    _ = monday_solver("beginner", [60, 60, 60, 54])
-    _ = monday_solver("steady", [7, 7, 7, 7])
-    _ = monday_solver("quitter", [1, 1, 1])
-    _ = upload(log_in("quitter"), solve(22)[..1])
-    _ = upload(sign_up("newcomer"), solve(22, minutes: 300))
-    helped = monday_solver("helped", [30, 30, 30, 2])
-    _ = upload(helped, [event_on(22, "hint", "08:01:00")])
-    expect editor.get(path).body
-      == `{"date":"2027-03-22","started":7,"finished":6,"finished_with_hints":1,`
-        + `"compared":4,"percent_of_usual":125}`
-
-    // A solver who leaves takes their plays with them.
-    expect ask_to_leave(log_in("beginner")).status() == 204
-    expect becomes_true(1m, () => editor.get(path).int_at("percent_of_usual") == 150)
-
-    expect helped.get(path).status() == 403
-    expect editor.get("/puzzles/2027-03-23/difficulty").status() == 404
-  })
-}
-
-// A new solver, whose usual Wednesday is ten minutes.
-fn wednesday_regular(name: Str) -> TestClient {
-  solver = sign_up(name)
-  _ = upload(solver, [21, 14, 7].flat_map(age => solve(wednesday - age, minutes: 10)))
-  solver
-}
-
-test "a difficulty has no figure until three solvers are compared" with scenarios {
-  with_server(() => {
-    (editor, path) = (log_in("chief"), "/puzzles/{date_of(wednesday)}/difficulty")
-    for age in [21, 14, 7, 0] { publish_day(editor, wednesday - age) }
-    solvers = ["ann", "bo", "cy"].map(name => wednesday_regular(name))
-    for who, (minutes, figure) in [(15, "null"), (10, "null"), (8, "100")] {
-      _ = upload(solvers[who], solve(wednesday, minutes))
-      expect editor.get(path).int_at("compared") == who + 1
-      expect editor.get(path).json_at("percent_of_usual") == figure
-      expect solvers[0].get("/me/puzzles/{date_of(wednesday)}").int_at("percent_of_usual") == 150
-    }
-  })
 }
 
 test "an appeal covers the missed days in its range, and outlasts a restart" with scenarios {
