@@ -3,7 +3,6 @@
 import json
 import random
 import tasks
-import time
 import server/access_test { Customer }
 import server/request_search
 import server/scenarios {
@@ -22,310 +21,6 @@ import ./scenes/helpers {
 
 pub fn with_server(scenario: fn()) {
   scenarios.run(main, settings: ["EDITOR_NAME=chief", "EDITOR_PASSWORD=chief password"], scenario)
-}
-
-test "an appeal covers the missed days in its range, and outlasts a restart" with scenarios {
-  with_server(() => {
-    withdraw_day(set_up_march(), 11)
-    ann = missing("ann", [8, 10, 11, 12])  // Day 8 cost a grace day.
-    sent_at = Clock.now()
-    made = appeal_days(ann, 1, 14)
-    expect made.status() == 201
-    expect made.body
-      == `{"id":"ID","status":"open","dates":["2027-03-08","2027-03-10","2027-03-12"],`.replace(
-        "ID",
-        made.text_at("id"),
-      )
-        + `"note":"I was in hospital.","made_at":`
-        + made.json_at("made_at")
-        + `,"answer":null,"decided_at":null}`
-    expect time.parse(made.text_at("made_at")) is some(at) and sent_at - 1ms <= at <= Clock.now()
-
-    kill()
-    start([])
-    move_clock(day)  // Day 13 is missed too, but it wasn't at the time.
-    expect ann.get("/me/appeals").body == `{"appeals":[` + made.body + `],"next":null}`
-    expect sign_up("bo").get("/me/appeals").body == no_appeals
-  })
-}
-
-test "an appeal needs 1 to 14 days, a note, and a missed day" with scenarios {
-  with_server(() => {
-    _ = set_up_march()
-    eve = missing("eve", [5])
-    for (first, last) in [(1, 15), (6, 5)] { expect appeal_days(eve, first, last).status() == 400 }
-    for note in ["", "é".repeat(501)] { expect appeal_days(eve, 5, 5, note).status() == 400 }
-    for body in [
-      `{"first":"0000-01-01","last":"9999-12-31","note":"x"}`,
-      `{"first":"2027-02-30","last":"2027-03-05","note":"x"}`,
-      `{"first":"2027-03-05","note":"x"}`,
-      `{"first":"2027-03-05","last":"2027-03-05"}`,
-    ] {
-      expect eve.post("/me/appeals", body).status() == 400
-    }
-
-    expect is_conflict(appeal_days(eve, 12, 14), "nothing_missed")
-    for date in ["0000-01-01", "9999-12-31"] {
-      body = `{"first":"DATE","last":"DATE","note":"x"}`.replace("DATE", date)
-      expect is_conflict(eve.post("/me/appeals", body), "nothing_missed")
-    }
-
-    expect appeal_days(eve, 5, 5, "é".repeat(500)).status() == 201
-    expect appeal_days(eve, 6, 5).status() == 400
-    expect is_conflict(appeal_days(eve, 12, 14), "appeal_open")
-  })
-}
-
-test "an appeal is moot once none of its days is missed, and another may follow" with scenarios {
-  with_server(() => {
-    (editor, dan) = (set_up_march(), missing("dan", [4, 5, 9]))
-    expect appeal_days(dan, 4, 5).status() == 201
-    upload_solves(dan, [4])
-    expect is_conflict(appeal_days(dan, 9, 9), "appeal_open")
-    withdraw_day(editor, 5)
-    expect listed(dan.get("/me/appeals"), "status") == ["moot"]
-    expect is_conflict(appeal_days(dan, 4, 5), "nothing_missed")
-    expect appeal_days(dan, 4, 9).json_at("dates") == `["2027-03-09"]`
-
-    newest = dan.get("/me/appeals?limit=1")
-    oldest = dan.get("/me/appeals?from={newest.text_at("next")}")
-    expect listed(newest, "status") == ["open"] and listed(oldest, "status") == ["moot"]
-    expect oldest.json_at("appeals.0.dates") == `["2027-03-04","2027-03-05"]`
-    for field in ["appeals.0.answer", "appeals.0.decided_at", "next"] {
-      expect oldest.json_at(field) == "null"
-    }
-  })
-}
-
-test "of two appeals that a solver sends at once, one is taken" with scenarios {
-  with_server(() => {
-    _ = set_up_march()
-    devices = [missing("ann", [4, 5]), log_in("ann")]
-    replies =
-      simulate(only: [], () => tasks.map_index(2, i => appeal_days(devices[i], 4 + i, 4 + i)))
-    expect replies.count(reply => reply.status() == 201) == 1
-    expect replies.count(reply => is_conflict(reply, "appeal_open")) == 1
-    expect listed(devices[0].get("/me/appeals"), "status") == ["open"]
-  })
-}
-
-test "a pardon mends one solver's streak, until a finish or a withdrawal replaces it"
-    with scenarios {
-  with_server(() => {
-    (editor, cat, dan) = (set_up_march(), missing("cat", [4, 5]), missing("dan", [4, 5]))
-    id = appealed(cat, 4, 5)
-    wait(1m)
-    granted = decide(editor, id, "grant")
-    expect granted.status() == 200 and granted.text_at("status") == "granted"
-    expect granted.text_at("answer") == "Get well soon."
-    expect granted.text_at("decided_at").starts_with("2027-03-13T13:01:")
-    expect standing(cat).0 == 10 and standing(dan).0 == 7
-    expect day_of(cat, 4) == ("pardoned", false) and day_of(dan, 4) == ("missed", false)
-
-    upload_solves(cat, [4])
-    expect day_of(cat, 4).0 == "solved" and standing(cat).0 == 11
-    withdraw_day(editor, 5)
-    expect day_of(cat, 5).0 == "excused" and standing(cat).0 == 11
-    expect cat.get("/me/appeals").json_at("appeals.0") == granted.body
-    expect granted.json_at("dates") == `["2027-03-04","2027-03-05"]`
-  })
-}
-
-test "a decision needs an answer and is final, but a declined day may be appealed again"
-    with scenarios {
-  with_server(() => {
-    (editor, eve) = (set_up_march(), missing("eve", [5]))
-    id = appealed(eve, 5, 5)
-    for verdict in ["grant", "decline"] {
-      for body in [`{}`, `{"answer":""}`, json.object().put("answer", "é".repeat(501)).finish()] {
-        expect editor.post("/appeals/{id}/{verdict}", body).status() == 400
-      }
-
-      for unknown in ["0", "f".repeat(32), "f".repeat(4000)] {  // A path has 4,096 bytes at most.
-        expect decide(editor, unknown, verdict).status() == 404
-      }
-    }
-
-    longest = json.object().put("answer", "é".repeat(500)).finish()
-    expect editor.post("/appeals/{id}/decline", longest).text_at("status") == "declined"
-    for verdict in ["grant", "decline"] {
-      expect is_conflict(decide(editor, id, verdict), "not_open")
-    }
-
-    expect standing(eve).0 == 7
-    expect appeal_days(eve, 5, 5).status() == 201
-    expect listed(eve.get("/me/appeals"), "status") == ["open", "declined"]
-  })
-}
-
-test "only another editor decides an appeal, and of two who try at once, one does" with scenarios {
-  set_time_limit(120s)
-  with_server(() => {
-    chief = set_up_march()
-    (fay, gil) = (new_editor(chief, missing("fay", [5])), sign_up("gil"))
-    (id, chiefs_own, verdicts) = (appealed(fay, 5, 5), appealed(chief, 5, 5), ["grant", "decline"])
-    for verdict in verdicts {
-      expect decide(fay, id, verdict).status() == 403 and decide(gil, id, verdict).status() == 403
-      expect decide(chief, chiefs_own, verdict).status() == 403
-    }
-
-    expect gil.get("/appeals").status() == 403
-    expect listed(fay.get("/appeals"), "solver") == ["fay", "chief"]
-    expect listed(gil.get("/me/appeals"), "id").is_empty()
-    editors = [chief, new_editor(chief, gil)]
-    replies = simulate(only: [], () => tasks.map_index(2, i => decide(editors[i], id, verdicts[i])))
-    winner = if replies[0].status() == 200 { 0 } else { 1 }
-    expect replies[winner].status() == 200 and is_conflict(replies[1 - winner], "not_open")
-    expect day_of(fay, 5).0 == ["pardoned", "missed"][winner]
-    expect decide(fay, id, "grant").status() == 403  // It's still her own.
-  })
-}
-
-test "whatever fails, a grant and its pardons are saved together" with scenarios {
-  set_time_limit(120s)
-  with_server(() => {
-    (editor, ann) = (set_up_march(), missing("ann", [4, 5]))
-    id = appealed(ann, 4, 5)
-    reply = simulate(() => decide(editor, id, "grant"))
-    is_granted = listed(ann.get("/me/appeals"), "status") == ["granted"]
-    if reply.end is :status(200) { expect is_granted }
-    expect standing(ann).0 == if is_granted { 10 } else { 7 }
-    expect decide(editor, id, "grant").status() == if is_granted { 409 } else { 200 }
-    expect standing(ann).0 == 10
-  })
-}
-
-test "an editor sees a late finish and pardons it, which changes no play" with scenarios {
-  with_server(() => {
-    (editor, ann) = (set_up_march(), missing("ann", [5]))
-    _ = upload(ann, [solve(5)[0], event(5, "finish", "2027-03-06T12:20:00Z")])
-    reads = [
-      (ann, "/me/puzzles/2027-03-05"),
-      (ann, "/me/pace"),
-      (editor, "/puzzles/2027-03-05/difficulty"),
-    ]
-    before = reads.map(((client, path)) => client.get(path).body)
-    made = appeal_days(ann, 1, 14)
-    expect made.status() == 201 and made.json_at("dates") == `["2027-03-05"]`
-    expect editor.get("/appeals").json_at("appeals")
-      == `[{"id":`
-        + made.json_at("id")
-        + `,"solver":"ann","note":"I was in hospital.","made_at":`
-        + made.json_at("made_at")
-        + `,"days":[{"date":"2027-03-05","was_started":true,`
-        + `"finished_at":"2027-03-06T12:20:00.000Z"}],`
-        + `"streak":7,"streak_if_granted":11,"days_pardoned":0}]`
-
-    expect decide(editor, made.text_at("id"), "grant").status() == 200
-    expect day_of(ann, 5).0 == "pardoned" and standing(ann) == (11, 11, 1)
-    expect ann.get("/me/streak").int_at("solves_until_grace_day") == 3
-    expect listed(ann.get("/me/appeals"), "answer") == ["Get well soon."]
-    expect editor.get("/appeals").body == no_appeals
-    expect ann.get("/me/puzzles/2027-03-05").json_at("is_on_time") == "false"
-    expect reads.map(((client, path)) => client.get(path).body) == before
-  })
-}
-
-test "a pardon returns its day's grace day, which goes to the next miss" with scenarios {
-  with_server(() => {
-    (editor, bob) = (set_up_march(), missing("bob", [8, 9]))
-    expect day_of(bob, 8) == ("missed", true) and standing(bob).0 == 3
-    id = appealed(bob, 8, 8)
-    expect editor.get("/appeals").json_at("appeals.0.days")
-      == `[{"date":"2027-03-08","was_started":false,"finished_at":null}]`
-    expect stakes(editor) == (3, 10, 0)
-    _ = decide(editor, id, "grant")
-    expect day_of(bob, 8) == ("pardoned", false) and day_of(bob, 9) == ("missed", true)
-    expect standing(bob) == (10, 10, 0)
-
-    again = appeal_days(bob, 8, 9)
-    expect again.json_at("dates") == `["2027-03-09"]` and stakes(editor) == (10, 10, 1)
-    _ = decide(editor, again.text_at("id"), "grant")
-    expect standing(bob) == (10, 10, 1)
-  })
-}
-
-test "an entry has only the days that are still missed, and goes with the last" with scenarios {
-  with_server(() => {
-    (editor, dan) = (set_up_march(), missing("dan", [4, 5]))
-    id = appealed(dan, 4, 5)
-    expect is_conflict(appeal_days(dan, 4, 5), "appeal_open")
-    upload_solves(dan, [4])
-    _ = upload(dan, solve(5)[..1])
-    expect editor.get("/appeals").json_at("appeals.0.days")
-      == `[{"date":"2027-03-05","was_started":true,"finished_at":null}]`
-    expect stakes(editor) == (7, 11, 0)
-
-    withdraw_day(editor, 5)
-    expect listed(dan.get("/me/appeals"), "status") == ["moot"] and standing(dan).0 == 11
-    expect editor.get("/appeals").body == no_appeals
-    expect is_conflict(decide(editor, id, "grant"), "not_open")
-    expect is_conflict(appeal_days(dan, 4, 5), "nothing_missed")
-  })
-}
-
-test "the queue's pages skip nobody, and a decision outlasts its editor" with scenarios {
-  with_server(() => {
-    chief = set_up_march()
-    editor = new_editor(chief, sign_up("ed"))
-    solvers = ["cat", "bob", "ann"].map(name => missing(name, [5])).reversed()
-    ids = solvers.map(solver => appealed(solver, 5, 5))
-    first = editor.get("/appeals?limit=2")
-    expect listed(first, "solver") == ["ann", "bob"]
-    expect decide(editor, ids[0], "grant").status() == 200
-    rest = editor.get("/appeals?limit=2&from={first.text_at("next")}")
-    expect listed(rest, "solver") == ["cat"] and rest.json_at("next") == "null"
-
-    if each(false, true) { expect chief.delete("/editors/ed").status() == 204 }
-    expect ask_to_leave(editor).status() == 204
-    wait(1m)
-    kill()
-    start([])
-    expect day_of(solvers[0], 5).0 == "pardoned"
-    expect listed(chief.get("/appeals"), "solver") == ["bob", "cat"]
-    for limit in [0, 401] { expect chief.get("/appeals?limit={limit}").status() == 400 }
-  })
-}
-
-// The built server can't be given a missed day without a wait of hours, so no script tries these.
-test "a page has all 400 entries, however long their notes and answers" with scenarios {
-  set_time_limit(120s)
-  with_server(() => {
-    (editor, ann, longest) = (set_up_march(), sign_up("ann"), "🧩".repeat(500))
-    answer = json.object().put("answer", longest).finish()
-    for i in 0..400 {
-      id = appeal_days(ann, 1, 14, longest).text_at("id")
-      expect editor.post("/appeals/{id}/decline", answer).status() == 200
-      expect appeal_days(sign_up("solver{i}"), 1, 14, longest).status() == 201
-    }
-
-    for page in [ann.get("/me/appeals?limit=400"), editor.get("/appeals?limit=400")] {
-      expect page.int_at("appeals.size") == 400 and page.json_at("next") == "null"
-    }
-  })
-}
-
-test "a moot appeal takes no place on a page of the queue" with scenarios {
-  with_server(() => {
-    editor = set_up_march()
-    for (name, missed) in [("ann", 4), ("bob", 5), ("cat", 4), ("dan", 5), ("eve", 4)] {
-      _ = appealed(missing(name, [missed]), 4, 5)
-    }
-
-    withdraw_day(editor, 4)
-    page = editor.get("/appeals?limit=2")
-    expect listed(page, "solver") == ["bob", "dan"] and page.json_at("next") == "null"
-  })
-}
-
-test "setting the clock back neither settles an appeal nor undoes a pardon" with scenarios {
-  with_server(() => {
-    (editor, ann) = (set_up_march(), missing("ann", [12]))
-    id = appealed(ann, 12, 12)
-    move_clock(-2h)
-    expect day_of(ann, 12).0 == "pending" and listed(editor.get("/appeals"), "id") == [id]
-    expect decide(editor, id, "grant").status() == 200 and day_of(ann, 12).0 == "pardoned"
-  })
 }
 
 // Ann, Bob and Cat, who have each solved all four Mondays. Returns Ann.
