@@ -31,6 +31,14 @@ test "only the chief appoints and dismisses editors" with scenarios {
   })
 }
 
+test "logging out ends only that session" with scenarios {
+  with_server(() => {
+    (first, second) = (sign_up("ann"), log_in("ann"))
+    expect first.post("/logout", "").status() == 204
+    expect first.get("/me/streak").status() == 401 and second.get("/me/streak").status() == 200
+  })
+}
+
 test "an old session needs the password to delete the account" with scenarios {
   with_server(() => {
     ann = sign_up("ann")

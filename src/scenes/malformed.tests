@@ -123,6 +123,23 @@ test "a malformed event holds up no piece of a large batch, but counts toward it
   })
 }
 
+test "a device's name has up to 64 bytes, however few characters they make" with scenarios {
+  with_server(() => {
+    publish_day(log_in("chief"), 1)
+    (ann, longest) = (sign_up("ann"), "é".repeat(32))
+    receipt = upload(ann, [
+      event_on(1, "open", "08:00:00", longest),
+      event_on(1, "hint", "08:01:00", "{longest}x"),
+      event_on(1, "finish", "08:05:00", longest),
+    ])
+    expect receipt.int_at("accepted") == 2 and receipt.int_at("refused.size") == 1
+    expect receipt.int_at("refused.0.index") == 1
+    expect receipt.text_at("refused.0.reason") == "malformed"
+    expect solved_time(ann, 1) == (300_000, true)
+    expect ann.get("/me/puzzles/2027-03-01").int_at("hints") == 0
+  })
+}
+
 test "a device's clock can be anywhere in the calendar" with scenarios {
   with_server(() => {
     publish_day(log_in("chief"), 1)

@@ -1,4 +1,5 @@
 // Publishing, listing and withdrawing puzzles.
+import json
 import server/scenarios { anonymous, kill, start, wait }
 import ../main { with_server }
 import ./helpers { log_in, publish_days, sign_up, titled }
@@ -31,6 +32,17 @@ test "a puzzle needs an editor, a real date and a title" with scenarios {
     for date in ["0001-01-01", "9998-12-31"] {
       expect editor.put("/puzzles/{date}", titled).status() == 201
     }
+  })
+}
+
+test "a title has up to 200 characters, however many bytes they take" with scenarios {
+  with_server(() => {
+    editor = log_in("chief")
+    too_long = json.object().put("title", "é".repeat(201)).finish()
+    longest = json.object().put("title", "é".repeat(200)).finish()
+    expect editor.put("/puzzles/2027-03-01", too_long).status() == 400
+    expect editor.get("/puzzles").int_at("puzzles.size") == 0
+    expect editor.put("/puzzles/2027-03-01", longest).status() == 201
   })
 }
 

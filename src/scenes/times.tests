@@ -154,3 +154,29 @@ test "a finish within a second of its own device's pause needs no open" with sce
       == if is_complete { "300000" } else { "null" }
   })
 }
+
+test "a hint within a second of a pause still needs its open" with scenarios {
+  with_server(() => {
+    ann = play_monday([
+      event_on(1, "open", "08:00:00"),
+      event_on(1, "pause", "08:05:00"),
+      event_on(1, "hint", "08:05:00.060"),
+      event_on(1, "finish", "08:05:00.500"),
+    ])
+    expect solved_time(ann, 1) == (300_000, false)
+    expect ann.get("/me/puzzles/2027-03-01").int_at("hints") == 1
+  })
+}
+
+test "a pause that was canceled out doesn't excuse a finish just after it" with scenarios {
+  with_server(() => {
+    ann = play_monday([
+      event_on(1, "open", "08:00:00"),
+      event_on(1, "pause", "08:02:00"),
+      event_on(1, "open", "08:05:00.000"),
+      event_on(1, "pause", "08:05:00.000"),
+      event_on(1, "finish", "08:05:00.060"),
+    ])
+    expect solved_time(ann, 1) == (120_000, false)
+  })
+}

@@ -3,8 +3,8 @@ import tasks
 import server/scenarios { day, move_clock, set_disk_fault, wait }
 import ../main { with_server }
 import ./helpers {
-  date_of, day_of, event, event_on, log_in, publish_day, publish_days, sign_up, solve, standing,
-  upload, wednesday,
+  date_of, day_of, event, event_on, log_in, publish_day, publish_days, sign_up, solve, solved_time,
+  standing, upload, wednesday,
 }
 
 test "an event for an unknown puzzle is refused, and the rest of its batch is kept" with scenarios {
@@ -52,6 +52,18 @@ test "a batch may span any number of puzzles" with scenarios {
       == `{"accepted":240,"refused":[{"index":0,"reason":"unknown_puzzle"},`
         + `{"index":241,"reason":"unknown_puzzle"}]}`
     expect standing(ann) == (120, 120, 17)
+  })
+}
+
+test "an upload ignores its idempotency key" with scenarios {
+  with_server(() => {
+    publish_day(log_in("chief"), 1)
+    ann = sign_up("ann").with_header("idempotency-key", "k")
+    for sent in solve(1) {
+      expect upload(ann, [sent]).body == `{"accepted":1,"refused":[]}`
+    }
+
+    expect solved_time(ann, 1) == (300_000, true)
   })
 }
 
