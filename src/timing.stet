@@ -10,8 +10,8 @@ pub data Timing {
   solving_ms: Int,
   hints: Int,
 
-  // The puzzle is finished, no open or pause that matters is missing, and no event is dated before
-  // the release.
+  // The puzzle is finished, no open or pause that matters is missing, no event is dated before the
+  // release, and the play isn't full, since a full one may have refused events.
   is_complete: Bool,
 }
 
@@ -70,19 +70,6 @@ fn of_ordered(ordered: [Event], release: Moment, ended_at: Moment?, is_full: Boo
   Timing { solving_ms: spans.covered_ms(active), hints, is_complete }
 }
 
-// What one device's events of a single millisecond do to its timer. A finish matters only by
-// itself, since the solve has ended by then whatever else is there.
-fn action_of(instant: [Event]) -> Kind? {
-  var kinds = instant.map(event => event.kind)
-
-  // Nothing says which of an open and a pause came first, so they cancel out altogether.
-  if kinds.has(:open) and kinds.has(:pause) { kinds.retain(kind => kind is :hint | :finish) }
-  [Kind.open, :pause, :hint, :finish].first_where(kind => kinds.has(kind))
-}
-
-// An app may stop its timer with a pause, and send the finish up to this much later.
-const max_finish_lag_ms = 1000
-
 data Stretches { spans: List<Span> = [], has_gap: Bool = false }
 
 // When one device was in use from `release` to `end`, given its events in order. A stretch that's
@@ -91,32 +78,76 @@ data Stretches { spans: List<Span> = [], has_gap: Bool = false }
 fn device_stretches(events: [Event], release: Int, end: Int) -> Stretches {
   claim every span in result.spans { lies_within(span, events, release, end) }
 
-  var found = Stretches {}, running_since: Int? = none, paused_at: Int? = none
-  for instant in events.chunks_by(event => event.at.ms()) {
-    invariant if running_since is some(since) {
-      release <= since and any event in events { event.at.ms() == since }
+  var found = Stretches {}, timer = Timer.idle
+  for step in steps_that_matter(events, release, end) {
+    invariant if timer is :running(since) { is_event_time(since, events, release) }
+
+    if timer.misses_event_before(step) {
+      found.has_gap = true
+    } else if timer is :running(start) {
+      found.spans.push(Span { start, end: min(step.at, end) })
     }
 
-    (at, action) = (instant[0].at.ms(), action_of(instant) else continue)
-    if at < release { continue }
-    match (running_since, action) {
-      (some(_), :open) => found.has_gap = true
-      (some(start), _) => found.spans.push(Span { start, end: min(at, end) })
-      (none, :open) => {}
-      (none, :finish) if paused_at is some(paused) and at - paused <= max_finish_lag_ms => {}
-      // This goes for the first event after the end too, since its stretch may have begun before.
-      (none, _) => found.has_gap = true
-    }
-
-    if at >= end { return found }
-    if action is :pause { paused_at = at }
-    running_since = match action {
-      :open => at
-      :pause | :finish => none
-      :hint => running_since.map(_ => at)
-    }
+    timer = timer.after(step)
   }
 
-  if running_since is not none { found.has_gap = true }
+  // The last stretch is missing its pause, unless the device was heard from at the end or later.
+  if timer is :running(since) and since < end { found.has_gap = true }
   found
+}
+
+// What one device did in one millisecond.
+data Step { at: Int, kind: Kind }
+
+// A device's steps from `release` on. The first at or after `end` matters too, since its stretch
+// may have begun before. Later ones don't.
+fn steps_that_matter(events: [Event], release: Int, end: Int) -> List<Step> {
+  claim every step in result { is_event_time(step.at, events, release) }
+
+  var steps = List<Step>()
+  for tied in events.chunks_by(event => event.at.ms()) {
+    step = Step { at: tied[0].at.ms(), kind: deciding_kind(tied) else continue }
+    if step.at >= release { steps.push(step) }
+    if step.at >= end { break }
+  }
+
+  steps
+}
+
+// Which of one device's events in a single millisecond decides what its timer does.
+fn deciding_kind(tied: [Event]) -> Kind? {
+  // Nothing says which of an open and a pause came first, so together they cancel out.
+  (opens, pauses) = (has_kind(tied, :open), has_kind(tied, :pause))
+  if opens and not pauses { return :open }
+  if pauses and not opens { return :pause }
+
+  // A finish ends the solve whatever it ties with, and mustn't hide that a hint lacks its open.
+  if has_kind(tied, :hint) { return :hint }
+  if has_kind(tied, :finish) { :finish } else { none }
+}
+
+fn has_kind(events: [Event], kind: Kind) -> Bool { events.any(event => event.kind == kind) }
+
+// One device's timer. `running` holds the time of its last step, and `paused` that of the pause.
+type Timer = idle | running(Int) | paused(Int)
+
+// An app may stop its timer with a pause, and send the finish up to this much later.
+const max_finish_lag_ms = 1000
+
+// Whether an open or a pause must have been lost, for this step to come next.
+fn Timer.misses_event_before(self, step: Step) -> Bool {
+  match self {
+    :running(_) => step.kind is :open
+    :paused(at) if step.kind is :finish => step.at - at > max_finish_lag_ms
+    :paused(_) | :idle => step.kind is not :open
+  }
+}
+
+fn Timer.after(self, step: Step) -> Timer {
+  match step.kind {
+    :open => :running(step.at)
+    :hint => if self is :running(_) { :running(step.at) } else { self }
+    :pause => :paused(step.at)
+    :finish => :idle
+  }
 }

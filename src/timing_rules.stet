@@ -89,7 +89,12 @@ spec fn none_is_before(first: Int, events: [Event], release: Int) -> Bool {
   every event in events { event.at.ms() < release or first <= event.at.ms() }
 }
 
+// One of these events is dated `at`, which isn't before the release.
+spec fn is_event_time(at: Int, events: [Event], release: Int) -> Bool {
+  release <= at and any event in events { event.at.ms() == at }
+}
+
 // The span begins at one of these events, and lies between `release` and `end`.
 spec fn lies_within(span: Span, events: [Event], release: Int, end: Int) -> Bool {
-  release <= span.start and span.end <= end and any event in events { event.at.ms() == span.start }
+  is_event_time(span.start, events, release) and span.end <= end
 }
