@@ -6,15 +6,26 @@ import ./play { Kind }
 const monday = time.Date { year: 1969, month: 12, day: 29 }
 const released = puzzle.release(monday)  // It's some days before time 0.
 
-// Each event is a device, a kind and a minute.
-fn timed(events: [(Str, Kind, Int)]) -> Timing {
+type Minute = Int where 0 <= it <= 12
+type Gadget = phone | tablet | laptop
+
+// `start` is the rest before it, and `hint` is counted from its open.
+type Stretch { gadget: Gadget, start: Minute, hint: Minute?, length: Minute, is_finish: Bool }
+
+fn play_of(actions: [Action]) -> Play {
   var play = Play()
-  for (device, kind, minute) in events {
-    event = Event { at: Moment.epoch() + 1m * minute, kind, device }
+  for action in actions {
+    event = Event { at: Moment.from_ms(action.at), kind: action.kind, device: action.device }
     expect play.record(event, released, deadline: Moment.epoch(), arrived: Moment.epoch())
   }
 
-  of(play, monday)
+  play
+}
+
+// Each event is a device, a kind and a minute.
+fn timed(events: [(Str, Kind, Int)]) -> Timing {
+  actions = events.map(((device, kind, minute)) => Action { device, kind, at: minute * 60_000 })
+  of(play_of(actions), monday)
 }
 
 fn exactly(minutes: Int, hints: Int = 0) -> Timing {
@@ -23,6 +34,42 @@ fn exactly(minutes: Int, hints: Int = 0) -> Timing {
 
 fn at_least(minutes: Int, hints: Int = 0) -> Timing {
   Timing { ..exactly(minutes, hints), is_complete: false }
+}
+
+// It also stretches the times, so that the gaps between them fall on both sides of one second.
+fn agrees_with_model(drawn: [Action]) -> Bool {
+  [1, 500, 1001].all(scale => {
+    actions = drawn.map(it => Action { ..it, at: it.at * scale })
+    play = play_of(actions)
+    model.Timed { finished_at, solving_ms, hints, is_complete } = model.timed(actions, monday)
+    play.finished_at(released)?.ms() == finished_at
+      and of(play, monday) == Timing { solving_ms, hints, is_complete }
+  })
+}
+
+// All that the devices would send for the first six stretches, from the time `first` on. Each rest
+// and each stretch is longer by `padding`, and all of these are in units of `unit_ms`.
+fn lay_out(stretches: [Stretch], first: Int, padding: Int, unit_ms: Int) -> List<Action> {
+  var actions = List<Action>(), free_at = [first; 3]
+  for stretch in stretches.first_items(6) {
+    start = free_at[Int(stretch.gadget)] + padding + stretch.start
+    end = start + padding + stretch.length
+    var steps: List<(Kind, Int)> = [(:open, start)]
+    if stretch.hint is some(after) { steps.push((:hint, min(start + after, end))) }
+    steps.push((if stretch.is_finish { :finish } else { :pause }, end))
+    for (kind, at) in steps {
+      actions.push(Action { device: stretch.gadget.name, kind, at: at * unit_ms })
+    }
+
+    free_at[Int(stretch.gadget)] = end
+  }
+
+  actions
+}
+
+// Each rest and each stretch takes a minute or more, as in real play.
+fn really_played(stretches: [Stretch]) -> List<Action> {
+  lay_out(stretches, first: 0, padding: 1, unit_ms: 60_000)
 }
 
 test "pauses aren't counted" {
@@ -37,9 +84,14 @@ test "time on two devices at once is counted once" {
     == exactly(12)
 }
 
-test "nothing after the first finish counts" {
+test "no time or hint after the first finish counts" {
   solve: List<(Str, Kind, Int)> = [("a", :open, 5), ("a", :hint, 6), ("a", :finish, 10)]
   expect timed(solve + [("b", :open, 0), ("b", :finish, 90)]) == exactly(10, hints: 1)
+  expect timed(solve + [("a", :open, 20), ("a", :hint, 21)]) == exactly(5, hints: 1)
+}
+
+test "another device's pause after the finish leaves the time incomplete until it has an open" {
+  solve: List<(Str, Kind, Int)> = [("a", :open, 5), ("a", :hint, 6), ("a", :finish, 10)]
   later: List<(Str, Kind, Int)> = [("a", :open, 20), ("a", :hint, 21), ("b", :pause, 30)]
   expect timed(solve + later) == at_least(5, hints: 1)
   expect timed(solve + later + [("b", :open, 25)]) == exactly(5, hints: 1)
@@ -67,8 +119,6 @@ test "an open and a pause at the same instant cancel out" {
   expect timed(blink + [("a", :open, 0), ("a", :finish, 9)]) == exactly(9)
   expect timed(blink + [("a", :open, 7), ("a", :finish, 9)]) == exactly(2)
 }
-
-type Minute = Int where 0 <= it <= 12
 
 test "order and repeats make no difference" (drawn: List<(Bool, Kind, Minute)>, seed: u64) {
   events: List<(Str, Kind, Int)> = drawn.map(
@@ -105,77 +155,8 @@ test "the time is the minutes in which any device was in use" (
   expect timed(events) == exactly(used)
 }
 
-fn play_of(actions: [Action]) -> Play {
-  var play = Play()
-  for action in actions {
-    event = Event { at: Moment.from_ms(action.at), kind: action.kind, device: action.device }
-    _ = play.record(event, released, deadline: Moment.epoch(), arrived: Moment.epoch())
-  }
-
-  play
-}
-
-// It also stretches the times, so that the gaps between them fall on both sides of one second.
-fn agrees_with_model(drawn: [Action]) -> Bool {
-  [1, 500, 1001].all(scale => {
-    actions = drawn.map(it => Action { ..it, at: it.at * scale })
-    play = play_of(actions)
-    model.Timed { finished_at, solving_ms, hints, is_complete } = model.timed(actions, monday)
-    play.finished_at(released)?.ms() == finished_at
-      and of(play, monday) == Timing { solving_ms, hints, is_complete }
-  })
-}
-
-type Gadget = phone | tablet | laptop
-type Stretch { gadget: Gadget, start: Minute, hint: Minute?, length: Minute, is_finish: Bool }
-
-// Events that are drawn one by one seldom make a complete time, so these start from whole
-// stretches.
-test "a time agrees with the model, whichever events are lost" (
-  stretches: List<Stretch>,
-  lost: List<Minute>,
-) {
-  var actions = List<Action>(), free_at = [-5; 3]
-  for stretch in stretches.first_items(6) {
-    (device, start) = (stretch.gadget.name, free_at[Int(stretch.gadget)] + stretch.start)
-    end = start + stretch.length
-    actions.push(Action { device, kind: :open, at: start })
-    if stretch.hint is some(after) {
-      actions.push(Action { device, kind: :hint, at: min(start + after, end) })
-    }
-
-    actions.push(Action { device, kind: if stretch.is_finish { :finish } else { :pause }, at: end })
-    free_at[Int(stretch.gadget)] = end
-  }
-
-  expect agrees_with_model(actions)
-  for index in lost {
-    if index < actions.size { actions.remove(index) }
-    expect agrees_with_model(actions)
-  }
-}
-
-// All that the devices would send, if each rest and each stretch took a minute or more.
-fn really_played(stretches: [Stretch]) -> List<Action> {
-  var actions = List<Action>(), free_at = [0; 3]
-  for stretch in stretches {
-    start = free_at[Int(stretch.gadget)] + 1 + stretch.start
-    end = start + 1 + stretch.length
-    var steps: List<(Kind, Int)> = [(:open, start)]
-    if stretch.hint is some(after) { steps.push((:hint, min(start + after, end))) }
-    steps.push((if stretch.is_finish { :finish } else { :pause }, end))
-    for (kind, minute) in steps {
-      actions.push(Action { device: stretch.gadget.name, kind, at: minute * 60_000 })
-    }
-
-    free_at[Int(stretch.gadget)] = end
-  }
-
-  actions
-}
-
 test "a complete time is the real one, whichever opens are lost" (stretches: List<Stretch>) {
-  sent = really_played(stretches.first_items(6))
+  sent = really_played(stretches)
   real = of(play_of(sent), monday)
   expect real.is_complete == sent.any(it => it.kind is :finish)
 
@@ -195,7 +176,7 @@ test "an app that pauses up to a second before each finish gets its whole time" 
   lag: Lag,
 ) {
   var sent = List<Action>(), opens = List<Action>()
-  for action in really_played(stretches.first_items(6)) {
+  for action in really_played(stretches) {
     if action.kind is :finish {
       sent.extend([Action { ..action, kind: :pause }, Action { ..action, at: action.at + lag }])
       opens.push(Action { ..action, kind: :open, at: action.at + lag })
@@ -229,6 +210,20 @@ test "a time agrees with the model on any events" (drawn: List<(Gadget, Kind, Mi
     kind,
     at,
   }))
+}
+
+// Events that are drawn one by one seldom make a complete time, so these start from whole
+// stretches.
+test "a time agrees with the model, whichever events are lost" (
+  stretches: List<Stretch>,
+  lost: List<Minute>,
+) {
+  var actions = lay_out(stretches, first: -5, padding: 0, unit_ms: 1)
+  expect agrees_with_model(actions)
+  for index in lost {
+    if index < actions.size { actions.remove(index) }
+    expect agrees_with_model(actions)
+  }
 }
 
 // This is where the ties are. Another device finishes before, among or after these events.
