@@ -9,18 +9,27 @@ pub type Kind = open | hint | pause | finish
 // `at` is by the device's clock. Two events that are equal are the same event, sent twice.
 pub data Event { at: Moment, kind: Kind, device: Device }
 
+// A play can have several finishes, and a wrong clock can date one before the puzzle's release. So
+// which finish you want depends on the question:
+// - Was the puzzle finished at all? `first_finish` is the earliest, however it's dated.
+// - When does the solving time stop? `solve_end` is the earliest from the release on.
+// - What does a reply give as `finished_at`? `shown_finish` is the solve's end, or else the first.
+// - Does it count toward a streak? Only `is_on_time` says, since that also goes by arrival.
 pub type Play {
   pub readonly events: List<Event> = [],
-  pub readonly first_finish: Moment? = none,  // The earliest on any device, however it's dated.
+  pub readonly first_finish: Moment? = none,
   pub readonly is_on_time: Bool = false,
 
-  // When the finish that made it on time arrived, for `State.rules`. Older rows don't have it.
+  // When the finish that made it on time arrived, by the server's clock. It's kept for the store's
+  // checks, and older rows don't have it.
   pub readonly on_time_arrival: Moment? = none,
 
-  // `ended_at`, for when a full play has no room for that finish. Older rows don't have it.
+  // A copy of `solve_end`, for when a full play has no room for that finish among its events. Older
+  // rows don't have it, so only `solve_end` should read it.
   kept_end: Moment? = none,
 }
 
+// Saved data has this field under its old name, which isn't the `finished_at` of a reply.
 pub Play is store.Row { first_finish as "finished_at" }
 pub Play is Equal
 
@@ -29,7 +38,7 @@ pub fn Play.new() -> Play { Play {} }
 pub fn Play.is_full(self) -> Bool { @events.size >= max_events }
 
 // The earliest finish that's dated at or after the puzzle's release, which ends the solve.
-pub fn Play.ended_at(self, release: Moment) -> Moment? {
+pub fn Play.solve_end(self, release: Moment) -> Moment? {
   claim if result is some(end) { release <= end and @has_finish(end) }
   claim every at: Moment {
     if release <= at and @has_finish(at) { result is some(end) and end <= at }
@@ -43,8 +52,10 @@ pub fn Play.ended_at(self, release: Moment) -> Moment? {
   found
 }
 
-// The finish that the solver is shown.
-pub fn Play.finished_at(self, release: Moment) -> Moment? { @ended_at(release) else @first_finish }
+// The finish that the solver and the editors are shown.
+pub fn Play.shown_finish(self, release: Moment) -> Moment? {
+  @solve_end(release) else @first_finish
+}
 
 fn earlier_end(end: Moment?, finish: Moment?, release: Moment) -> Moment? {
   if finish is some(at) and at >= release { min(end else at, at) } else { end }
@@ -75,15 +86,15 @@ pub fn Play.record(
   }
 
   // Only a finish from the release on can move the end of the solve, and only to an earlier time.
-  claim @ended_at(release)
+  claim @solve_end(release)
     == if event.kind is :finish and release <= event.at {
-      some(min((old self).ended_at(release) else event.at, event.at))
+      some(min((old self).solve_end(release) else event.at, event.at))
     } else {
-      (old self).ended_at(release)
+      (old self).solve_end(release)
     }
 
   if event.kind is :finish {
-    @kept_end = earlier_end(@ended_at(release), event.at, release)
+    @kept_end = earlier_end(@solve_end(release), event.at, release)
     @first_finish = min(@first_finish else event.at, event.at)
 
     // A finish that arrives before the deadline was on time, however fast the device's clock runs.

@@ -25,7 +25,7 @@ test "the earliest finish counts, whichever arrives first" {
     expect play.record(event(:finish, at), release, minute(100), minute(200))
   }
 
-  expect play.finished_at(release) == minute(50) and play.is_on_time
+  expect play.shown_finish(release) == minute(50) and play.is_on_time
 }
 
 test "a full play still takes a repeat and a finish" {
@@ -50,17 +50,18 @@ test "a finish from before the release gives way to any other, even in a full pl
     expect play.record(event(:finish, at), release, minute(100), minute(9000))
   }
 
-  expect play.finished_at(release) == minute(150) and play.is_on_time
+  expect play.shown_finish(release) == minute(150) and play.is_on_time
 }
 
 test "a row that has no kept end still ends at its earliest finish from the release on" {
   var listed = Play { events: [event(:finish, -5), event(:finish, 50)], first_finish: minute(-5) }
   var unlisted = Play { ..full_play(), first_finish: minute(50) }
   for at in [-9, 60] {
-    expect listed.finished_at(release) == minute(50) and unlisted.finished_at(release) == minute(50)
+    expect listed.shown_finish(release) == minute(50)
+      and unlisted.shown_finish(release) == minute(50)
     expect listed.record(event(:finish, at), release, minute(100), minute(9000))
     expect unlisted.record(event(:finish, at), release, minute(100), minute(9000))
   }
 
-  expect listed.finished_at(release) == minute(50) and unlisted.finished_at(release) == minute(50)
+  expect listed.shown_finish(release) == minute(50) and unlisted.shown_finish(release) == minute(50)
 }

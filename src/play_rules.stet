@@ -26,8 +26,8 @@ fn loses_nothing(before: Play, after: Play) -> Bool {
 // A puzzle is released at 10:00 UTC on the day before its date.
 fn ends_no_later(before: Play, after: Play, date: time.Date) -> Bool {
   release = date.start_of_day() - 14h
-  earlier = before.ended_at(release) else return true
-  after.ended_at(release) is some(end) and end <= earlier
+  earlier = before.solve_end(release) else return true
+  after.solve_end(release) is some(end) and end <= earlier
 }
 
 // A full play doesn't store a finish among its events, so this looks at `first_finish` too.

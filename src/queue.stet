@@ -85,7 +85,7 @@ fn missed_day(state: State, solver: Solver, date: time.Date) -> MissedDay {
   MissedDay {
     date,
     was_started: not play.events.is_empty(),
-    finished_at: play.finished_at(puzzle.release(date)),
+    finished_at: play.shown_finish(puzzle.release(date)),
   }
 }
 

@@ -54,7 +54,7 @@ fn play_view(state: State, solver: Solver, date: time.Date, now: Moment) -> Play
   (timed, usual_ms) = (timing.of(play, date), pace.usual_ms(state, solver, date))
   PlayView {
     date,
-    finished_at: play.finished_at(puzzle.release(date)),
+    finished_at: play.shown_finish(puzzle.release(date)),
     is_on_time: play.is_on_time,
     solving_ms: timed.solving_ms,
     is_time_complete: timed.is_complete,

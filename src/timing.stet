@@ -22,7 +22,7 @@ pub fn of(play: Play, date: time.Date) -> Timing {
   // than passed between the first of the other events and the end.
   spec release = date.start_of_day() - 14h
   claim every first: Int {
-    if play.ended_at(release) is some(end) and none_is_before(first, play.events, release.ms()) {
+    if play.solve_end(release) is some(end) and none_is_before(first, play.events, release.ms()) {
       result.solving_ms <= max(end.ms() - first, 0)
     }
   }
@@ -30,7 +30,7 @@ pub fn of(play: Play, date: time.Date) -> Timing {
   claim if has_wrong_clock(play, date) or play.is_full() { not result.is_complete }
 
   released_at = puzzle.release(date)
-  of_ordered(in_order(play.events), released_at, play.ended_at(released_at), play.is_full())
+  of_ordered(in_order(play.events), released_at, play.solve_end(released_at), play.is_full())
 }
 
 // Different events never tie, so the order in which they were stored leaves no trace.
@@ -38,18 +38,18 @@ fn in_order(events: [Event]) -> List<Event> {
   events.sorted_by(event => (event.device[..], event.at, Int(event.kind)))
 }
 
-fn of_ordered(ordered: [Event], release: Moment, ended_at: Moment?, is_full: Bool) -> Timing {
+fn of_ordered(ordered: [Event], release: Moment, solve_end: Moment?, is_full: Bool) -> Timing {
   claim every first: Int {
-    if ended_at is some(end) and none_is_before(first, ordered, release.ms()) {
+    if solve_end is some(end) and none_is_before(first, ordered, release.ms()) {
       result.solving_ms <= max(end.ms() - first, 0)
     }
   }
 
   claim if is_full or any event in ordered { event.at < release } { not result.is_complete }
 
-  end = ended_at?.ms() else Int.max_value()
+  end = solve_end?.ms() else Int.max_value()
   var active = List<Span>()
-  var is_complete = ended_at is not none and not is_full and ordered.all(it => it.at >= release)
+  var is_complete = solve_end is not none and not is_full and ordered.all(it => it.at >= release)
   for events in ordered.chunks_by(event => event.device[..]) {
     invariant every span in active { lies_within(span, ordered, release.ms(), end) }
 

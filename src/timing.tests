@@ -42,7 +42,7 @@ fn agrees_with_model(drawn: [Action]) -> Bool {
     actions = drawn.map(it => Action { ..it, at: it.at * scale })
     play = play_of(actions)
     model.Timed { finished_at, solving_ms, hints, is_complete } = model.timed(actions, monday)
-    play.finished_at(released)?.ms() == finished_at
+    play.shown_finish(released)?.ms() == finished_at
       and of(play, monday) == Timing { solving_ms, hints, is_complete }
   })
 }

@@ -16,7 +16,7 @@ pub fn order_and_repeats_make_no_difference(
 
   release = puzzle.release(date)
   (one, other) = (recorded(sent, release, deadline, now), recorded(resent, release, deadline, now))
-  if one.finished_at(release) != other.finished_at(release) { return false }
+  if one.shown_finish(release) != other.shown_finish(release) { return false }
   if one.is_on_time != other.is_on_time { return false }
   if one.is_full() or other.is_full() { return true }
   proof order_is_unique(one.events, other.events)
@@ -25,7 +25,7 @@ pub fn order_and_repeats_make_no_difference(
 
 fn recorded(events: [Event], release: Moment, deadline: Moment, now: Moment) -> Play {
   claim is_made_of(result, events, deadline, now)
-  claim is_end_of(result.ended_at(release), events, release)
+  claim is_end_of(result.solve_end(release), events, release)
 
   var play = Play()
   for event in events { _ = play.record(event, release, deadline, now) }

@@ -25,7 +25,7 @@ spec fn is_taken(
   (is_stored or play.events.size >= 1000)
     and play.first_finish is some(first)
     and first <= sent.at
-    and (sent.at < release or (play.ended_at(release) is some(end) and end <= sent.at))
+    and (sent.at < release or (play.solve_end(release) is some(end) and end <= sent.at))
     and (play.is_on_time or (due <= sent.at and due <= arrived))
 }
 
