@@ -1,5 +1,6 @@
 // All that one solver did with one puzzle, on any of their devices.
 import server/store
+import ./puzzle { Window }
 
 pub const max_events = 1000
 
@@ -67,38 +68,32 @@ pub spec fn Play.has_finish(self, at: Moment) -> Bool {
     or any event in @events { event.kind is :finish and event.at == at }
 }
 
-// Returns false if there's no room for the event, but a finish always takes effect, so that the
-// quota can't cost a streak.
-pub fn Play.record(
-  edit self,
-  event: Event,
-  release: Moment,
-  deadline: Moment,
-  arrived: Moment,
-) -> Bool {
+// `arrived` is when the event's upload reached the server. Returns false if there's no room for the
+// event, but a finish always takes effect, so that the quota can't cost a streak.
+pub fn Play.record(edit self, event: Event, window: Window, arrived: Moment) -> Bool {
   // A finish before the deadline counts whenever it arrives, and nothing that follows undoes that.
-  claim if event.kind is :finish and event.at < deadline { result and @is_on_time }
+  claim if event.kind is :finish and event.at < window.deadline { result and @is_on_time }
   claim if old @is_on_time { @is_on_time }
 
   // Nothing else counts, apart from a finish that itself arrives before the deadline.
   claim if @is_on_time and not old @is_on_time {
-    event.kind is :finish and (event.at < deadline or arrived < deadline)
+    event.kind is :finish and (event.at < window.deadline or arrived < window.deadline)
   }
 
   // Only a finish from the release on can move the end of the solve, and only to an earlier time.
-  claim @solve_end(release)
-    == if event.kind is :finish and release <= event.at {
-      some(min((old self).solve_end(release) else event.at, event.at))
+  claim @solve_end(window.release)
+    == if event.kind is :finish and window.release <= event.at {
+      some(min((old self).solve_end(window.release) else event.at, event.at))
     } else {
-      (old self).solve_end(release)
+      (old self).solve_end(window.release)
     }
 
   if event.kind is :finish {
-    @kept_end = earlier_end(@solve_end(release), event.at, release)
+    @kept_end = earlier_end(@solve_end(window.release), event.at, window.release)
     @first_finish = min(@first_finish else event.at, event.at)
 
     // A finish that arrives before the deadline was on time, however fast the device's clock runs.
-    if not @is_on_time and min(event.at, arrived) < deadline {
+    if not @is_on_time and min(event.at, arrived) < window.deadline {
       @is_on_time = true
       @on_time_arrival = arrived
     }

@@ -1,19 +1,24 @@
 // How a saved play may change. `State.rules` holds every change to this. It works out the release
 // and the deadline for itself, so that it doesn't share a mistake with the code that saves plays.
 import time
-import ./play { Event, Play }
+import ./play { Play }
 
-// Whether a change at `now` may turn `before` into `after`. A new play starts out empty.
-pub fn may_follow(before: Play, after: Play, date: time.Date, now: Moment) -> Bool {
+// Whether a change that's saved at `saved_at` may turn `before` into `after`. A new play starts out
+// empty.
+pub fn may_follow(before: Play, after: Play, date: time.Date, saved_at: Moment) -> Bool {
   loses_nothing(before, after)
     and ends_no_later(before, after, date)
-    and honors_new_finishes(before, after, date, now)
-    and (before.is_on_time or not after.is_on_time or has_cause(after, date, now))
+    and honors_new_finishes(before, after, date, saved_at)
+    and (before.is_on_time or not after.is_on_time or has_cause(after, date, saved_at))
 }
 
-// A finish may have arrived long before it's saved, so the play has to say when.
-fn has_cause(play: Play, date: time.Date, now: Moment) -> Bool {
-  play.on_time_arrival is some(arrived) and arrived <= now and finish_counts(play, date, arrived)
+// A play may become on time only by a finish that's dated or arrived before the deadline. That may
+// be long before it's saved, so the play has to say when it arrived.
+fn has_cause(play: Play, date: time.Date, saved_at: Moment) -> Bool {
+  play.first_finish is some(finished)
+    and play.on_time_arrival is some(arrived)
+    and arrived <= saved_at
+    and (finished < deadline(date) or arrived < deadline(date))
 }
 
 fn loses_nothing(before: Play, after: Play) -> Bool {
@@ -31,29 +36,26 @@ fn ends_no_later(before: Play, after: Play, date: time.Date) -> Bool {
 }
 
 // A full play doesn't store a finish among its events, so this looks at `first_finish` too.
-fn honors_new_finishes(before: Play, after: Play, date: time.Date, now: Moment) -> Bool {
-  is_unchanged = after.first_finish == before.first_finish
-  (is_unchanged or after.is_on_time or not finish_counts(after, date, now))
-    and every i in before.events.size..after.events.size {
-      honors(after, after.events[i], date, now)
-    }
+fn honors_new_finishes(before: Play, after: Play, date: time.Date, saved_at: Moment) -> Bool {
+  if after.first_finish is some(first) and after.first_finish != before.first_finish {
+    if not honors_finish(after, first, date, saved_at) { return false }
+  }
+
+  every i in before.events.size..after.events.size {
+    after.events[i].kind is not :finish or honors_finish(after, after.events[i].at, date, saved_at)
+  }
 }
 
-fn honors(play: Play, event: Event, date: time.Date, now: Moment) -> Bool {
-  if event.kind is not :finish { return true }
-  is_finished_by(play, event.at) and (play.is_on_time or not is_on_time(date, event.at, now))
+// A finish has to make its play on time if it's dated before the deadline, or is saved before it,
+// since it must then have arrived before it too.
+fn honors_finish(play: Play, finished: Moment, date: time.Date, saved_at: Moment) -> Bool {
+  must_be_on_time = finished < deadline(date) or saved_at < deadline(date)
+  is_finished_by(play, finished) and (play.is_on_time or not must_be_on_time)
 }
 
 fn is_finished_by(play: Play, at: Moment) -> Bool {
   play.first_finish is some(first) and first <= at
 }
 
-fn finish_counts(play: Play, date: time.Date, now: Moment) -> Bool {
-  play.first_finish is some(at) and is_on_time(date, at, now)
-}
-
 // A puzzle is due at 12:00 UTC on the day after its date.
-fn is_on_time(date: time.Date, finished: Moment, arrived: Moment) -> Bool {
-  due = date.start_of_day() + 36h
-  finished < due or arrived < due
-}
+fn deadline(date: time.Date) -> Moment { date.start_of_day() + 36h }

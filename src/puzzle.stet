@@ -18,6 +18,13 @@ pub fn release(date: time.Date) -> Moment { date.start_of_day() - 14h }
 // When the date has ended in the latest time zone, UTC-12. So no flight costs a solver a day.
 pub fn deadline(date: time.Date) -> Moment { date.start_of_day() + 36h }
 
+// The time in which a puzzle can be solved on time.
+pub data Window { release: Moment, deadline: Moment }
+
+pub fn window(date: time.Date) -> Window {
+  Window { release: release(date), deadline: deadline(date) }
+}
+
 // The last date whose puzzle has been released by `now`.
 pub fn latest_released(now: Moment) -> time.Date { time.date(now + 14h) }
 

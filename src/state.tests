@@ -3,6 +3,7 @@
 import server/members
 import ./appeal { Status }
 import ./play { Event, Kind }
+import ./puzzle { Window }
 
 const monday = time.Date { year: 2027, month: 3, day: 1 }
 const due = monday.start_of_day() + 36h
@@ -100,7 +101,7 @@ fn played(
   arrived: Moment = due + 1000h,
 ) -> Play {
   var play = Play()
-  for sent in events { _ = play.record(sent, release, deadline, arrived) }
+  for sent in events { _ = play.record(sent, Window { release, deadline }, arrived) }
   play
 }
 

@@ -3,7 +3,7 @@ part timing_rules
 
 import time
 import ./play { Event, Kind, Play }
-import ./puzzle
+import ./puzzle { Window }
 import ./spans { Span }
 
 pub data Timing {

@@ -13,10 +13,11 @@ type Gadget = phone | tablet | laptop
 type Stretch { gadget: Gadget, start: Minute, hint: Minute?, length: Minute, is_finish: Bool }
 
 fn play_of(actions: [Action]) -> Play {
+  window = Window { release: released, deadline: Moment.epoch() }
   var play = Play()
   for action in actions {
     event = Event { at: Moment.from_ms(action.at), kind: action.kind, device: action.device }
-    expect play.record(event, released, deadline: Moment.epoch(), arrived: Moment.epoch())
+    expect play.record(event, window, arrived: Moment.epoch())
   }
 
   play

@@ -8,32 +8,32 @@ pub fn order_and_repeats_make_no_difference(
   resent: [Event],
   date: time.Date,
   deadline: Moment,
-  now: Moment,
+  arrived: Moment,
 ) -> Bool {
   require every event in sent { resent.has(event) }, every event in resent { sent.has(event) }
 
   claim result
 
-  release = puzzle.release(date)
-  (one, other) = (recorded(sent, release, deadline, now), recorded(resent, release, deadline, now))
-  if one.shown_finish(release) != other.shown_finish(release) { return false }
+  window = Window { release: puzzle.release(date), deadline }
+  (one, other) = (recorded(sent, window, arrived), recorded(resent, window, arrived))
+  if one.shown_finish(window.release) != other.shown_finish(window.release) { return false }
   if one.is_on_time != other.is_on_time { return false }
   if one.is_full() or other.is_full() { return true }
   proof order_is_unique(one.events, other.events)
   of(one, date) == of(other, date)
 }
 
-fn recorded(events: [Event], release: Moment, deadline: Moment, now: Moment) -> Play {
-  claim is_made_of(result, events, deadline, now)
-  claim is_end_of(result.solve_end(release), events, release)
+fn recorded(events: [Event], window: Window, arrived: Moment) -> Play {
+  claim is_made_of(result, events, window.deadline, arrived)
+  claim is_end_of(result.solve_end(window.release), events, window.release)
 
   var play = Play()
-  for event in events { _ = play.record(event, release, deadline, now) }
+  for event in events { _ = play.record(event, window, arrived) }
 
   play
 }
 
-spec fn is_made_of(play: Play, sent: [Event], deadline: Moment, now: Moment) -> Bool {
+spec fn is_made_of(play: Play, sent: [Event], deadline: Moment, arrived: Moment) -> Bool {
   has_no_repeats(play.events)
     and every event in play.events { sent.has(event) }
     and (play.is_full() or every event in sent { play.events.has(event) })
@@ -45,7 +45,7 @@ spec fn is_made_of(play: Play, sent: [Event], deadline: Moment, now: Moment) -> 
     } else {
       true
     }
-    and play.is_on_time == (play.first_finish is some(at) and min(at, now) < deadline)
+    and play.is_on_time == (play.first_finish is some(at) and min(at, arrived) < deadline)
 }
 
 // It's the earliest finish that was sent with a date at or after the release, if there's any.

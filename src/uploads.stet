@@ -233,7 +233,7 @@ fn save_events(
 
     SentEvent { at, kind, device, .. } = events[index]
     event = Event { at, kind, device }
-    if not merged.record(event, puzzle.release(date), puzzle.deadline(date), arrived) {
+    if not merged.record(event, puzzle.window(date), arrived) {
       refused.push(Refusal { index, reason: :too_many_events })
     }
   }
