@@ -106,8 +106,8 @@ none says anything of a call that panics. They stop short of HTTP: signing in, r
 passing it to the proved function, and putting that function's answer into the reply are only tested.
 A solver's *play* is all that they did with one puzzle, on any device.
 
-**Every change to the saved data**, by any route or job (src/state.stet, src/play_rules.stet,
-src/appeal_rules.stet). These are also checked on every write.
+**Every change to the saved data**, by any route or job (src/state.stet, src/checks/play_checks.stet,
+src/checks/appeal_checks.stet). These are also checked on every write.
 
 - Only editors change or restore puzzles, and a change touches only the plays of the solver it's made
   for (6).

@@ -7,7 +7,7 @@ import ./appeal { Appeal, AppealView, Message, Verdict }
 import ./appeals
 import ./difficulty { Difficulty, Tally }
 import ./play { Play }
-import ./play_rules
+import ./checks/play_checks
 import ./queue { Entry }
 import ./state { AppealKey, PlayKey, State, date_in, play_key }
 
@@ -76,8 +76,8 @@ pub fn Solver.may_replace(
   now: Moment,
 ) -> Bool {
   after = later.read(@reader) else return false
-  stored = earlier else return play_rules.may_follow(Play(), after, date, now)
-  play_rules.may_follow(stored.read(@reader) else return false, after, date, now)
+  stored = earlier else return play_checks.may_follow(Play(), after, date, now)
+  play_checks.may_follow(stored.read(@reader) else return false, after, date, now)
 }
 
 // The dates of the puzzles that the solver finished on time.

@@ -9,7 +9,7 @@ import server/saved_state { Tx }
 import server/verbs { Verbs }
 import ./access { Solver }
 import ./appeal { Appeal, AppealView, Message, Status, Verdict }
-import ./appeal_rules
+import ./checks/appeal_checks
 import ./calendar
 import ./state { AppealKey, database, State }
 
@@ -73,7 +73,12 @@ pub fn file(edit state: State, edit tx: Tx, new: NewAppeal) -> AppealView {
   claim every key: AppealKey {
     identical(state.appeals.row(key), (old state).appeals.row(key))
       or (access.saved_appeal(state, key.0, key.1) is some(saved)
-        and appeal_rules.may_follow(access.saved_appeal(old state, key.0, key.1), saved, key.0, tx))
+        and appeal_checks.may_follow(
+          access.saved_appeal(old state, key.0, key.1),
+          saved,
+          key.0,
+          tx,
+        ))
   }
 
   if not (0 <= Int(new.last.day_number()) - new.first.day_number() < max_days) {

@@ -6,7 +6,7 @@ import server/saved_state { Tx }
 import server/store
 import ./access
 import ./appeal { Appeal }
-import ./appeal_rules
+import ./checks/appeal_checks
 import ./play { Play }
 import ./puzzle { Puzzle }
 
@@ -155,7 +155,7 @@ pub State is saved_state.Stored {
     appeals_follow = appeals.all_changes(before.appeals, ((solver, _), old_row, new_row) => {
       reader = private_rows.read_as(solver)
       (new_row is none or new_row?.owner == solver)
-        and appeal_rules.may_follow(opened(old_row, reader), opened(new_row, reader), solver, tx)
+        and appeal_checks.may_follow(opened(old_row, reader), opened(new_row, reader), solver, tx)
     })
 
     kept_appeals_follow =
@@ -163,10 +163,10 @@ pub State is saved_state.Stored {
     proved require kept_appeals_follow
 
     pardons_follow = pardons.all_changes(before.pardons, ((solver, date), _, new_pardon) => {
-      id = new_pardon else return appeal_rules.has_left(solver, tx)
+      id = new_pardon else return appeal_checks.has_left(solver, tx)
       key: AppealKey = (solver, id)
       reader = private_rows.read_as(solver)
-      appeal_rules.grants(
+      appeal_checks.grants(
         opened(before.appeals.get(key), reader),
         opened(appeals.get(key), reader),
         date,

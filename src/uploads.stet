@@ -12,7 +12,7 @@ import server/verbs { Verbs }
 import ./access
 import ./appeals
 import ./play { Device, Event, Kind, Play }
-import ./play_rules
+import ./checks/play_checks
 import ./puzzle
 import ./state { database, max_plays_per_change, PlayKey, State, play_key }
 
@@ -223,7 +223,7 @@ fn save_events(
   solver = access.writer_for(tx)
   var merged = solver.play(state, date)
   for done, index in indexes {
-    invariant play_rules.may_follow(earlier, merged, date, tx.now)
+    invariant play_checks.may_follow(earlier, merged, date, tx.now)
     invariant adds_only(earlier, merged, events, date)
     invariant every j in 0..done { is_taken(merged, events, indexes[j], arrived, refused) }
     invariant every refusal in refused {

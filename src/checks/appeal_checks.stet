@@ -1,8 +1,8 @@
 // How a saved appeal or pardon may change. `State.rules` holds every change to this.
 import time
 import server/saved_state { Tx }
-import ./appeal { Appeal }
-import ./state { editor_role }
+import ../appeal { Appeal }
+import ../state { editor_role }
 
 // Whether this change may turn one of `solver`'s appeals from `before` into `after`.
 pub fn may_follow(before: Appeal?, after: Appeal?, solver: Str, tx: Tx) -> Bool {

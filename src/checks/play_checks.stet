@@ -1,7 +1,7 @@
 // How a saved play may change. `State.rules` holds every change to this. It works out the release
 // and the deadline for itself, so that it doesn't share a mistake with the code that saves plays.
 import time
-import ./play { Play }
+import ../play { Play }
 
 // Whether a change that's saved at `saved_at` may turn `before` into `after`. A new play starts out
 // empty.
