@@ -67,17 +67,17 @@ pub fn Solver.appeal(self, state: State, id: Str) -> Appeal? {
   stored.read(@reader) else panic("an appeal is stored under its owner's id")
 }
 
-// For `State.rules`: whether the solver may save this row in place of that one.
+// For the store's checks: whether the solver may save this row in place of that one.
 pub fn Solver.may_replace(
   self,
   earlier: Private<Play>?,
   later: Private<Play>,
   date: time.Date,
-  now: Moment,
+  saved_at: Moment,
 ) -> Bool {
   after = later.read(@reader) else return false
-  stored = earlier else return play_checks.may_follow(Play(), after, date, now)
-  play_checks.may_follow(stored.read(@reader) else return false, after, date, now)
+  stored = earlier else return play_checks.may_follow(Play(), after, date, saved_at)
+  play_checks.may_follow(stored.read(@reader) else return false, after, date, saved_at)
 }
 
 // The dates of the puzzles that the solver finished on time.

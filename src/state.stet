@@ -1,12 +1,15 @@
-// The stored data, and the rules that every change to it has to pass.
+// The stored data, and the list of checks that every change to it has to pass. Those about puzzles,
+// plays and appeals are written in checks/.
 import time
 import server/members
-import server/private_rows { Private, Reader }
+import server/private_rows { Private }
 import server/saved_state { Tx }
 import server/store
 import ./access
 import ./appeal { Appeal }
 import ./checks/appeal_checks
+import ./checks/play_checks
+import ./checks/puzzle_checks
 import ./play { Play }
 import ./puzzle { Puzzle }
 
@@ -98,90 +101,56 @@ pub fn has_chief(tx: Tx) -> Bool {
 
 fn is_chief(member: members.Member) -> Bool { member.role >= chief_role and not member.disabled }
 
-fn opened(row: Private<Appeal>?, reader: Reader) -> Appeal? { (try row).read(reader) }
-
 pub State is saved_state.Stored {
   keeps_members = true
 
+  // Each of these runs on every write, and one with a `proved require` is also proved of every
+  // route and job.
   fn rules(before: State, after: State, edit tx: Tx) {
     // A new table won't compile until it's listed here.
-    State { puzzles, plays, appeals, pardons } = after
+    State { puzzles: _, plays: _, appeals: _, pardons: _ } = after
 
-    by_editor = puzzles.all_changes(before.puzzles, (_, _, _) => tx.role >= editor_role)
-    kept_by_editor = tx.keeps_rule("only an editor changes a puzzle", by_editor)
-    proved require kept_by_editor
+    by_editor = tx.keeps_rule(
+      "only an editor changes a puzzle",
+      puzzle_checks.only_editors_change(before, after, tx),
+    )
+    proved require by_editor
 
-    // Forgetting either of these would break the streaks of those who skipped the puzzle.
-    stays_excused = puzzles.all_changes(before.puzzles, (_, old_puzzle, new_puzzle) => {
-      earlier = old_puzzle else return true
-      later = new_puzzle else return false
-      later.published_at == earlier.published_at
-        and (later.was_ever_withdrawn() or not earlier.was_ever_withdrawn())
-    })
+    stays_excused = tx.keeps_rule(
+      "a puzzle's publication and withdrawal stay on record",
+      puzzle_checks.records_stay(before, after),
+    )
+    proved require stays_excused
 
-    kept_stays_excused =
-      tx.keeps_rule("a puzzle's publication and withdrawal stay on record", stays_excused)
-    proved require kept_stays_excused
+    not_backdated = tx.keeps_rule(
+      "a puzzle is never backdated",
+      puzzle_checks.none_is_backdated(before, after, tx),
+    )
+    proved require not_backdated
 
-    // With an earlier time, a puzzle for a past date would break everyone's streak.
-    not_backdated = puzzles.all_changes(before.puzzles, (_, old_puzzle, new_puzzle) => {
-      old_puzzle is not none or new_puzzle?.published_at == tx.now
-    })
+    only_own_plays = tx.keeps_rule(
+      "a solver changes only their own plays",
+      play_checks.only_owners_change(before, after, tx),
+    )
+    proved require only_own_plays
 
-    kept_not_backdated = tx.keeps_rule("a puzzle is never backdated", not_backdated)
-    proved require kept_not_backdated
+    plays_follow =
+      tx.keeps_rule("a play follows from its events", play_checks.plays_follow(before, after, tx))
+    proved require plays_follow
 
-    only_own_plays = plays.all_changes(before.plays, ((solver, _, _), _, new_play) => {
-      solver == tx.user_id and (new_play is none or new_play?.owner == solver)
-    })
+    appeals_follow = tx.keeps_rule(
+      "an appeal is decided once, by another editor",
+      appeal_checks.appeals_follow(before, after, tx),
+    )
+    proved require appeals_follow
 
-    kept_only_own_plays = tx.keeps_rule("a solver changes only their own plays", only_own_plays)
-    proved require kept_only_own_plays
+    pardons_follow = tx.keeps_rule(
+      "a pardon comes from a grant, and stays",
+      appeal_checks.pardons_follow(before, after, tx),
+    )
+    proved require pardons_follow
 
-    // A play is filed where streaks and usual times look for it. It loses nothing until its solver
-    // has left, and it's on time just if a finish was. These share a walk, which decodes each row.
-    writer = access.writer_for(tx)
-    plays_follow = plays.all_changes(before.plays, ((_, weekday, date), old_play, new_play) => {
-      later = new_play else return tx.members.get(tx.user_id) is none
-      weekday == date.weekday()
-        and puzzles.has(date)
-        and writer.may_replace(old_play, later, date, tx.now)
-    })
-
-    kept_plays_follow = tx.keeps_rule("a play follows from its events", plays_follow)
-    proved require kept_plays_follow
-
-    // Only its solver makes an appeal, only another editor decides it, and a decision is final.
-    appeals_follow = appeals.all_changes(before.appeals, ((solver, _), old_row, new_row) => {
-      reader = private_rows.read_as(solver)
-      (new_row is none or new_row?.owner == solver)
-        and appeal_checks.may_follow(opened(old_row, reader), opened(new_row, reader), solver, tx)
-    })
-
-    kept_appeals_follow =
-      tx.keeps_rule("an appeal is decided once, by another editor", appeals_follow)
-    proved require kept_appeals_follow
-
-    pardons_follow = pardons.all_changes(before.pardons, ((solver, date), _, new_pardon) => {
-      id = new_pardon else return appeal_checks.has_left(solver, tx)
-      key: AppealKey = (solver, id)
-      reader = private_rows.read_as(solver)
-      appeal_checks.grants(
-        opened(before.appeals.get(key), reader),
-        opened(appeals.get(key), reader),
-        date,
-      )
-    })
-
-    kept_pardons_follow = tx.keeps_rule("a pardon comes from a grant, and stays", pardons_follow)
-    proved require kept_pardons_follow
-
-    var changed_plays = 0
-    _ = plays.all_changes(before.plays, (_, _, _) => {
-      changed_plays += 1
-      true
-    })
-
+    changed_plays = play_checks.count_changed(before, after)
     tx.guard_rule("a change alters only a few plays", changed_plays <= max_plays_per_change)
 
     // Only a chief's own change can cost the desk a chief, as package.stet lets no code override

@@ -1,7 +1,41 @@
-// How a saved play may change. `State.rules` holds every change to this. It works out the release
-// and the deadline for itself, so that it doesn't share a mistake with the code that saves plays.
+// How the saved plays may change. `State.rules` runs these on every write. They work out the
+// release and the deadline for themselves, so that they share no mistake with the code that saves
+// plays.
 import time
+import server/saved_state { Tx }
+import ../access
 import ../play { Play }
+import ../state { State }
+
+pub fn only_owners_change(before: State, after: State, tx: Tx) -> Bool {
+  after.plays.all_changes(before.plays, ((solver, _, _), _, new_play) => {
+    solver == tx.user_id and (new_play is none or new_play?.owner == solver)
+  })
+}
+
+// A play is filed where streaks and usual times look for it. It loses nothing until its solver has
+// left, and it's on time just if a finish was. These share a walk, which decodes each row.
+pub fn plays_follow(before: State, after: State, tx: Tx) -> Bool {
+  writer = access.writer_for(tx)
+  after.plays.all_changes(before.plays, ((_, weekday, date), old_play, new_play) => {
+    later = new_play else return tx.members.get(tx.user_id) is none
+    weekday == date.weekday()
+      and after.puzzles.has(date)
+      and writer.may_replace(old_play, later, date, tx.now)
+  })
+}
+
+// How many plays were added, edited or removed. The store has no call that counts them, and its
+// only walk over them is `all_changes`, which goes on for as long as it's given true.
+pub fn count_changed(before: State, after: State) -> Int {
+  var count = 0
+  _ = after.plays.all_changes(before.plays, (_, _, _) => {
+    count += 1
+    true
+  })
+
+  count
+}
 
 // Whether a change that's saved at `saved_at` may turn `before` into `after`. A new play starts out
 // empty.
