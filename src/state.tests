@@ -6,7 +6,26 @@ import ./play { Event, Kind }
 import ./puzzle { Window }
 
 const monday = time.Date { year: 2027, month: 3, day: 1 }
+const tuesday = time.Date { ..monday, day: 2 }
 const due = monday.start_of_day() + 36h
+const filed = Appeal { dates: [monday], note: "I was ill.", made_at: due }
+
+fn change_by(user_id: Str, role: Int, now: Moment = due) -> Tx {
+  saved_state.fake_tx(user_id, now, role)
+}
+
+// Returns whether the rules let this change make this edit.
+fn is_allowed(take tx: Tx, before: State, make_edit: fn(edit State)) -> Bool {
+  var after = copy before
+  make_edit(edit after)
+  saved_state.run_rules(before, after, edit tx)
+  tx.broken_rule is none
+}
+
+// Adds a member, and returns their id.
+fn join(edit tx: Tx, name: Str) -> Text {
+  members.add_account(edit tx, name, members.no_password(), database).id
+}
 
 fn with_withdrawn_monday() -> State {
   var state = State {}
@@ -19,33 +38,8 @@ fn with_withdrawn_monday() -> State {
   state
 }
 
-// Returns whether the rules let this member make this edit, when Monday has a withdrawn puzzle.
-fn is_allowed(user_id: Str, role: Int, make_edit: fn(edit State)) -> Bool {
-  before = with_withdrawn_monday()
-  var after = copy before, tx = saved_state.fake_tx(user_id, Moment.epoch(), role)
-  make_edit(edit after)
-  saved_state.run_rules(before, after, edit tx)
-  tx.broken_rule is none
-}
-
 fn rename(edit state: State) {
   _ = state.puzzles.update(monday, entry => { entry.title = "Mini" })
-}
-
-test "only an editor changes a puzzle" {
-  expect is_allowed("ed", editor_role, state => rename(edit state))
-  expect not is_allowed("ann", 0, state => rename(edit state))
-}
-
-test "a puzzle's publication and withdrawal stay on record" {
-  expect not is_allowed("ed", editor_role, state => state.puzzles.remove(monday))
-  expect not is_allowed("ed", editor_role, state => {
-    _ = state.puzzles.update(monday, entry => { entry.is_withdrawn = false })
-  })
-
-  expect not is_allowed("ed", editor_role, state => {
-    _ = state.puzzles.update(monday, entry => { entry.published_at -= 1h })
-  })
 }
 
 fn restore(edit state: State) {
@@ -55,40 +49,8 @@ fn restore(edit state: State) {
   })
 }
 
-test "only an editor restores a puzzle" {
-  expect is_allowed("ed", editor_role, state => restore(edit state))
-  expect not is_allowed("ann", solver_role, state => restore(edit state))
-}
-
-test "a restored puzzle can't pass for one that was never withdrawn" {
-  var before = with_withdrawn_monday(), tx = saved_state.fake_tx("ed", due, chief_role)
-  restore(edit before)
-  var after = copy before
-  _ = after.puzzles.update(monday, entry => { entry.was_restored = false })
-  saved_state.run_rules(before, after, edit tx)
-  expect tx.broken_rule is not none
-}
-
-test "a puzzle is never backdated" {
-  (tuesday, age) = (time.Date { ..monday, day: 2 }, each(0ms, 1ms))
-  entry = Puzzle { title: "Mini", published_at: Moment.epoch() - age }
-  expect is_allowed("ed", editor_role, state => state.puzzles.put(tuesday, entry)) == (age == 0ms)
-}
-
 fn add_play(edit state: State, solver: Str, owner: Str) {
   state.plays.put(play_key(solver, monday), Private(owner, Play()))
-}
-
-test "a solver changes only their own plays" {
-  expect is_allowed("ann", 0, state => add_play(edit state, "ann", owner: "ann"))
-  expect not is_allowed("ann", 0, state => add_play(edit state, "ann", owner: "bo"))
-  expect not is_allowed("ed", editor_role, state => add_play(edit state, "ann", owner: "ann"))
-}
-
-test "a play is filed under its puzzle's weekday" {
-  tuesday = time.Date { ..monday, day: 2 }
-  key: PlayKey = each(("ann", 2, monday), ("ann", 2, tuesday))
-  expect not is_allowed("ann", 0, state => state.plays.put(key, Private("ann", Play())))
 }
 
 fn event(kind: Kind, at: Moment) -> Event { Event { at, kind, device: "phone" } }
@@ -107,15 +69,91 @@ fn played(
 
 // Returns whether the rules let Ann replace her play of Monday's puzzle at `now`.
 fn may_save(earlier: Play?, later: Play, now: Moment = due + 1000h) -> Bool {
-  var before = with_withdrawn_monday(), tx = saved_state.fake_tx("ann", now)
-  if earlier is some(play) {
-    before.plays.put(play_key("ann", monday), Private("ann", play))
-  }
+  var before = with_withdrawn_monday()
+  key = play_key("ann", monday)
+  if earlier is some(play) { before.plays.put(key, Private("ann", play)) }
+  is_allowed(change_by("ann", solver_role, now), before, state => {
+    state.plays.put(key, Private("ann", later))
+  })
+}
 
-  var after = copy before
-  after.plays.put(play_key("ann", monday), Private("ann", later))
-  saved_state.run_rules(before, after, edit tx)
-  tx.broken_rule is none
+fn with_status(status: Status) -> Appeal {
+  if status is :open | :moot { return Appeal { ..filed, saved_status: status } }
+  Appeal { ..filed, saved_status: status, answer: "Sorry.", decided_at: due }
+}
+
+// Returns whether the rules let this member replace Ann's appeal, and pardon these days by it.
+fn may_appeal(
+  user_id: Str,
+  role: Int,
+  earlier: Appeal?,
+  later: Appeal,
+  pardons: [(Text, time.Date)] = [],
+) -> Bool {
+  var before = State {}
+  if earlier is some(row) { before.appeals.put(("ann", "id"), Private("ann", row)) }
+  is_allowed(change_by(user_id, role), before, state => {
+    state.appeals.put(("ann", "id"), Private("ann", later))
+    for key in pardons { state.pardons.put(key, "id") }
+  })
+}
+
+test "only an editor changes a puzzle" {
+  before = with_withdrawn_monday()
+  expect is_allowed(change_by("ed", editor_role), before, state => rename(edit state))
+  expect not is_allowed(change_by("ann", solver_role), before, state => rename(edit state))
+}
+
+test "a puzzle's publication and withdrawal stay on record" {
+  before = with_withdrawn_monday()
+  expect not is_allowed(change_by("ed", editor_role), before, state => state.puzzles.remove(monday))
+  expect not is_allowed(change_by("ed", editor_role), before, state => {
+    _ = state.puzzles.update(monday, entry => { entry.is_withdrawn = false })
+  })
+
+  expect not is_allowed(change_by("ed", editor_role), before, state => {
+    _ = state.puzzles.update(monday, entry => { entry.published_at -= 1h })
+  })
+}
+
+test "only an editor restores a puzzle" {
+  before = with_withdrawn_monday()
+  expect is_allowed(change_by("ed", editor_role), before, state => restore(edit state))
+  expect not is_allowed(change_by("ann", solver_role), before, state => restore(edit state))
+}
+
+test "a restored puzzle can't pass for one that was never withdrawn" {
+  var before = with_withdrawn_monday()
+  restore(edit before)
+  expect not is_allowed(change_by("ed", chief_role), before, state => {
+    _ = state.puzzles.update(monday, entry => { entry.was_restored = false })
+  })
+}
+
+test "a puzzle is never backdated" {
+  (tx, age) = (change_by("ed", editor_role), each(0ms, 1ms))
+  entry = Puzzle { title: "Mini", published_at: tx.now - age }
+  expect is_allowed(tx, with_withdrawn_monday(), state => state.puzzles.put(tuesday, entry))
+    == (age == 0ms)
+}
+
+test "a solver changes only their own plays" {
+  for (author, role, owner, is_own) in [
+    ("ann", solver_role, "ann", true),
+    ("ann", solver_role, "bo", false),
+    ("ed", editor_role, "ann", false),
+  ] {
+    tx = change_by(author, role)
+    expect is_allowed(tx, with_withdrawn_monday(), state => add_play(edit state, "ann", owner))
+      == is_own
+  }
+}
+
+test "a play is filed under its puzzle's weekday" {
+  key: PlayKey = each(("ann", 2, monday), ("ann", 2, tuesday))
+  expect not is_allowed(change_by("ann", solver_role), with_withdrawn_monday(), state => {
+    state.plays.put(key, Private("ann", Play()))
+  })
 }
 
 test "a play is saved as on time just if its finish was" {
@@ -160,72 +198,44 @@ test "a solve's end moves no later, even if only a full play's record of it is l
 }
 
 test "a play is deleted only once its solver has left" {
-  var before = with_withdrawn_monday(), tx = saved_state.fake_tx("", due)
-  ann = members.add_account(edit tx, "ann", members.no_password(), database).id
+  var before = with_withdrawn_monday(), desk = change_by("", solver_role)
+  (ann, has_left) = (join(edit desk, "ann"), each(true, false))
   add_play(edit before, ann, owner: ann)
-  var after = copy before, as_ann = saved_state.fake_tx(ann, due)
-  after.plays.remove(play_key(ann, monday))
 
-  has_left = each(true, false)
-  if not has_left { as_ann.members = tx.members }
-  saved_state.run_rules(before, after, edit as_ann)
-  expect (as_ann.broken_rule is none) == has_left
+  var tx = change_by(ann, solver_role)
+  if not has_left { tx.members = desk.members }
+  expect is_allowed(tx, before, state => state.plays.remove(play_key(ann, monday))) == has_left
 }
 
 test "a change alters only a few plays" {
   count = each(25, 26)
-  var before = State {}, tx = saved_state.fake_tx("ann", due)
   dates = List.filled_by(count, i => monday.plus_days(i) else panic("it's in 2027"))
+  var before = State {}
   for date in dates {
     before.puzzles.put(date, Puzzle { title: "Crossword", published_at: due })
   }
 
-  var after = copy before
-  for date in dates {
-    after.plays.put(play_key("ann", date), Private("ann", Play()))
-  }
+  is_saved = is_allowed(change_by("ann", solver_role), before, state => {
+    for date in dates {
+      state.plays.put(play_key("ann", date), Private("ann", Play()))
+    }
+  })
 
-  saved_state.run_rules(before, after, edit tx)
-  expect (tx.broken_rule is none) == (count == 25)
+  expect is_saved == (count == 25)
 }
 
 test "a chief's change has to leave the desk a chief" {
-  var desk = saved_state.fake_tx("", due)
+  var desk = change_by("", solver_role)
   (role, is_disabled) = (each(solver_role, editor_role, chief_role), each(false, true))
-  other = members.add_account(edit desk, "bo", members.no_password(), database).id
+  other = join(edit desk, "bo")
   members.set_role(edit desk, other, role, members.allowed_by_app(), database)
   if is_disabled {
     members.disable(edit desk, other, members.allowed_by_app(), database)
   }
 
-  var as_leaver = saved_state.fake_tx("ann", due, chief_role)
+  var as_leaver = change_by("ann", chief_role)
   as_leaver.members = desk.members
-  saved_state.run_rules(State {}, State {}, edit as_leaver)
-  expect (as_leaver.broken_rule is none) == (role == chief_role and not is_disabled)
-}
-
-const filed = Appeal { dates: [monday], note: "I was ill.", made_at: due }
-
-fn with_status(status: Status) -> Appeal {
-  if status is :open | :moot { return Appeal { ..filed, saved_status: status } }
-  Appeal { ..filed, saved_status: status, answer: "Sorry.", decided_at: due }
-}
-
-// Returns whether the rules let this member replace Ann's appeal, and pardon these days by it.
-fn may_appeal(
-  user_id: Str,
-  role: Int,
-  earlier: Appeal?,
-  later: Appeal,
-  pardons: [(Text, time.Date)] = [],
-) -> Bool {
-  var before = State {}, tx = saved_state.fake_tx(user_id, due, role)
-  if earlier is some(row) { before.appeals.put(("ann", "id"), Private("ann", row)) }
-  var after = copy before
-  after.appeals.put(("ann", "id"), Private("ann", later))
-  for key in pardons { after.pardons.put(key, "id") }
-  saved_state.run_rules(before, after, edit tx)
-  tx.broken_rule is none
+  expect is_allowed(as_leaver, State {}, _ => {}) == (role == chief_role and not is_disabled)
 }
 
 test "only its solver makes an appeal, which starts out open and isn't backdated" {
@@ -258,7 +268,7 @@ test "an appeal that's closed stays as it is" {
 }
 
 test "a day is pardoned only by the grant of its own solver's appeal of it" {
-  (granted, tuesday) = (with_status(:granted), time.Date { ..monday, day: 2 })
+  granted = with_status(:granted)
   expect may_appeal("ed", editor_role, filed, granted, [("ann", monday)])
   expect not may_appeal("ed", editor_role, filed, granted, [("ann", tuesday)])
   expect not may_appeal("ed", editor_role, filed, granted, [("bo", monday)])
@@ -269,25 +279,23 @@ test "a day is pardoned only by the grant of its own solver's appeal of it" {
 }
 
 test "an appeal or a pardon is deleted only once its solver has left" {
-  var before = State {}, tx = saved_state.fake_tx("", due)
-  ann = members.add_account(edit tx, "ann", members.no_password(), database).id
+  var before = State {}, desk = change_by("", solver_role)
+  ann = join(edit desk, "ann")
   before.appeals.put((ann, "id"), Private(ann, with_status(:granted)))
   before.pardons.put((ann, monday), "id")
-  (author, has_left) = (each(ann, "ed"), each(true, false))
-  var after = copy before, change = saved_state.fake_tx(author, due, editor_role)
-  if each(true, false) {
-    after.appeals.remove((ann, "id"))
-  } else {
-    after.pardons.remove((ann, monday))
-  }
 
-  if not has_left { change.members = tx.members }
-  saved_state.run_rules(before, after, edit change)
-  expect (change.broken_rule is none) == (has_left and author == ann)
+  (author, has_left, is_appeal) = (each(ann, "ed"), each(true, false), each(true, false))
+  var tx = change_by(author, editor_role)
+  if not has_left { tx.members = desk.members }
+  is_deleted = is_allowed(tx, before, state => {
+    if is_appeal { state.appeals.remove((ann, "id")) } else { state.pardons.remove((ann, monday)) }
+  })
+
+  expect is_deleted == (has_left and author == ann)
 }
 
 test "a removed member's rows are deleted, and nobody else's are" {
-  var state = State {}, tx = saved_state.fake_tx("ann", Moment.epoch())
+  var state = State {}, tx = change_by("ann", solver_role)
   for solver in ["ann", "bo"] {
     add_play(edit state, solver, owner: solver)
     state.appeals.put((solver, "id"), Private(solver, filed))
