@@ -129,7 +129,7 @@ src/checks/appeal_checks.stet). These are also checked on every write.
   in the same request (14). That the password it's given is the request's, that a wrong or missing one
   gets 403, and that the right one works are only tested.
 
-**Uploads** (src/uploads.stet). These are about well-formed events. Setting malformed ones aside is
+**Uploads** (src/uploads.stet, src/merging.stet). These are about well-formed events. Setting malformed ones aside is
 only tested. So are cutting a batch for more than 25 puzzles into pieces, and joining the pieces'
 replies into one receipt.
 

@@ -1,7 +1,8 @@
 import server/saved_state
+import ./batch { SentEvent }
 import ./desk
+import ./merging
 import ./puzzle { Puzzle }
-import ./uploads { SentEvent }
 
 const monday = time.Date { year: 2027, month: 3, day: 1 }
 const tuesday = time.Date { ..monday, day: 2 }
@@ -18,12 +19,12 @@ test "a solver's next upload takes their moot appeal out of the queue's index" {
   }
 
   id = file(edit state, edit tx, NewAppeal { first: monday, last: tuesday, note: "I was ill." }).id
-  _ = uploads.merge(edit state, tx, [finish_of(monday)], tx.now)
+  _ = merging.merge(edit state, tx, [finish_of(monday)], tx.now)
   expect state.appeals.all_by(it => it.queue).count() == 1
 
   is_withdrawn = each(false, true)
   if is_withdrawn { _ = desk.mark_withdrawn(edit state, tuesday) }
-  _ = uploads.merge(
+  _ = merging.merge(
     edit state,
     tx,
     [finish_of(if is_withdrawn { monday } else { tuesday })],

@@ -6,12 +6,13 @@ import server/saved_state { Tx }
 import ./access { Solver }
 import ./appeal { Message, Verdict }
 import ./appeals { NewAppeal }
+import ./batch { SentEvent }
 import ./calendar { Calendar }
 import ./desk
+import ./merging
 import ./queue
 import ./state { State }
 import ./streak
-import ./uploads { SentEvent }
 
 // Nobody's streak suffers, whoever uploads and whatever they send.
 pub fn no_upload_hurts(
@@ -27,7 +28,7 @@ pub fn no_upload_hurts(
   claim result
 
   before = calendar.of(state, solver, now)
-  _ = uploads.merge(edit state, tx, events, arrived)
+  _ = merging.merge(edit state, tx, events, arrived)
   after = calendar.of(state, solver, now)
   proof calendar.better_state_never_hurts(old state, state, solver.id(), now)
   is_no_worse(before, after)
@@ -59,7 +60,7 @@ pub fn late_upload_counts(
     return true
   }
 
-  _ = uploads.merge(edit state, tx, events, arrived)
+  _ = merging.merge(edit state, tx, events, arrived)
   after = calendar.of(state, solver, now)
   proof calendar.better_state_never_hurts(old state, state, solver.id(), now)
   spec (was, is_now) = (

@@ -1,5 +1,5 @@
 // What an upload promises, in the numbers of NOTES.md and not those of the code.
-part of uploads
+part of merging
 
 spec fn event_of(sent: SentEvent) -> Event {
   Event { at: sent.at, kind: sent.kind, device: sent.device }
