@@ -142,7 +142,7 @@ replies into one receipt.
 - An upload that never gets its turn is never told that it was accepted. That it gets 429 after 20 s
   is only tested.
 
-**Streaks** (src/calendar.stet, src/streak_rules.stet, src/promises.stet)
+**Streaks** (src/calendar.stet, src/proofs/streak_spec.stet, src/proofs/streak_promises.stet)
 
 - A solver's history has each released puzzle in order, rightly marked as solved, missed, pending,
   excused or pardoned. Their streak, longest streak and grace days follow from it. Its pages, and the
@@ -156,7 +156,7 @@ replies into one receipt.
   day, just that one is spent and the streak is unchanged (8). That pending puzzles become misses one
   by one, oldest first, is only tested.
 
-**Appeals** (src/appeals.stet, src/queue.stet, src/promises.stet)
+**Appeals** (src/appeals.stet, src/queue.stet, src/proofs/streak_promises.stet)
 
 - An appeal that's taken covers just the days of its range that are missed. Which appeals are refused
   is only tested, and the store checks on every write that a solver has only one open.
@@ -196,7 +196,7 @@ replies into one receipt.
   then (6, 7). Finding the puzzle's solvers and their plays of it, and the counts of starts, finishes
   and hints, are only tested.
 
-**Restorations** (src/desk.stet, src/restorations.stet)
+**Restorations** (src/desk.stet, src/proofs/restoration_promises.stet)
 
 - A restoration changes just its own puzzle, which keeps its title and isn't withdrawn afterward. It
   changes nothing if that puzzle wasn't withdrawn, and is refused only if there's none.
@@ -207,7 +207,7 @@ replies into one receipt.
 - Everyone's streak, longest streak, grace days and appeals are what they'd be if the puzzle had stayed
   withdrawn, then and later. It's nobody's miss, and costs nobody a grace day (3).
 
-**Privacy** (src/privacy.stet)
+**Privacy** (src/proofs/privacy_promises.stet)
 
 - Adding, changing or deleting another solver's play, appeal or pardon makes no difference to a
   solver's play, streak, history or pace, including whether there's a 404, or to how any one of their

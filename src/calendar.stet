@@ -1,5 +1,5 @@
 // One solver's way through the calendar, from the saved puzzles, plays and pardons.
-part calendar_rules
+part proofs/calendar_spec
 
 import json { Json }
 import time

@@ -13,7 +13,7 @@ import ./access
 import ./accounts
 import ./appeals
 import ./desk
-import ./promises
+import ./proofs/streak_promises  // Nothing calls these, but they have to be imported to be proved.
 import ./queue
 import ./records
 import ./state { chief_role, database, editor_role }

@@ -1,5 +1,5 @@
 // Merges well-formed events into their sender's saved plays, in one change.
-part upload_rules
+part proofs/merging_spec
 
 import time
 import server/private_rows { Private }

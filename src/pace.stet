@@ -1,5 +1,5 @@
 // A solver's usual time for a weekday, and how one solve compares with it.
-part pace_rules
+part proofs/pace_spec
 
 import json { Json }
 import time

@@ -1,6 +1,7 @@
 // The routes that show solvers their own records. Each handler only passes its inputs to a view,
-// which privacy.stet proves to be blind to other solvers, so put any new logic in the view.
-part privacy, restorations
+// which proofs/privacy_promises.stet shows to be blind to other solvers, so put any new logic
+// in the view.
+part proofs/privacy_promises, proofs/restoration_promises
 
 import error
 import json { Json }

@@ -1,6 +1,6 @@
 // Streaks and grace days. Neither is stored: both are replayed from the first puzzle on each
 // request, so a late upload or a withdrawal leaves nothing to be put right.
-part streak_rules
+part proofs/streak_spec, proofs/deadline_promises
 
 import time
 import ./puzzle { Puzzle }

@@ -1,5 +1,5 @@
 // Works out a solving time from a play's events.
-part timing_rules
+part proofs/timing_spec, proofs/order_promises
 
 import time
 import ./play { Event, Kind, Play }

@@ -1,5 +1,5 @@
-// What a usual time is, in the terms of NOTES.md. It goes by the calendar, where the code goes by
-// the solver's plays.
+// What a usual time is, apart from the code that works it out. It goes by the calendar, where the
+// code goes by the solver's plays.
 part of pace
 
 pub spec fn own_usual_ms(state: State, solver: Str, date: time.Date) -> Int? {

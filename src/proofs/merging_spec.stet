@@ -1,4 +1,4 @@
-// What an upload promises, in the numbers of NOTES.md and not those of the code.
+// What merging an upload has to do. Its times and limits are written out, and aren't the code's.
 part of merging
 
 spec fn event_of(sent: SentEvent) -> Event {

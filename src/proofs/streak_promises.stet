@@ -1,18 +1,18 @@
-// Rules 1 to 3 of NOTES.md, from end to end. Each function here makes a route's change
-// to any saved data, and compares what a solver's streak and history say before and after it.
-// Nothing calls them: `stet prove` shows that they always return true.
+// Rules 1 to 3 of NOTES.md, from end to end. Each function here makes a route's change to any saved
+// data, and compares what a solver's streak and history say before and after it. Nothing calls
+// them: `stet prove` shows that they always return true.
 import time
 import server/saved_state { Tx }
-import ./access { Solver }
-import ./appeal { Message, Verdict }
-import ./appeals { NewAppeal }
-import ./batch { SentEvent }
-import ./calendar { Calendar }
-import ./desk
-import ./merging
-import ./queue
-import ./state { State }
-import ./streak
+import ../access { Solver }
+import ../appeal { Message, Verdict }
+import ../appeals { NewAppeal }
+import ../batch { SentEvent }
+import ../calendar { Calendar }
+import ../desk
+import ../merging
+import ../queue
+import ../state { State }
+import ../streak
 
 // Nobody's streak suffers, whoever uploads and whatever they send.
 pub fn no_upload_hurts(

@@ -1,4 +1,4 @@
-// What a solver's calendar is, in the terms of NOTES.md, and the promises that follow from that.
+// What a solver's calendar is, apart from the code that works it out, and the lemmas that follow.
 part of calendar
 
 // The date of each released puzzle, in order.
