@@ -72,13 +72,13 @@ pub const database = saved_state.Database<State>.new()
 
 // Whether this date has a puzzle that solvers can see by `now`.
 pub fn State.is_released(self, date: time.Date, now: Moment) -> Bool {
-  claim result == @lists(date, now)
+  claim result == @is_released_by_spec(date, now)
 
   @puzzles.has(date) and puzzle.release(date) <= now
 }
 
 // The same for claims, with the time of release worked out apart from the code.
-pub spec fn State.lists(self, date: time.Date, now: Moment) -> Bool {
+pub spec fn State.is_released_by_spec(self, date: time.Date, now: Moment) -> Bool {
   @puzzles.row(date) is not none and date.start_of_day() - 14h <= now
 }
 

@@ -38,7 +38,7 @@ spec fn is_answered(
   refused: [Refusal],
 ) -> Bool {
   sent = events.get(index) else return false
-  if state.lists(sent.puzzle, tx.now) {
+  if state.is_released_by_spec(sent.puzzle, tx.now) {
     is_taken(access.saved_play(state, tx.user_id, sent.puzzle), events, index, arrived, refused)
   } else {
     refused.has(Refusal { index, reason: :unknown_puzzle })
@@ -70,7 +70,7 @@ spec fn is_over_quota(play: Play, events: [SentEvent], refusal: Refusal) -> Bool
 
 spec fn is_deserved(state: State, tx: Tx, events: [SentEvent], refusal: Refusal) -> Bool {
   sent = events.get(refusal.index) else return false
-  if not state.lists(sent.puzzle, tx.now) { return refusal.reason is :unknown_puzzle }
+  if not state.is_released_by_spec(sent.puzzle, tx.now) { return refusal.reason is :unknown_puzzle }
   is_over_quota(access.saved_play(state, tx.user_id, sent.puzzle), events, refusal)
 }
 
@@ -85,15 +85,16 @@ spec fn is_sorted_out(
 ) -> Bool {
   0 <= count <= events.size
     and every date, indexes in indexes_by_date {
-      state.lists(date, now) and every i in indexes { 0 <= i < count and events[i].puzzle == date }
+      state.is_released_by_spec(date, now)
+        and every i in indexes { 0 <= i < count and events[i].puzzle == date }
     }
     and every refusal in refused {
       refusal.reason is :unknown_puzzle
         and 0 <= refusal.index < count
-        and not state.lists(events[refusal.index].puzzle, now)
+        and not state.is_released_by_spec(events[refusal.index].puzzle, now)
     }
     and every i in 0..count {
-      if state.lists(events[i].puzzle, now) {
+      if state.is_released_by_spec(events[i].puzzle, now) {
         indexes_by_date.get(events[i].puzzle) is some(indexes) and indexes.has(i)
       } else {
         refused.has(Refusal { index: i, reason: :unknown_puzzle })
