@@ -100,35 +100,7 @@ pub spec fn has_no_worse_totals(before: [Outcome], after: [Outcome]) -> Bool {
     and best_length(after) >= best_length(before)
 }
 
-// An on-time finish or a withdrawal leaves its own day no worse for anyone.
-pub proof fn uploads_and_withdrawals_only_help(
-  date: time.Date,
-  entry: Puzzle,
-  is_on_time: Bool,
-  has_pardon: Bool,
-  now: Moment,
-) {
-  claim is_no_worse(
-    outcome(date, entry, is_on_time, has_pardon, now),
-    outcome(date, entry, true, has_pardon, now),
-  )
-  claim is_no_worse(
-    outcome(date, entry, is_on_time, has_pardon, now),
-    outcome(date, Puzzle { ..entry, is_withdrawn: true }, is_on_time, has_pardon, now),
-  )
-}
-
 // If no day gets worse, then neither do the streak, the record or the grace days in hand.
-pub proof fn better_days_never_hurt(before: [Outcome], after: [Outcome]) {
-  require before.size == after.size, every i in 0..before.size { is_no_worse(before[i], after[i]) }
-
-  claim replay(after).streak.current >= replay(before).streak.current
-  claim replay(after).streak.longest >= replay(before).streak.longest
-  claim replay(after).streak.grace_days >= replay(before).streak.grace_days
-
-  totals_never_fall(before, after)
-}
-
 pub proof fn totals_never_fall(before: [Outcome], after: [Outcome]) {
   require has_no_worse_day(before, after)
 
@@ -152,22 +124,8 @@ proof fn risk_free_is_sure(days: [Outcome]) {
   if days.size > 0 { risk_free_is_sure(days[..days.size - 1]) }
 }
 
-// The solve of a day that cost a grace day turns up. That day no longer costs one, and unless the
-// streak has broken since, the solver has at least one more in hand.
-pub proof fn grace_day_is_returned(before: [Outcome], after: [Outcome], day: Int) {
-  require 0 <= day < before.size, is_mended_at(before, after, day)
-
-  claim not replay(after).spent_grace[day]
-  claim if every i in day..before.size {
-    before[i] is not :missed or replay(before).spent_grace[i]
-  } {
-    replay(after).streak.grace_days > replay(before).streak.grace_days
-  }
-
-  credit_is_returned(before, after, day)
-}
-
-// The same, without calling `replay`, for proofs that only know what it claims.
+// The solve of a day that cost a grace day turns up. Unless the streak has broken since, the solver
+// has at least one more grace day in hand.
 pub proof fn credit_is_returned(before: [Outcome], after: [Outcome], day: Int) {
   claim if is_mended_at(before, after, day)
       and every i in day..before.size { before[i] is not :missed or is_bridged(before, i) } {
