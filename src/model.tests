@@ -1,5 +1,6 @@
-// A plain model of the service, written from NOTES.md alone. It keeps all that it was sent, works
-// each answer out afresh, and shares no code with the server. Times are milliseconds since 1970.
+// A plain model of the service, written from README.md and NOTES.md alone. It keeps all that it was
+// sent, works each answer out afresh, and shares no code with the server. Times are milliseconds
+// since 1970.
 import json { Json }
 import time
 import ./play { Kind }
