@@ -142,6 +142,7 @@ test "a solver changes only their own plays" {
     ("ann", solver_role, "ann", true),
     ("ann", solver_role, "bo", false),
     ("ed", editor_role, "ann", false),
+    ("ed", editor_role, "ed", false),
   ] {
     tx = change_by(author, role)
     expect is_allowed(tx, with_withdrawn_monday(), state => add_play(edit state, "ann", owner))
