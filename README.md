@@ -105,7 +105,7 @@ figure. It costs no streak. The events can't always tell what happened, so three
 `stet prove` checks the proofs, and `stet test --scripts` runs the tests. The numbers below are
 those of the rules in NOTES.md. The proofs trust the store, and say nothing of a call that panics.
 They stop short of HTTP, so signing in, reading a request, passing on the right caller and writing
-the reply are only tested. So is cutting a list into pages.
+the reply are only tested. So are the order of a list and its pages.
 
 **Saved data.** It's proved, and also checked on every write, that only editors change puzzles and
 that a change alters only its own solver's plays (6). A puzzle is never backdated, and its
